@@ -1,0 +1,108 @@
+// Where a length of core lies in a tray picture, and which picture pixel goes where in the strip.
+
+pub const max_side = 1_000_000  // far beyond any camera or line scanner
+
+// A position or a distance in a picture, in pixels. Positions count from the top left corner.
+pub type Pixels = Int where 0 <= it <= max_side
+
+pub data Point { x: Int, y: Int }
+
+// The pixels from `left` and `top` up to, but not including, `right` and `bottom`.
+pub data Rect { left: Pixels, top: Pixels, right: Pixels, bottom: Pixels }
+  where left < right and top < bottom
+
+pub fn Rect.width(self) -> Pixels { @right - @left }
+pub fn Rect.height(self) -> Pixels { @bottom - @top }
+
+pub fn Rect.has(self, point: Point) -> Bool {
+  @left <= point.x < @right and @top <= point.y < @bottom
+}
+
+pub fn Rect.overlaps(self, other: Rect) -> Bool {
+  @left < other.right and other.left < @right and @top < other.bottom and other.top < @bottom
+}
+
+// The way that depth increases in the picture.
+pub table Direction | is_horizontal: Bool | is_backward: Bool {
+  right             | true                | false
+  left              | true                | true
+  down              | false               | false
+  up                | false               | true
+}
+
+pub table opposite(direction: Direction) -> Direction {
+  :right => :left
+  :left  => :right
+  :down  => :up
+  :up    => :down
+}
+
+// A rectangle of a picture, with the direction that its core runs in.
+pub data Cut { rect: Rect, direction: Direction }
+
+// The picture coordinates that bound the cut along its core, lowest first.
+pub fn Cut.extent(self) -> (Pixels, Pixels) {
+  if @direction.is_horizontal { (@rect.left, @rect.right) } else { (@rect.top, @rect.bottom) }
+}
+
+pub fn Cut.length(self) -> Pixels {
+  if @direction.is_horizontal { @rect.width() } else { @rect.height() }
+}
+
+pub fn Cut.breadth(self) -> Pixels {
+  if @direction.is_horizontal { @rect.height() } else { @rect.width() }
+}
+
+pub fn Cut.reversed(self) -> Cut { Cut { rect: @rect, direction: opposite(@direction) } }
+
+// Returns the picture pixel that is `along` lines from the top of the cut and `across` pixels from
+// its left side, once it has been turned to run downward.
+pub fn Cut.source(self, along: Pixels, across: Pixels) -> Point {
+  claim if along < @length() and across < @breadth() { @rect.has(result) }
+
+  match @direction {
+    :right => Point { x: @rect.left + along, y: @rect.bottom - 1 - across }
+    :left => Point { x: @rect.right - 1 - along, y: @rect.top + across }
+    :down => Point { x: @rect.left + across, y: @rect.top + along }
+    :up => Point { x: @rect.right - 1 - across, y: @rect.bottom - 1 - along }
+  }
+}
+
+// Returns the lines from `start` up to `end`, counted from the top of the cut.
+pub fn Cut.part(self, start: Pixels, end: Pixels) -> Cut {
+  require start < end <= @length()
+  claim result.direction == @direction
+  claim result.length() == end - start and result.breadth() == @breadth()
+  claim every along in 0..end - start {
+    every across in 0..@breadth() {
+      result.source(along, across) == @source(start + along, across)
+    }
+  }
+
+  rect = match @direction {
+    :right => Rect { ..@rect, left: @rect.left + start, right: @rect.left + end }
+    :left => Rect { ..@rect, left: @rect.right - end, right: @rect.right - start }
+    :down => Rect { ..@rect, top: @rect.top + start, bottom: @rect.top + end }
+    :up => Rect { ..@rect, top: @rect.bottom - end, bottom: @rect.bottom - start }
+  }
+
+  Cut { rect, direction: @direction }
+}
+
+pub proof fn no_pixel_is_used_twice(cut: Cut, a: (Pixels, Pixels), b: (Pixels, Pixels)) {
+  claim if cut.source(a.0, a.1) == cut.source(b.0, b.1) { a == b }
+}
+
+// One step down the strip and one step across it are single steps in the picture, with the same
+// handedness. So the rock is turned, and neither mirrored nor stretched.
+pub proof fn rock_is_only_turned(cut: Cut, along: Pixels, across: Pixels) {
+  require along < cut.length(), across < cut.breadth()
+  claim {
+    here = cut.source(along, across)
+    below = cut.source(along + 1, across)
+    beside = cut.source(along, across + 1)
+    (below.x - here.x).abs() + (below.y - here.y).abs() == 1
+      and beside.x - here.x == below.y - here.y
+      and beside.y - here.y == here.x - below.x
+  }
+}
