@@ -1,0 +1,53 @@
+import ./core_log
+
+// Describes each piece by its lines, and by its picture coordinates if it's rock.
+fn pieces(rows: Str, resolution: Int = 1000) -> List<Text> {
+  place(core_log.parse("resolution {resolution}\ntray t\n{rows}")).pieces.map(piece => {
+    match piece.content {
+      :rock(cut) => "{piece.top}-{piece.bottom} {cut.direction.name} {cut.extent()}"
+      :lost(_, _) => "{piece.top}-{piece.bottom} lost"
+    }
+  })
+}
+
+test "a row carries on where the last one ended" {
+  expect pieces("row A 0 0 100 9 right\ndepth 2\nrow B 0 9 50 9 left\ntray u\nrow C 0 0 9 30 up")
+    == ["2000-2100 right (0, 100)", "2100-2150 left (0, 50)", "2150-2180 up (0, 30)"]
+}
+
+test "marks apply in the row's direction, and blocks are cut out" {
+  expect pieces("row A 0 0 100 9 left\ndepth 3 at 10..20\nlost 0.25 at 60\ndepth 2\nskip 90..100")
+    == [
+      "2000-2030 left (60, 90)",
+      "2030-2280 lost",
+      "2280-2320 left (20, 60)",
+      "3000-3010 left (0, 10)",
+    ]
+}
+
+test "blocks that overlap are cut out once" {
+  expect pieces("row A 0 0 100 9 right\ndepth 0\nskip 10..50\nskip 20..30\nskip 45..60")
+    == ["0-10 right (0, 10)", "10-50 right (60, 100)"]
+}
+
+test "rounding doesn't build up over several losses" {
+  expect pieces("row A 0 0 1 1 right\ndepth 0\nlost 0.001\nlost 0.001\nlost 0.001", 1500)
+    == ["0-2 lost", "2-3 lost", "3-5 lost", "5-6 right (0, 1)"]
+}
+
+test "core that can't be placed is refused" {
+  expect pieces("row A 0 0 100 9 right\ndepth 1 at 5") fails Mistake {
+    log_line: 3,
+    message: "no depth is given before this core",
+  }
+
+  expect pieces("row A 0 0 100 9 right\ndepth 1\nlost 0.009", 100) fails Mistake {
+    log_line: 5,
+    message: "a loss has to be at least one pixel long",
+  }
+
+  expect pieces("row A 0 0 100 9 right\ndepth 100000", 1_000_000) fails Mistake {
+    log_line: 3,
+    message: "this core is too deep",
+  }
+}
