@@ -1,0 +1,43 @@
+import system { FakeDisk }
+
+fn disk() -> FakeDisk {
+  var disk = FakeDisk.new()
+  disk.files["h/t.ppm"] = copy "P6 3 2 255\naaabbbcccdddeeefff".bytes
+  disk
+}
+
+with Fs, Disk, FileInfo, FileControl = disk()
+
+fn open_with(tray: Str, rect: Str) -> Hole {
+  io.save("h/log.txt", "resolution 1000\ntray {tray}\nrow A {rect} right\ndepth 0")
+  open("h")
+}
+
+test "a crop has just its rectangle's pixels" {
+  rect = Rect { left: 1, top: 0, right: 3, bottom: 2 }
+  expect open_with("t.ppm", "0 0 3 2").crop(0, rect) == "bbbccceeefff".bytes
+}
+
+test "a picture that shrinks after it's opened is noticed" {
+  hole = open_with("t.ppm", "0 0 3 2")
+  io.save("h/t.ppm", "P6 3 2 255\naaabbbcccdddeeeff")
+  expect hole.crop(0, hole.strip.log.rows[0].cut.rect) fails BadInput {
+    message: "h/t.ppm is cut short",
+  }
+}
+
+test "pictures that can't be used are named" {
+  expect open_with("t.ppm", each("1 0 3 2", "0 1 3 2")) fails BadInput {
+    message: "h/log.txt:3: row A is outside its picture, which is 3 by 2",
+  }
+
+  expect open_with("../t.ppm", "0 0 1 1") fails BadInput {
+    message: "h/log.txt:2: a picture has to be in the hole's folder",
+  }
+
+  expect open_with("log.txt", "0 0 1 1") fails BadInput {
+    message: "h/log.txt isn't a binary PPM or PGM picture",
+  }
+
+  expect open_with("u.ppm", "0 0 1 1") fails BadInput { message: "h/u.ppm: no such file or folder" }
+}
