@@ -1,0 +1,85 @@
+// What staff should know about a strip, in words.
+import ./depths { Line }
+import ./placing { Marker, Piece }
+import ./stretches { Stretch }
+import ./strip { Strip }
+
+pub table Kind | is_problem: Bool {
+  lost         | false
+  gap          | false
+  overlap      | true
+  overrun      | true
+}
+
+pub data Finding { top: Line, bottom: Line, kind: Kind, detail: Text }
+
+// Returns the gaps and the conflicting depth claims, from the top down.
+pub fn of_depths(strip: Strip) -> List<Finding> {
+  findings = strip.pieces.filter_map(piece => of_piece(piece))
+    + strip.stretches.filter_map(stretch => of_stretch(strip, stretch))
+    + strip.markers.filter_map(marker => of_marker(strip, marker))
+  findings.sorted_by(finding => finding.top)
+}
+
+fn of_piece(piece: Piece) -> Finding? {
+  :lost(length, log_line) = piece.content else return none
+  detail = "{length} m, recorded on line {log_line}"
+  Finding { top: piece.top, bottom: piece.bottom, kind: :lost, detail }
+}
+
+fn of_stretch(strip: Strip, stretch: Stretch) -> Finding? {
+  claim (result is some(finding) and finding.kind is :overlap) == (stretch.claimants.size > 1)
+
+  if stretch.claimants.size == 1 { return none }
+  length = length_text(strip, stretch.bottom - stretch.top)
+  if stretch.claimants.is_empty() {
+    detail = "{length} with no core, going by the markers"
+    return Finding { top: stretch.top, bottom: stretch.bottom, kind: :gap, detail }
+  }
+
+  shown = stretches.shown(strip.pieces, stretch)
+  names = stretch.claimants.map(index => {
+    piece_name(strip, strip.pieces[index]) + (if index == shown { " (shown)" } else { "" })
+  })
+
+  detail = "{length} claimed by {names.join(" and ")}"
+  Finding { top: stretch.top, bottom: stretch.bottom, kind: :overlap, detail }
+}
+
+// Core that runs past the marker after it usually overlaps the next core, and is reported as that.
+// This covers the rest, such as a marker at the end of a tray.
+fn of_marker(strip: Strip, marker: Marker) -> Finding? {
+  reached = try marker.reached
+  if reached <= marker.line { return none }
+  if strip.stretches_in(marker.line, marker.line + 1).any(Stretch.is_overlap) { return none }
+
+  length = length_text(strip, reached - marker.line)
+  detail = "the core before the marker on line {marker.log_line} ends {length} below it"
+  Finding { top: marker.line, bottom: reached, kind: :overrun, detail }
+}
+
+fn piece_name(strip: Strip, piece: Piece) -> Text {
+  match piece.content {
+    :rock(_) => "row {strip.log.rows[piece.row].name}"
+    :lost(_, log_line) => "the loss on line {log_line}"
+  }
+}
+
+fn length_text(strip: Strip, lines: Line) -> Text {
+  if depths.millimeters(lines, strip.log.resolution) == 0 { return "under 1 mm" }
+  "{depths.text(lines, strip.log.resolution)} m"
+}
+
+pub fn range_text(strip: Strip, top: Line, bottom: Line) -> Text {
+  "{depths.text(top, strip.log.resolution)}-{depths.text(bottom, strip.log.resolution)} m"
+}
+
+pub fn Finding.text(self, strip: Strip) -> Text {
+  "{range_text(strip, @top, @bottom)}  {@kind.name}: {@detail}"
+}
+
+pub fn summary(strip: Strip) -> Text {
+  trays = strip.log.trays.size.with_noun("tray", "trays")
+  rows = strip.log.rows.size.with_noun("row", "rows")
+  "{range_text(strip, strip.top(), strip.bottom())}  {trays}, {rows}, {strip.width} pixels wide"
+}

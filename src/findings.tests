@@ -1,0 +1,44 @@
+import ./core_log
+
+const row_a = "row A 0 0 100 9 right\ndepth 1\n"  // on lines 3 and 4
+const row_b = "row B 0 9 100 9 right\n"
+
+fn report(rows: Str, resolution: Int = 1000) -> List<Text> {
+  strip = Strip(core_log.parse("resolution {resolution}\ntray t\n{rows}"))
+  of_depths(strip).map(finding => finding.text(strip))
+}
+
+test "core that meets its markers has nothing to report" {
+  expect report("{row_a}depth 1.1 at 100\n{row_b}depth 1.1").is_empty()
+}
+
+test "losses and gaps have their lengths" {
+  expect report("{row_a}lost 0.25 at 50\n{row_b}depth 1.5\ndepth 2 at 100") == [
+    "1.050-1.300 m  lost: 0.250 m, recorded on line 5",
+    "1.350-1.500 m  gap: 0.150 m with no core, going by the markers",
+    "1.600-2.000 m  gap: 0.400 m with no core, going by the markers",
+  ]
+}
+
+test "an overlap names every claimant" {
+  expect report("{row_a}{row_b}depth 1.09\nrow C 0 18 5 9 left\ndepth 1.095\nlost 0.005\nskip 0..5")
+    == [
+      "1.090-1.095 m  overlap: 0.005 m claimed by row A (shown) and row B",
+      "1.095-1.100 m  lost: 0.005 m, recorded on line 9",
+      "1.095-1.100 m  overlap: 0.005 m claimed by row A and row B and the loss on line 9 (shown)",
+    ]
+}
+
+test "an overlap of one pixel is reported" {
+  expect report("row A 0 0 101 9 right\ndepth 1\n{row_b}depth 1.01", 10_000)
+    == ["1.010-1.010 m  overlap: under 1 mm claimed by row A (shown) and row B"]
+}
+
+test "core that runs past the last marker is reported" {
+  expect report("{row_a}depth 1.08 at 100")
+    == ["1.080-1.100 m  overrun: the core before the marker on line 5 ends 0.020 m below it"]
+}
+
+test "trays may be listed in any order" {
+  expect report("{row_a}tray u\n{row_b}depth 0.9").is_empty()
+}
