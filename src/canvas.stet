@@ -1,0 +1,39 @@
+// A band of an exported picture. Its lines have the strip's numbers, and drawing is clipped to
+// them, so a shape comes out the same however the picture is divided into bands.
+import ./depths { Line }
+
+pub type Color = [u8; 3]
+pub type Width = Int where 1 <= it <= 2_000_000  // room for the widest row and its ruler
+
+pub type Canvas {
+  pub readonly top: Line,
+  pub readonly bottom: Line,
+  pub readonly width: Width,
+  pub bytes: List<u8>,
+} where top < bottom
+
+pub fn Canvas.white(top: Line, bottom: Line, width: Width) -> Canvas {
+  require top < bottom
+
+  Canvas { top, bottom, width, bytes: List.filled((bottom - top) * width * 3, u8(255)) }
+}
+
+pub fn Canvas.stride(self) -> Int { 3 * @width }
+
+// Returns where a pixel is in `bytes`.
+pub fn Canvas.offset(self, x: Int, line: Int) -> Int { (line - @top) * @stride() + 3 * x }
+
+// Paints diagonal stripes from the left side.
+pub fn Canvas.hatch(edit self, width: Int, top: Int, bottom: Int, paper: Color, ink: Color) {
+  period = 8 * (1 + width / 100)
+  var pattern = List<u8>()
+  for x in 0..width + period {
+    pattern.extend(if x % period < period / 8 { ink } else { paper })
+  }
+
+  for line in max(top, @top)..min(bottom, @bottom) {
+    @bytes[@offset(0, line)..@offset(width, line)].copy_from(
+      pattern[3 * (line % period)..][..3 * width]
+    )
+  }
+}

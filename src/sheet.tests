@@ -1,0 +1,135 @@
+import ./core_log
+import ./geometry { Direction, Point }
+
+// A tray pixel's color is its x and y, with a blue of 1, which nothing else that's drawn has.
+fn crop(_tray: Int, rect: Rect) -> List<u8> {
+  var bytes = List<u8>()
+  for y in rect.top..rect.bottom {
+    for x in rect.left..rect.right { bytes.extend([u8(x), u8(y), 1]) }
+  }
+
+  bytes
+}
+
+type Side = Int where 1 <= it <= 20
+type Small = Int where 0 <= it <= 20
+
+// Each row has its own square of the tray. It may have a marker at its start, and a loss in a block
+// whose distances from the start are cut down to fit.
+data TestRow {
+  length: Side,
+  breadth: Side,
+  direction: Direction,
+  marker: Small?,
+  loss: (Side, Small, Small)?,
+}
+
+type TestRows = List<TestRow> where 1 <= it.size <= 6
+
+fn TestRow.block(self) -> (Int, Int) {
+  (_, a, b) = @loss else return (0, 0)
+  start = a % @length
+  (start, min(start + b % 4, @length))
+}
+
+fn log_text(rows: [TestRow]) -> Text {
+  var text = "resolution 1000\ntray t\n"
+  for index, row in rows {
+    corner = 30 * index
+    size = if row.direction.is_horizontal {
+      "{row.length} {row.breadth}"
+    } else {
+      "{row.breadth} {row.length}"
+    }
+
+    text.add("row R{index} {corner} {corner} {size} {row.direction.name}\n")
+    if index == 0 { text.add("depth 0.005\n") }
+    if row.marker is some(marker) { text.add("depth 0.{(5 * marker).zero_pad(3)}\n") }
+    if row.loss is some((length, _, _)) {
+      (start, end) = row.block()
+      (a, b) = if row.direction.is_backward {
+        (row.length - end, row.length - start)
+      } else {
+        (start, end)
+      }
+
+      text.add("lost 0.{length.zero_pad(3)} at {corner + a}..{corner + b}\n")
+    }
+  }
+
+  text
+}
+
+// What a line should show: tray pixels from left to right, or none for a loss.
+type Claimant = List<Point>?
+
+// The plain version walks down each row a line at a time, and notes all that claims each line.
+fn plain_lines(rows: [TestRow]) -> List<List<Claimant>> {
+  var lines = List.filled(400, List<Claimant>()), depth = 5
+  for index, row in rows {
+    if row.marker is some(marker) { depth = 5 * marker }
+    (start, end) = row.block()
+    for along in 0..row.length {
+      if row.loss is some((length, _, _)) and along == start {
+        for _ in 0..length {
+          lines[depth].push(none)
+          depth += 1
+        }
+      }
+
+      if start <= along < end { continue }
+      lines[depth].push(List.filled_by(row.breadth, across => {
+        (x, y) = match row.direction {
+          :down => (across, along)
+          :up => (row.breadth - 1 - across, row.length - 1 - along)
+          :right => (along, row.breadth - 1 - across)
+          :left => (row.length - 1 - along, across)
+        }
+
+        Point { x: 30 * index + x, y: 30 * index + y }
+      }))
+
+      depth += 1
+    }
+  }
+
+  lines
+}
+
+test "any range of any log is drawn as the plain version says" (
+  rows: TestRows,
+  skipped: Small,
+  height: u8,
+) {
+  strip = Strip(core_log.parse(log_text(rows)))
+  sheet = Sheet(strip, skipped, skipped + height + 1)
+  canvas = sheet.draw(strip, sheet.top, sheet.bottom, crop)
+  lines = plain_lines(rows)
+  for line in sheet.top..sheet.bottom {
+    claimants = lines[line]
+    is_lost = claimants.any(claimant => claimant is none)
+    rock: List<Point> = if is_lost or claimants.is_empty() { [] } else { claimants[0] else [] }
+    for x in 0..strip.width {
+      drawn = canvas.bytes[canvas.offset(x, line)..][..3]
+      match rock.get(x - (strip.width - rock.size) / 2) {
+        some(point) => expect drawn == [u8(point.x), u8(point.y), 1]
+        none => expect drawn[2] != 1
+      }
+
+      expect is_lost == (drawn == lost_paper or drawn == lost_ink)
+    }
+
+    expect strip.sections(line, line + 1).any(section => section.is_overlap) == (claimants.size > 1)
+  }
+}
+
+test "the picture is the same however it's divided into bands" (rows: TestRows, band: Side) {
+  strip = Strip(core_log.parse(log_text(rows)))
+  sheet = Sheet(strip, 3, 103)
+  var bytes = List<u8>()
+  for top in 3..103 by band {
+    bytes.extend(sheet.draw(strip, top, min(top + band, 103), crop).bytes)
+  }
+
+  expect bytes == sheet.draw(strip, 3, 103, crop).bytes
+}
