@@ -21,6 +21,12 @@ pub fn of_depths(strip: Strip) -> List<Finding> {
   findings.sorted_by(finding => finding.top)
 }
 
+// Returns the conflicts that touch the lines from `top` up to `bottom`.
+pub fn problems_in(strip: Strip, top: Line, bottom: Line) -> List<Finding> {
+  of_depths(strip)
+    .filter(found => found.kind.is_problem and found.top < bottom and top < found.bottom)
+}
+
 fn of_piece(piece: Piece) -> Finding? {
   :lost(length, log_line) = piece.content else return none
   detail = "{length} m, recorded on line {log_line}"

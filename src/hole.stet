@@ -6,7 +6,7 @@ import ./netpbm { Header }
 import ./strip { Strip }
 
 // Every row is known to lie inside its picture. There's a picture for each of the log's trays.
-pub type Hole { pub readonly strip: Strip, pictures: List<Picture> }
+pub type Hole { pub readonly strip: Strip, log_path: Path, pictures: List<Picture> }
 
 type Picture { path: Path, header: Header }
 
@@ -35,7 +35,7 @@ fn open_logged(folder: Path, take log: CoreLog) -> Hole {
     }
   }
 
-  Hole { strip: Strip(log), pictures }
+  Hole { strip: Strip(log), log_path: log_path(folder), pictures }
 }
 
 fn open_picture(folder: Path, tray: Tray) -> Picture {
@@ -51,6 +51,11 @@ fn open_picture(folder: Path, tray: Tray) -> Picture {
   })
 
   Picture { path, header }
+}
+
+// Reports whether saving to `path` would replace the log or a picture.
+pub fn Hole.has_file(self, path: Path) -> Bool {
+  io.is_same_file(path, @log_path) or @pictures.any(picture => io.is_same_file(path, picture.path))
 }
 
 // Returns the red, green and blue bytes of part of a tray, line by line.

@@ -2,18 +2,34 @@
 import cli
 import io
 import system
+import ./depths { Depth }
+import ./export
 import ./findings
-import ./hole
+import ./hole { BadInput }
+import ./sheet { Sheet }
+import ./strip { Strip }
 
 // Turns pictures of core trays into a strip by depth. HOLE is a folder with the pictures and
 // log.txt.
 type Command =
-  | check(hole: cli.File)  // list gaps and overlaps
+  | check(hole: cli.File)           // list gaps and overlaps
+  | export(hole: cli.File, Export)  // save a range of depths as a picture
+
+data Export {
+  out: cli.File,  // the picture to write
+  from: Depth?,   // the depth to start at, if not the top of the core
+  to: Depth?,     // the depth to end at, if not the bottom of the core
+}
 
 Command is cli.Cli
 
+Export is cli.Cli {
+  out as "-o --out FILE", from as "--from METERS", to as "--to METERS"
+}
+
 const exit_problems = 1
 const exit_bad_input = 2
+const exit_not_saved = 3
 
 fn check(folder: Path) -> u8 {
   strip = hole.open(folder).strip
@@ -23,9 +39,42 @@ fn check(folder: Path) -> u8 {
   if found.any(finding => finding.kind.is_problem) { exit_problems } else { 0 }
 }
 
+fn export_range(folder: Path, out: Path, from: Depth?, to: Depth?) -> u8 {
+  claim before export.save(_, _, saved) { hole.Hole.has_file(path: saved) returned false }
+
+  opened = hole.open(folder)
+  strip = opened.strip
+  sheet = sheet_between(strip, from, to)
+  if opened.has_file(out) {
+    fail BadInput { message: "{out} is one of the hole's own files" }
+  }
+
+  export.save(opened, sheet, out)
+
+  for problem in findings.problems_in(strip, sheet.top, sheet.bottom) {
+    io.print_error(problem.text(strip))
+  }
+
+  range = findings.range_text(strip, sheet.top, sheet.bottom)
+  Console.print("{range}  saved, {sheet.width} by {sheet.height()} pixels")
+  0
+}
+
+fn sheet_between(strip: Strip, from: Depth?, to: Depth?) -> Sheet {
+  top = strip.line_at(from) else strip.top()
+  bottom = strip.line_at(to) else strip.bottom()
+  if top >= bottom {
+    fail BadInput { message: "the range {findings.range_text(strip, top, bottom)} is empty" }
+  }
+
+  Sheet(strip, top, bottom)
+}
+
 fn run(command: Command) -> u8 {
   match command {
     :check(folder) => check(folder.path())
+    :export(folder, options) =>
+      export_range(folder.path(), options.out.path(), options.from, options.to)
   }
 }
 
@@ -35,5 +84,10 @@ fn report(exit_code: u8, message: Str) -> u8 {
 
 fn main() -> u8 {
   command = cli.read<Command>("corestrip") catch e { return cli.report(e) }
-  run(command) catch e { report(exit_bad_input, e.message) }
+  run(command) catch e {
+    match e {
+      BadInput(bad) => report(exit_bad_input, bad.message)
+      io.Error(error) => report(exit_not_saved, error.unquoted())
+    }
+  }
 }

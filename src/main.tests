@@ -1,5 +1,8 @@
 // These tests run the real main on a simulated machine.
-import server/scenarios { CommandResult, run_command, write_file }
+import server/scenarios {
+  CommandResult, check_all_or_nothing, read_file_bytes, run_command, write_file,
+}
+import ./netpbm
 
 const width = 40
 const height = 30
@@ -66,4 +69,52 @@ test "bad input exits with 2" with scenarios {
     expect run_command("check x") == refused("x/log.txt: no such file or folder")
     expect run_command("").exit_code == 2
   })
+}
+
+fn saved(path: Str) -> List<u8> { read_file_bytes(path) else panic("{path} wasn't saved") }
+
+fn pixel(file: [u8], x: Int, y: Int) -> List<u8> {
+  copy file[netpbm.read_header(file, file.size).offset(x, y)..][..3]
+}
+
+test "export saves the whole strip, and reports its overlaps" with scenarios {
+  with_hole(sample_log, () => {
+    expect run_command("export h -o all.ppm") == CommandResult {
+      stdout: "5.000-5.130 m  saved, 12 by 130 pixels\n",
+      stderr: "5.080-5.086 m  overlap: 0.006 m claimed by row B (shown) and row C\n",
+    }
+
+    file = saved("all.ppm")
+    expect pixel(file, 0, 0) == [2, 12, 1]
+    expect pixel(file, 11, 28) == [20, 1, 1]
+    expect pixel(file, 1, 46) == [37, 15, 1]
+    expect pixel(file, 0, 86) == [0, 6, 2]
+    expect pixel(file, 1, 129) == [29, 3, 2]
+  })
+}
+
+test "a range starts at the depth asked for, even outside the core" with scenarios {
+  with_hole(sample_log, () => {
+    expect run_command("export h -o a.ppm --from 4.99 --to 5.08")
+      == CommandResult { stdout: "4.990-5.080 m  saved, 12 by 90 pixels\n" }
+    expect pixel(saved("a.ppm"), 0, 9) == [255, 255, 255]
+    expect pixel(saved("a.ppm"), 0, 10) == [2, 12, 1]
+    expect run_command("export h -o a.ppm --from 6") == refused("the range 6.000-5.130 m is empty")
+    expect run_command("export h -o a.ppm --from -1").exit_code == 2
+  })
+}
+
+test "an export never replaces an input" with scenarios {
+  with_hole(sample_log, () => {
+    expect run_command("export h -o ./h/2.ppm")
+      == refused("./h/2.ppm is one of the hole's own files")
+    expect run_command("export h -o h/log.txt").exit_code == 2
+    expect saved("h/2.ppm") == tray_picture(2)
+    expect run_command("export h -o h/strip.ppm").exit_code == 0
+    expect run_command("export h -o missing/strip.ppm").exit_code == 3
+  })
+}
+
+test "whatever fails, an export is whole or not there" with scenarios {
+  with_hole(sample_log, () => check_all_or_nothing("export h -o a.ppm --to 5.01"))
 }

@@ -1,6 +1,6 @@
 // A hole's whole strip: what is shown at each depth, and where it comes from.
 import ./core_log { CoreLog, Mistake }
-import ./depths { Line }
+import ./depths { Depth, Line }
 import ./geometry { Cut, Pixels }
 import ./placing { Marker, Piece }
 import ./stretches { Stretch }
@@ -33,6 +33,8 @@ pub fn Strip.new(take log: CoreLog) -> Strip {
 
 pub fn Strip.top(self) -> Line { @stretches[0].top }
 pub fn Strip.bottom(self) -> Line { @stretches[@stretches.size - 1].bottom }
+
+pub fn Strip.line_at(self, depth: Depth?) -> Line? { depths.line_of(try depth, @log.resolution) }
 
 // Returns the stretches that have any of the lines from `top` up to `bottom`.
 pub fn Strip.stretches_in(self, top: Int, bottom: Int) -> [Stretch] {
