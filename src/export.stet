@@ -2,24 +2,53 @@
 // the same memory.
 import cores
 import io
+import ./adler { Sums }
 import ./canvas { Canvas }
 import ./depths { Line }
-import ./hole { Hole }
+import ./hole { BadInput, Hole }
 import ./netpbm
+import ./png
 import ./sheet { Sheet }
 
 const band_bytes = 2 << 20
 const bands_at_once = 16
 
-pub fn save(hole: Hole, sheet: Sheet, out: Path) {
+pub type Format = png | ppm
+
+pub fn format_of(file_name: Str) -> Format? {
+  Format.from_name((try file_name.cut_last('.').1).lower_ascii())
+}
+
+pub fn save(hole: Hole, sheet: Sheet, format: Format, out: Path) {
+  if format is :png and sheet.height() > png.max_height {
+    fail BadInput { message: "the range is too long for a PNG, so export it in parts" }
+  }
+
   band_lines = max(band_bytes / (3 * sheet.width), 8)
   io.save_with(out, add => {
-    add(netpbm.header_text(sheet.width, sheet.height()))
+    match format {
+      :png => add(png.start(u32(sheet.width), u32(sheet.height()), hole.strip.log.resolution))
+      :ppm => add(netpbm.header_text(sheet.width, sheet.height()))
+    }
+
+    var all_sums = Sums {}
     for first in sheet.top..sheet.bottom by band_lines * bands_at_once {
       bands = bands_from(first, sheet.bottom, band_lines)
-      for bytes in cores.map(bands, band => draw(hole, sheet, band).bytes) { add(bytes) }
+      for (bytes, sums) in cores.map(bands, band => encode(draw(hole, sheet, band), format)) {
+        add(bytes)
+        all_sums = all_sums.join(sums)
+      }
     }
+
+    if format is :png { add(png.end(all_sums)) }
   })
+}
+
+fn encode(take canvas: Canvas, format: Format) -> (List<u8>, Sums) {
+  match format {
+    :png => png.band(canvas.bytes, canvas.stride())
+    :ppm => (canvas.bytes, Sums {})
+  }
 }
 
 data Band { top: Line, bottom: Line }
@@ -39,3 +68,4 @@ fn draw(hole: Hole, sheet: Sheet, band: Band) -> Canvas {
 expect bands_from(5, 21, 8) == [Band { top: 5, bottom: 13 }, Band { top: 13, bottom: 21 }]
 expect bands_from(5, 6, 8) == [Band { top: 5, bottom: 6 }]
 expect bands_from(0, 1000, 8).last() == Band { top: 120, bottom: 128 }
+expect format_of("a.b.PNG") == :png and format_of("png") is none

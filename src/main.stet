@@ -16,7 +16,7 @@ type Command =
   | export(hole: cli.File, Export)  // save a range of depths as a picture
 
 data Export {
-  out: cli.File,  // the picture to write
+  out: cli.File,  // the .png or .ppm file to write
   from: Depth?,   // the depth to start at, if not the top of the core
   to: Depth?,     // the depth to end at, if not the bottom of the core
 }
@@ -40,7 +40,7 @@ fn check(folder: Path) -> u8 {
 }
 
 fn export_range(folder: Path, out: Path, from: Depth?, to: Depth?) -> u8 {
-  claim before export.save(_, _, saved) { hole.Hole.has_file(path: saved) returned false }
+  claim before export.save(_, _, _, saved) { hole.Hole.has_file(path: saved) returned false }
 
   opened = hole.open(folder)
   strip = opened.strip
@@ -49,7 +49,9 @@ fn export_range(folder: Path, out: Path, from: Depth?, to: Depth?) -> u8 {
     fail BadInput { message: "{out} is one of the hole's own files" }
   }
 
-  export.save(opened, sheet, out)
+  format = export.format_of("{out}")
+    else fail BadInput { message: "--out has to end in .png or .ppm" }
+  export.save(opened, sheet, format, out)
 
   for problem in findings.problems_in(strip, sheet.top, sheet.bottom) {
     io.print_error(problem.text(strip))

@@ -104,6 +104,14 @@ test "a range starts at the depth asked for, even outside the core" with scenari
   })
 }
 
+test "the file's name chooses its format" with scenarios {
+  with_hole(sample_log, () => {
+    expect run_command("export h -o a.png").exit_code == 0
+    expect saved("a.png")[1..4] == "PNG".bytes
+    expect run_command("export h -o a.jpg") == refused("--out has to end in .png or .ppm")
+  })
+}
+
 test "an export never replaces an input" with scenarios {
   with_hole(sample_log, () => {
     expect run_command("export h -o ./h/2.ppm")
