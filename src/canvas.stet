@@ -23,6 +23,14 @@ pub fn Canvas.stride(self) -> Int { 3 * @width }
 // Returns where a pixel is in `bytes`.
 pub fn Canvas.offset(self, x: Int, line: Int) -> Int { (line - @top) * @stride() + 3 * x }
 
+pub fn Canvas.fill(edit self, left: Int, right: Int, top: Int, bottom: Int, color: Color) {
+  require 0 <= left <= right <= @width
+
+  for line in max(top, @top)..min(bottom, @bottom) {
+    for x in left..right { @bytes[@offset(x, line)..][..3].copy_from(color) }
+  }
+}
+
 // Paints diagonal stripes from the left side.
 pub fn Canvas.hatch(edit self, width: Int, top: Int, bottom: Int, paper: Color, ink: Color) {
   period = 8 * (1 + width / 100)

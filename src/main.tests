@@ -80,7 +80,7 @@ fn pixel(file: [u8], x: Int, y: Int) -> List<u8> {
 test "export saves the whole strip, and reports its overlaps" with scenarios {
   with_hole(sample_log, () => {
     expect run_command("export h -o all.ppm") == CommandResult {
-      stdout: "5.000-5.130 m  saved, 12 by 130 pixels\n",
+      stdout: "5.000-5.130 m  saved, 68 by 130 pixels\n",
       stderr: "5.080-5.086 m  overlap: 0.006 m claimed by row B (shown) and row C\n",
     }
 
@@ -96,7 +96,7 @@ test "export saves the whole strip, and reports its overlaps" with scenarios {
 test "a range starts at the depth asked for, even outside the core" with scenarios {
   with_hole(sample_log, () => {
     expect run_command("export h -o a.ppm --from 4.99 --to 5.08")
-      == CommandResult { stdout: "4.990-5.080 m  saved, 12 by 90 pixels\n" }
+      == CommandResult { stdout: "4.990-5.080 m  saved, 68 by 90 pixels\n" }
     expect pixel(saved("a.ppm"), 0, 9) == [255, 255, 255]
     expect pixel(saved("a.ppm"), 0, 10) == [2, 12, 1]
     expect run_command("export h -o a.ppm --from 6") == refused("the range 6.000-5.130 m is empty")

@@ -1,7 +1,8 @@
-// The picture of a range of depths.
+// The picture of a range of depths: the strip, with its ruler on the right.
 import ./canvas { Canvas, Color, Width }
 import ./depths { Line }
 import ./geometry { Rect }
+import ./ruler { Ruler }
 import ./strip { Strip }
 import ./turning
 
@@ -11,12 +12,13 @@ const lost_ink: Color = [37, 99, 235]
 const gap_paper: Color = [243, 244, 246]
 const gap_ink: Color = [156, 163, 175]
 
-pub data Sheet { top: Line, bottom: Line, width: Width } where top < bottom
+pub data Sheet { top: Line, bottom: Line, width: Width, ruler: Ruler } where top < bottom
 
 pub fn Sheet.new(strip: Strip, top: Line, bottom: Line) -> Sheet {
   require top < bottom
 
-  Sheet { top, bottom, width: strip.width }
+  ruler = Ruler(strip.width, top, bottom, strip.log.resolution)
+  Sheet { top, bottom, width: strip.width + ruler.width(), ruler }
 }
 
 pub fn Sheet.height(self) -> Int { @bottom - @top }
@@ -43,7 +45,12 @@ pub fn Sheet.draw<E>(
       :lost(_) => canvas.hatch(strip.width, section.top, section.bottom, lost_paper, lost_ink)
       :gap => canvas.hatch(strip.width, section.top, section.bottom, gap_paper, gap_ink)
     }
+
+    if section.is_overlap {
+      @ruler.flag_overlap(edit canvas, section.top, section.bottom)
+    }
   }
 
+  @ruler.draw(edit canvas)
   canvas
 }

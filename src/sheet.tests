@@ -119,7 +119,8 @@ test "any range of any log is drawn as the plain version says" (
       expect is_lost == (drawn == lost_paper or drawn == lost_ink)
     }
 
-    expect strip.sections(line, line + 1).any(section => section.is_overlap) == (claimants.size > 1)
+    is_flagged = canvas.bytes[canvas.offset(strip.width + 1, line)..][..3] == [220, 38, 38]
+    expect is_flagged == (claimants.size > 1)
   }
 }
 

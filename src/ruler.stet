@@ -1,0 +1,113 @@
+// The depth scale, to the right of the strip. Being there, it doesn't shift the strip's pixels,
+// however wide its labels are.
+import decimal
+import ./canvas { Canvas, Color }
+import ./depths { Line, Resolution }
+import ./geometry { Pixels }
+
+const ink: Color = [0, 0, 0]
+const overlap_color: Color = [220, 38, 38]
+
+// These are in dots. A dot is one pixel beside a narrow strip, and more beside a wide one.
+const flag_width = 4
+const spine_x = 6
+const label_x = 13
+const label_height = 10
+const glyph_width = 6
+const min_label_spacing = 40
+
+// It runs from `top` up to `bottom`. `tick` is the millimeters between ticks, and every tenth tick
+// has a label.
+pub type Ruler {
+  left: Pixels,
+  top: Line,
+  bottom: Line,
+  resolution: Resolution,
+  dot: Int,
+  tick: Int,
+}
+
+pub fn Ruler.new(left: Pixels, top: Line, bottom: Line, resolution: Resolution) -> Ruler {
+  dot = 1 + left / 160
+  Ruler { left, top, bottom, resolution, dot, tick: tick_for(min_label_spacing * dot, resolution) }
+}
+
+// Returns the first of 1, 2, 5, 10, 20 and so on that leaves this many lines between labels.
+fn tick_for(lines: Int, resolution: Resolution) -> Int {
+  var power = 1
+  loop {
+    for tick in [power, 2 * power, 5 * power] {
+      if 10 * tick * resolution >= 1000 * lines { return tick }
+    }
+
+    power *= 10
+  }
+}
+
+pub fn Ruler.width(self) -> Int {
+  longest = label(depths.millimeters(@bottom, @resolution))
+  (label_x + glyph_width * longest.size + 1) * @dot
+}
+
+fn label(millimeters: Int) -> Text { "{decimal.text(millimeters, 3)} m" }
+
+// The top edge of a tick is at its depth, and its label is just below. The top of the range always
+// has a label, so that even a short range has one.
+pub fn Ruler.draw(self, edit canvas: Canvas) {
+  @paint(edit canvas, spine_x, 1, @top, @bottom, ink)
+  @draw_label(edit canvas, @top, depths.millimeters(@top, @resolution))
+
+  label_lines = label_height * @dot
+  first = depths.millimeters(max(canvas.top - label_lines - 1, 0), @resolution) / @tick
+  last = depths.millimeters(canvas.bottom, @resolution) / @tick
+  for count in first..=last {
+    // A tick past the deepest line can't be on any canvas.
+    line = depths.nearest_line(depths.Exact.of(count * @tick * @resolution) else break)
+    @paint(edit canvas, spine_x, if count % 5 == 0 { 5 } else { 3 }, line, line + @dot, ink)
+    if count % 10 == 0 and @top + label_lines <= line <= @bottom - label_lines {
+      @draw_label(edit canvas, line, count * @tick)
+    }
+  }
+}
+
+// Puts a red bar between the strip and the scale.
+pub fn Ruler.flag_overlap(self, edit canvas: Canvas, top: Line, bottom: Line) {
+  @paint(edit canvas, 1, flag_width, top, bottom, overlap_color)
+}
+
+fn Ruler.draw_label(self, edit canvas: Canvas, line: Line, millimeters: Int) {
+  text = label(millimeters)
+  @paint(edit canvas, spine_x, label_x - spine_x + glyph_width, line, line + @dot, ink)
+  for index, character in text.bytes {
+    for y, bits in glyph(character) {
+      top = line + (y + 2) * @dot
+      for x in 0..5 {
+        if ((bits >> (4 - x)) & 1) == 1 {
+          @paint(edit canvas, label_x + glyph_width * index + x, 1, top, top + @dot, ink)
+        }
+      }
+    }
+  }
+}
+
+// `x` and `width` are in dots.
+fn Ruler.paint(self, edit canvas: Canvas, x: Int, width: Int, top: Int, bottom: Int, color: Color) {
+  canvas.fill(@left + x * @dot, @left + (x + width) * @dot, top, bottom, color)
+}
+
+// Seven lines of five dots, with the leftmost in the highest bit.
+table glyph(character: u8) -> [u8; 7] {
+  '0'  => [0x0e, 0x11, 0x11, 0x11, 0x11, 0x11, 0x0e]
+  '1'  => [0x04, 0x0c, 0x04, 0x04, 0x04, 0x04, 0x0e]
+  '2'  => [0x0e, 0x11, 0x01, 0x02, 0x04, 0x08, 0x1f]
+  '3'  => [0x1e, 0x01, 0x01, 0x0e, 0x01, 0x01, 0x1e]
+  '4'  => [0x02, 0x06, 0x0a, 0x12, 0x1f, 0x02, 0x02]
+  '5'  => [0x1f, 0x10, 0x1e, 0x01, 0x01, 0x11, 0x0e]
+  '6'  => [0x06, 0x08, 0x10, 0x1e, 0x11, 0x11, 0x0e]
+  '7'  => [0x1f, 0x01, 0x02, 0x04, 0x08, 0x08, 0x08]
+  '8'  => [0x0e, 0x11, 0x11, 0x0e, 0x11, 0x11, 0x0e]
+  '9'  => [0x0e, 0x11, 0x11, 0x0f, 0x01, 0x02, 0x0c]
+  '.'  => [0x00, 0x00, 0x00, 0x00, 0x00, 0x0c, 0x0c]
+  'm'  => [0x00, 0x00, 0x1a, 0x15, 0x15, 0x15, 0x15]
+  else => [0; 7]
+}
