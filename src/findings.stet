@@ -2,7 +2,7 @@
 import ./depths { Line }
 import ./placing { Marker, Piece }
 import ./stretches { Stretch }
-import ./strip { Strip }
+import ./strip { Origin, Strip }
 
 pub table Kind | is_problem: Bool {
   lost         | false
@@ -82,6 +82,18 @@ pub fn range_text(strip: Strip, top: Line, bottom: Line) -> Text {
 
 pub fn Finding.text(self, strip: Strip) -> Text {
   "{range_text(strip, @top, @bottom)}  {@kind.name}: {@detail}"
+}
+
+pub fn origin_text(strip: Strip, origin: Origin) -> Text {
+  match origin {
+    :rock(index, point) => {
+      row = strip.log.rows[index]
+      "row {row.name}, at x {point.x}, y {point.y} in {strip.log.trays[row.tray].picture}"
+    }
+    :lost(log_line) => "not rock: the loss recorded on line {log_line}"
+    :gap => "not rock: a gap, going by the markers"
+    :blank => "not rock: outside the core"
+  }
 }
 
 pub fn summary(strip: Strip) -> Text {

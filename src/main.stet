@@ -2,7 +2,7 @@
 import cli
 import io
 import system
-import ./depths { Depth }
+import ./depths { Depth, Line }
 import ./export
 import ./findings
 import ./hole { BadInput }
@@ -12,8 +12,9 @@ import ./strip { Strip }
 // Turns pictures of core trays into a strip by depth. HOLE is a folder with the pictures and
 // log.txt.
 type Command =
-  | check(hole: cli.File)           // list gaps and overlaps
-  | export(hole: cli.File, Export)  // save a range of depths as a picture
+  | check(hole: cli.File)                           // list gaps and overlaps
+  | export(hole: cli.File, Export)                  // save a range of depths as a picture
+  | trace(hole: cli.File, x: Size, y: Size, Trace)  // say where an exported pixel came from
 
 data Export {
   out: cli.File,  // the .png or .ppm file to write
@@ -21,13 +22,19 @@ data Export {
   to: Depth?,     // the depth to end at, if not the bottom of the core
 }
 
+data Trace {
+  from: Depth?,  // the depth that the export started at, if not the top of the core
+}
+
 Command is cli.Cli
+Trace is cli.Cli { from as "--from METERS" }
 
 Export is cli.Cli {
   out as "-o --out FILE", from as "--from METERS", to as "--to METERS"
 }
 
 const exit_problems = 1
+const exit_not_rock = 1
 const exit_bad_input = 2
 const exit_not_saved = 3
 
@@ -72,11 +79,23 @@ fn sheet_between(strip: Strip, from: Depth?, to: Depth?) -> Sheet {
   Sheet(strip, top, bottom)
 }
 
+fn trace_pixel(folder: Path, x: Size, y: Size, from: Depth?) -> u8 {
+  strip = hole.open(folder).strip
+  line = Line.of((strip.line_at(from) else strip.top()) + y)
+    else fail BadInput { message: "no picture is that tall" }
+  origin = strip.origin(x, line)
+  Console.print(
+    "{depths.text(line, strip.log.resolution)} m  {findings.origin_text(strip, origin)}"
+  )
+  if origin is :rock(_, _) { 0 } else { exit_not_rock }
+}
+
 fn run(command: Command) -> u8 {
   match command {
     :check(folder) => check(folder.path())
     :export(folder, options) =>
       export_range(folder.path(), options.out.path(), options.from, options.to)
+    :trace(folder, x, y, options) => trace_pixel(folder.path(), x, y, options.from)
   }
 }
 

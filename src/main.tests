@@ -126,3 +126,29 @@ test "an export never replaces an input" with scenarios {
 test "whatever fails, an export is whole or not there" with scenarios {
   with_hole(sample_log, () => check_all_or_nothing("export h -o a.ppm --to 5.01"))
 }
+
+test "trace names the tray pixel that an exported pixel was copied from" with scenarios {
+  with_hole(sample_log, () => {
+    _ = run_command("export h -o a.ppm --from 5.01")
+    for (y, row) in [(0, "A"), (40, "B"), (72, "B"), (76, "C"), (119, "D")] {
+      color = pixel(saved("a.ppm"), 3, y)
+      expect run_command("trace h 3 {y} --from 5.01").stdout
+        == "5.{(10 + y).zero_pad(3)} m  row {row}, at x {color[0]}, y {color[1]} in {color[2]}.ppm\n"
+    }
+  })
+}
+
+fn not_rock(depth: Str, reason: Str) -> CommandResult {
+  CommandResult { exit_code: 1, stdout: "{depth} m  not rock: {reason}\n" }
+}
+
+test "trace says when a pixel isn't rock" with scenarios {
+  with_hole(sample_log, () => {
+    expect run_command("trace h 0 18") == not_rock("5.018", "the loss recorded on line 5")
+    expect run_command("trace h 0 62") == not_rock("5.062", "a gap, going by the markers")
+    expect run_command("trace h 0 50") == not_rock("5.050", "outside the core")
+    expect run_command("trace h 12 0") == not_rock("5.000", "outside the core")
+    expect run_command("trace h 0 130") == not_rock("5.130", "outside the core")
+    expect run_command("trace h 0 100000000000") == refused("no picture is that tall")
+  })
+}

@@ -96,7 +96,7 @@ fn plain_lines(rows: [TestRow]) -> List<List<Claimant>> {
   lines
 }
 
-test "any range of any log is drawn as the plain version says" (
+test "any range of any log is drawn and traced as the plain version says" (
   rows: TestRows,
   skipped: Small,
   height: u8,
@@ -114,6 +114,13 @@ test "any range of any log is drawn as the plain version says" (
       match rock.get(x - (strip.width - rock.size) / 2) {
         some(point) => expect drawn == [u8(point.x), u8(point.y), 1]
         none => expect drawn[2] != 1
+      }
+
+      match strip.origin(x, line) {
+        :rock(row, point) => expect drawn == [u8(point.x), u8(point.y), 1] and point.x / 30 == row
+        :lost(_) => expect is_lost
+        :gap => expect drawn == gap_paper or drawn == gap_ink
+        :blank => expect drawn == [255, 255, 255]
       }
 
       expect is_lost == (drawn == lost_paper or drawn == lost_ink)

@@ -1,7 +1,7 @@
 // A hole's whole strip: what is shown at each depth, and where it comes from.
 import ./core_log { CoreLog, Mistake }
 import ./depths { Depth, Line }
-import ./geometry { Cut, Pixels }
+import ./geometry { Cut, Pixels, Point }
 import ./placing { Marker, Piece }
 import ./stretches { Stretch }
 
@@ -53,6 +53,20 @@ pub fn Strip.sections(self, top: Int, bottom: Int) -> List<Section> {
     fill = @fill(stretch, first, end)
     Section { top: first, bottom: end, fill, is_overlap: stretch.is_overlap() }
   })
+}
+
+// Where a pixel of the strip comes from. `:blank` is above, below or beside the core.
+pub type Origin = rock(row: Int, point: Point) | lost(log_line: Int) | gap | blank
+
+pub fn Strip.origin(self, x: Size, line: Line) -> Origin {
+  sections = @sections(line, line + 1)
+  if x >= @width or sections.is_empty() { return :blank }
+  match sections[0].fill {
+    :rock(cut, row, left) if left <= x < left + cut.breadth() => :rock(row, cut.source(0, x - left))
+    :rock(_, _, _) => :blank
+    :lost(log_line) => :lost(log_line)
+    :gap => :gap
+  }
 }
 
 fn Strip.fill(self, stretch: Stretch, top: Line, bottom: Line) -> Fill {
