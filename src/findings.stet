@@ -1,6 +1,8 @@
 // What staff should know about a strip, in words.
 import ./depths { Line }
+import ./geometry
 import ./placing { Marker, Piece }
+import ./reversals { Ends }
 import ./stretches { Stretch }
 import ./strip { Origin, Strip }
 
@@ -9,6 +11,7 @@ pub table Kind | is_problem: Bool {
   gap          | false
   overlap      | true
   overrun      | true
+  reversal     | true
 }
 
 pub data Finding { top: Line, bottom: Line, kind: Kind, detail: Text }
@@ -62,6 +65,14 @@ fn of_marker(strip: Strip, marker: Marker) -> Finding? {
   length = length_text(strip, reached - marker.line)
   detail = "the core before the marker on line {marker.log_line} ends {length} below it"
   Finding { top: marker.line, bottom: reached, kind: :overrun, detail }
+}
+
+pub fn of_suspect(strip: Strip, ends: Ends) -> Finding {
+  row = strip.log.rows[ends.row]
+  better = geometry.opposite(row.cut.direction).name
+  detail =
+    "row {row.name} runs {row.cut.direction.name}, but meets its neighbors better running {better}"
+  Finding { top: ends.top, bottom: ends.bottom, kind: :reversal, detail }
 }
 
 fn piece_name(strip: Strip, piece: Piece) -> Text {

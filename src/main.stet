@@ -1,18 +1,20 @@
 // corestrip: rearranges photographs of core trays into one strip by depth.
 import cli
+import cores
 import io
 import system
 import ./depths { Depth, Line }
 import ./export
 import ./findings
 import ./hole { BadInput }
+import ./reversals
 import ./sheet { Sheet }
 import ./strip { Strip }
 
 // Turns pictures of core trays into a strip by depth. HOLE is a folder with the pictures and
 // log.txt.
 type Command =
-  | check(hole: cli.File)                           // list gaps and overlaps
+  | check(hole: cli.File)                           // list gaps, overlaps and likely reversals
   | export(hole: cli.File, Export)                  // save a range of depths as a picture
   | trace(hole: cli.File, x: Size, y: Size, Trace)  // say where an exported pixel came from
 
@@ -39,10 +41,23 @@ const exit_bad_input = 2
 const exit_not_saved = 3
 
 fn check(folder: Path) -> u8 {
-  strip = hole.open(folder).strip
-  found = findings.of_depths(strip)
+  opened = hole.open(folder)
+  strip = opened.strip
+  seen = cores.map(reversals.ends_of(strip), ends => {
+    ends.look(rect => opened.crop(strip.log.rows[ends.row].tray, rect))
+  })
+
+  verdict = reversals.judge(seen, strip.log.resolution)
+  found = findings.of_depths(strip) + verdict.suspects.map(ends => findings.of_suspect(strip, ends))
+
   Console.print(findings.summary(strip))
-  for finding in found { Console.print(finding.text(strip)) }
+  for finding in found.sorted_by(finding => finding.top) { Console.print(finding.text(strip)) }
+  if verdict.uncompared > 0 {
+    Console.print(
+      "Not checked for reversal: {verdict.uncompared.with_noun("row", "rows")} with no neighbor to meet."
+    )
+  }
+
   if found.any(finding => finding.kind.is_problem) { exit_problems } else { 0 }
 }
 

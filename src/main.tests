@@ -152,3 +152,34 @@ test "trace says when a pixel isn't rock" with scenarios {
     expect run_command("trace h 0 100000000000") == refused("no picture is that tall")
   })
 }
+
+// One row cut in two, whose second half is logged the wrong way round.
+const reversed_log = """
+  resolution 1000
+  tray 1.ppm
+  row A 0 0 10 8 right
+    depth 1
+  row B 10 0 30 8 left
+  """
+
+test "check flags a likely reversal, and leaves it as it is" with scenarios {
+  stdout = """
+    1.000-1.040 m  1 tray, 2 rows, 8 pixels wide
+    1.010-1.040 m  reversal: row B runs left, but meets its neighbors better running right
+
+    """
+  with_hole(reversed_log, () => {
+    expect run_command("check h") == CommandResult { exit_code: 1, stdout }
+    _ = run_command("export h -o a.ppm")
+    expect pixel(saved("a.ppm"), 0, 10) == [39, 0, 1]
+    expect saved("h/log.txt") == reversed_log.bytes
+  })
+}
+
+test "check says how many rows it couldn't compare" with scenarios {
+  with_hole("{reversed_log}\ndepth 2", () => {
+    result = run_command("check h")
+    expect result.exit_code == 0
+    expect result.stdout.ends_with("Not checked for reversal: 2 rows with no neighbor to meet.\n")
+  })
+}

@@ -1,0 +1,72 @@
+import ./core_log
+
+// A tray of rows that are 50 long and 8 wide, with rock that gets 40 levels lighter in each row.
+// The rows in `backward` are laid from right to left.
+fn tray(rect: Rect, backward: [Int]) -> List<u8> {
+  var bytes = List<u8>()
+  for y in rect.top..rect.bottom {
+    for x in rect.left..rect.right {
+      along = if backward.has(y / 8) { 49 - x } else { x }
+      bytes.grow_by(3, u8((y / 8 * 50 + along) * 4 / 5))
+    }
+  }
+
+  bytes
+}
+
+// The log says that all five rows run to the right. Returns the suspects, and the uncompared count.
+fn flagged(backward: [Int], after_row_2: Str = "") -> (List<Int>, Int) {
+  var text = "resolution 1000\ntray t\n"
+  for row in 0..5 {
+    text.add("row R{row} 0 {8 * row} 50 8 right\n")
+    if row == 0 { text.add("depth 1\n") }
+    if row == 2 { text.add("{after_row_2}\n") }
+  }
+
+  seen = ends_of(Strip(core_log.parse(text))).map(ends => ends.look(rect => tray(rect, backward)))
+  verdict = judge(seen, 1000)
+  (verdict.suspects.map(ends => ends.row), verdict.uncompared)
+}
+
+test "just the rows that were laid backward are flagged, in every combination" {
+  chosen = each(0..32)
+  backward = [0, 1, 2, 3, 4].filter(row => ((chosen >> row) & 1) == 1)
+  expect flagged(backward) == (backward, 0)
+}
+
+test "a row is judged by its outer ends, whatever is inside it" {
+  expect flagged([2], "lost 0.5 at 20..22") == ([2], 0)
+}
+
+test "ends aren't compared across missing core" {
+  expect flagged([2], "lost 0.021\nlost 0.021 at 50") == ([], 1)
+  expect flagged([2], "lost 0.020\nlost 0.021 at 50") == ([2], 0)
+}
+
+test "featureless rock is never flagged" {
+  strip =
+    Strip(core_log.parse("resolution 10\ntray t\nrow A 0 0 1 1 up\ndepth 0\nrow B 1 0 1 1 up"))
+  seen = ends_of(strip).map(ends => ends.look(_ => [9, 9, 9]))
+  expect judge(seen, 10) == Verdict { suspects: [], uncompared: 0 }
+}
+
+test "the search finds the least cost of all the ways" (rows: List<([u8; 4], u8)>) {
+  few = rows.first_items(6)
+  joints: List<Joint> = few.map(((c, _)) => [[F64(c[0]), F64(c[1])], [F64(c[2]), F64(c[3])]])
+  penalties = few.map(((_, penalty)) => F64(penalty))
+  found = total_cost(joints, penalties, best_reversals(joints, penalties))
+  for way in 0..1 << few.size {
+    expect found
+      <= total_cost(joints, penalties, List.filled_by(few.size, i => ((way >> i) & 1) == 1))
+  }
+}
+
+fn total_cost(joints: [Joint], penalties: [F64], reversals: [Bool]) -> F64 {
+  var total = 0.0
+  for i, is_reversed in reversals {
+    total += joints[i][Int(i > 0 and reversals[i - 1])][Int(is_reversed)]
+    if is_reversed { total += penalties[i] }
+  }
+
+  total
+}
