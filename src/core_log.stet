@@ -6,8 +6,24 @@ pub data CoreLog { resolution: Resolution, trays: List<Tray>, rows: List<Row> }
 
 pub data Tray { picture: Text, log_line: Int }
 
-// `tray` is an index into the log's trays.
-pub data Row { name: Text, tray: Int, cut: Cut, marks: List<Mark> = [], log_line: Int }
+// `tray` is an index into the log's trays. `cut` has the direction on the row's own line, and
+// `approved` has the one that the user last approved.
+pub data Row {
+  name: Text,
+  tray: Int,
+  cut: Cut,
+  marks: List<Mark> = [],
+  approved: Direction? = none,
+  log_line: Int,
+}
+
+pub fn Row.is_reversed(self) -> Bool { @approved == geometry.opposite(@cut.direction) }
+
+// Says why the row can't run in a direction, if it can't.
+pub fn Row.refusal(self, direction: Direction) -> Text? {
+  if direction.is_horizontal == @cut.direction.is_horizontal { return none }
+  "row {@name} can only run {@cut.direction.name} or {geometry.opposite(@cut.direction).name}"
+}
 
 // `start` and `end` count from the start of the row. The pixels between them aren't rock.
 pub data Mark { meaning: Meaning, start: Pixels, end: Pixels, log_line: Int } where start <= end
@@ -59,6 +75,7 @@ fn Parser.add(edit self, line: Str) {
     ["lost", meters] => @add_mark(:lost(@meters(meters)), none)
     ["lost", meters, "at", place] => @add_mark(:lost(@meters(meters)), place)
     ["skip", place] if place.contains("..") => @add_mark(:skip, place)
+    ["approve", name, direction] => @approve(name, @direction(direction))
     else => fail @mistake("expected {usage(words[0])}")
   }
 }
@@ -70,7 +87,8 @@ table usage(keyword: Str) -> Str {
   "depth"      => "depth METERS, or depth METERS at PLACE"
   "lost"       => "lost METERS, or lost METERS at PLACE"
   "skip"       => "skip FROM..TO"
-  else         => "resolution, tray, row, depth, lost or skip"
+  "approve"    => "approve ROW DIRECTION"
+  else         => "resolution, tray, row, depth, lost, skip or approve"
 }
 
 fn Parser.set_resolution(edit self, word: Str) {
@@ -104,6 +122,12 @@ fn Parser.add_row(edit self, name: Str, cut: Cut) {
 
   @row_by_name[name] = @rows.size
   @rows.push(Row { name, tray, cut, log_line: @log_line })
+}
+
+fn Parser.approve(edit self, name: Str, direction: Direction) {
+  index = @row_by_name.get(name) else fail @mistake("there's no row named {name} above this line")
+  if @rows[index].refusal(direction) is some(message) { fail @mistake(message) }
+  @rows[index].approved = direction
 }
 
 // A mark with no place is at the start of its row.

@@ -46,6 +46,8 @@ test "each mistake is named, with its line" {
   expect refusal("{start}depth 1,5") == `4: expected meters such as 12.345, but found "1,5"`
   expect refusal("{start}lost 1 at 9") == "4: 9 is outside its row, which spans 10..110"
   expect refusal("{start}skip 50..111") == "4: 50..111 is outside its row, which spans 10..110"
+  expect refusal("{start}approve B left") == "4: there's no row named B above this line"
+  expect refusal("{start}approve A up") == "4: row A can only run right or left"
   expect refusal("{start}skip 50") == "4: expected skip FROM..TO"
   expect refusal("{start}row B\u{1b} 0 0 1 1 up") == "4: there's a control character in this line"
 }

@@ -3,9 +3,11 @@ import cli
 import cores
 import io
 import system
+import ./approval
 import ./depths { Depth, Line }
 import ./export
 import ./findings
+import ./geometry { Direction }
 import ./hole { BadInput }
 import ./reversals
 import ./sheet { Sheet }
@@ -14,8 +16,9 @@ import ./strip { Strip }
 // Turns pictures of core trays into a strip by depth. HOLE is a folder with the pictures and
 // log.txt.
 type Command =
-  | check(hole: cli.File)                           // list gaps, overlaps and likely reversals
-  | export(hole: cli.File, Export)                  // save a range of depths as a picture
+  | check(hole: cli.File)  // list gaps, overlaps and likely reversals
+  | approve(hole: cli.File, row: Text, direction: Direction)  // settle which way a row runs
+  | export(hole: cli.File, Export)  // save a range of depths as a picture
   | trace(hole: cli.File, x: Size, y: Size, Trace)  // say where an exported pixel came from
 
 data Export {
@@ -41,6 +44,9 @@ const exit_bad_input = 2
 const exit_not_saved = 3
 
 fn check(folder: Path) -> u8 {
+  // Suspecting a reversal changes nothing.
+  claim never uses files except [files.read]
+
   opened = hole.open(folder)
   strip = opened.strip
   seen = cores.map(reversals.ends_of(strip), ends => {
@@ -52,6 +58,10 @@ fn check(folder: Path) -> u8 {
 
   Console.print(findings.summary(strip))
   for finding in found.sorted_by(finding => finding.top) { Console.print(finding.text(strip)) }
+  if not verdict.suspects.is_empty() {
+    Console.print("To settle a reversal either way: corestrip approve HOLE ROW DIRECTION")
+  }
+
   if verdict.uncompared > 0 {
     Console.print(
       "Not checked for reversal: {verdict.uncompared.with_noun("row", "rows")} with no neighbor to meet."
@@ -59,6 +69,12 @@ fn check(folder: Path) -> u8 {
   }
 
   if found.any(finding => finding.kind.is_problem) { exit_problems } else { 0 }
+}
+
+fn approve(folder: Path, row: Str, direction: Direction) -> u8 {
+  approval.record(folder, row, direction)
+  Console.print("row {row} runs {direction.name}")
+  0
 }
 
 fn export_range(folder: Path, out: Path, from: Depth?, to: Depth?) -> u8 {
@@ -108,6 +124,7 @@ fn trace_pixel(folder: Path, x: Size, y: Size, from: Depth?) -> u8 {
 fn run(command: Command) -> u8 {
   match command {
     :check(folder) => check(folder.path())
+    :approve(folder, row, direction) => approve(folder.path(), row, direction)
     :export(folder, options) =>
       export_range(folder.path(), options.out.path(), options.from, options.to)
     :trace(folder, x, y, options) => trace_pixel(folder.path(), x, y, options.from)

@@ -1,6 +1,6 @@
 // These tests run the real main on a simulated machine.
 import server/scenarios {
-  CommandResult, check_all_or_nothing, read_file_bytes, run_command, write_file,
+  CommandResult, check_all_or_nothing, check_concurrent, read_file_bytes, run_command, write_file,
 }
 import ./netpbm
 
@@ -166,6 +166,7 @@ test "check flags a likely reversal, and leaves it as it is" with scenarios {
   stdout = """
     1.000-1.040 m  1 tray, 2 rows, 8 pixels wide
     1.010-1.040 m  reversal: row B runs left, but meets its neighbors better running right
+    To settle a reversal either way: corestrip approve HOLE ROW DIRECTION
 
     """
   with_hole(reversed_log, () => {
@@ -182,4 +183,48 @@ test "check says how many rows it couldn't compare" with scenarios {
     expect result.exit_code == 0
     expect result.stdout.ends_with("Not checked for reversal: 2 rows with no neighbor to meet.\n")
   })
+}
+
+test "an approved reversal is drawn and traced, and no longer flagged" with scenarios {
+  with_hole(reversed_log, () => {
+    expect run_command("approve h B right") == CommandResult { stdout: "row B runs right\n" }
+    expect saved("h/log.txt") == "{reversed_log}\napprove B right\n".bytes
+    expect run_command("check h").exit_code == 0
+    _ = run_command("export h -o a.ppm")
+    expect pixel(saved("a.ppm"), 0, 10) == [10, 7, 1]
+    expect run_command("trace h 0 10").stdout == "1.010 m  row B, at x 10, y 7 in 1.ppm\n"
+  })
+}
+
+test "approving the logged direction dismisses the flag" with scenarios {
+  with_hole(reversed_log, () => {
+    expect run_command("approve h B left").exit_code == 0
+    expect run_command("check h").exit_code == 0
+    expect run_command("trace h 0 10").stdout == "1.010 m  row B, at x 39, y 0 in 1.ppm\n"
+  })
+}
+
+test "a refused approval leaves the log alone" with scenarios {
+  with_hole(reversed_log, () => {
+    expect run_command("approve h Z left") == refused("there's no row named Z")
+    expect run_command("approve h B up") == refused("row B can only run left or right")
+    expect saved("h/log.txt") == reversed_log.bytes
+  })
+}
+
+test "whatever fails, an approval is whole or not there" with scenarios {
+  with_hole(reversed_log, () => check_all_or_nothing("approve h B right"))
+}
+
+table Concurrent | arguments: Str {
+  reverse_a      | "approve h A left"
+  reverse_b      | "approve h B right"
+  check          | "check h"
+}
+
+test "two commands at once act as if one ran after the other" (
+  first: Concurrent,
+  second: Concurrent,
+) with scenarios {
+  with_hole(reversed_log, () => check_concurrent(first.arguments, second.arguments))
 }

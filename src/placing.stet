@@ -20,6 +20,23 @@ type Step = rock(Cut) | mark(Meaning, log_line: Int)
 
 // Returns what's in a row, from its top to its bottom.
 fn steps(row: Row) -> List<Step> {
+  if row.is_reversed() { reverse_rock(logged_steps(row)) } else { logged_steps(row) }
+}
+
+// Turns a row's rock end for end. Marks inside the rock go with it, while those above and below all
+// of it stay, since they say where the row starts and ends.
+fn reverse_rock(take steps: List<Step>) -> List<Step> {
+  first = steps.find_where(step => step is :rock(_)) else return steps
+  last = steps.find_last_where(step => step is :rock(_)) else return steps
+  List.filled_by(steps.size, i => {
+    match steps[if first <= i <= last { first + last - i } else { i }] {
+      :rock(cut) => :rock(cut.reversed())
+      :mark(meaning, log_line) => :mark(meaning, log_line)
+    }
+  })
+}
+
+fn logged_steps(row: Row) -> List<Step> {
   var steps = List<Step>(), done = 0
   for mark in row.marks.sorted_by(mark => mark.start) {
     if mark.start > done { steps.push(:rock(row.cut.part(done, mark.start))) }

@@ -51,3 +51,20 @@ test "core that can't be placed is refused" {
     message: "this core is too deep",
   }
 }
+
+const marked_row = "row A 0 0 100 9 right\ndepth 2 at 0..10\nlost 0.5 at 30\nlost 0.1 at 100\n"
+
+test "an approved reversal turns the rock, between the marks at the row's ends" {
+  expect pieces("{marked_row}approve A left")
+    == ["2000-2070 left (30, 100)", "2070-2570 lost", "2570-2590 left (10, 30)", "2590-2690 lost"]
+}
+
+test "approving twice doesn't reverse twice, and the last decision stands" {
+  expect pieces("{marked_row}approve A left\napprove A left")
+    == pieces("{marked_row}approve A left")
+  expect pieces("{marked_row}approve A left\napprove A right") == pieces(marked_row)
+}
+
+test "correcting the row's own line after an approval doesn't reverse it again" {
+  expect pieces("row A 0 0 100 9 left\ndepth 0\napprove A left") == ["0-100 left (0, 100)"]
+}

@@ -19,7 +19,7 @@ const unrelated = 24.0
 const min_gain = 2.0  // A reversal has to make its joints this many times better.
 
 // The rock at the top and at the bottom of a row. `row` is an index into the log's rows.
-pub data Ends { row: Int, top: Line, bottom: Line, first: Cut, last: Cut }
+pub data Ends { row: Int, top: Line, bottom: Line, first: Cut, last: Cut, is_approved: Bool }
 
 // Returns the ends of every row that has rock, from the top down.
 pub fn ends_of(strip: Strip) -> List<Ends> {
@@ -35,7 +35,15 @@ pub fn ends_of(strip: Strip) -> List<Ends> {
       ends.last = last
     } else {
       first = cut.part(0, lines)
-      all.push(Ends { row: piece.row, top: piece.top, bottom: piece.bottom, first, last })
+      is_approved = strip.log.rows[piece.row].approved is not none
+      all.push(Ends {
+        row: piece.row,
+        top: piece.top,
+        bottom: piece.bottom,
+        first,
+        last,
+        is_approved,
+      })
     }
   }
 
@@ -65,7 +73,9 @@ pub fn judge(rows: [Seen], resolution: Resolution) -> Verdict {
     if not meets_above[i] and not meets_above[i + 1] { uncompared += 1 }
   }
 
-  for i, is_reversed in best_reversals(joints, List.filled(rows.size, min_gain.ln())) {
+  // The user's decisions stand, and their neighbors are judged against them.
+  penalties = rows.map(row => if row.ends.is_approved { F64.infinity() } else { min_gain.ln() })
+  for i, is_reversed in best_reversals(joints, penalties) {
     if is_reversed { suspects.push(rows[i].ends) }
   }
 
