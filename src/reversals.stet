@@ -8,7 +8,7 @@ import ./faces { Face }
 import ./geometry { Cut, Rect }
 import ./strip { Strip }
 
-const face_millimeters = 4        // how much of each end is compared
+const face_millimeters = 1        // how much of each end is compared: any more blurs thin beds
 const max_joint_millimeters = 20  // Ends that are further apart aren't expected to match.
 
 // These are in levels of color. A mismatch below the first is noise, and all above the second are
