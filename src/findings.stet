@@ -48,7 +48,8 @@ fn of_stretch(strip: Strip, stretch: Stretch) -> Finding? {
 
   shown = stretches.shown(strip.pieces, stretch)
   names = stretch.claimants.map(index => {
-    piece_name(strip, strip.pieces[index]) + (if index == shown { " (shown)" } else { "" })
+    claimant_text(strip, strip.pieces[index], stretch)
+      + (if index == shown { " (shown)" } else { "" })
   })
 
   detail = "{length} claimed by {names.join(" and ")}"
@@ -75,9 +76,13 @@ pub fn of_suspect(strip: Strip, ends: Ends) -> Finding {
   Finding { top: ends.top, bottom: ends.bottom, kind: :reversal, detail }
 }
 
-fn piece_name(strip: Strip, piece: Piece) -> Text {
+// Rock is given with its place in the picture, so that staff can find what the strip hides.
+fn claimant_text(strip: Strip, piece: Piece, stretch: Stretch) -> Text {
   match piece.content {
-    :rock(_) => "row {strip.log.rows[piece.row].name}"
+    :rock(cut) => {
+      (low, high) = cut.part(stretch.top - piece.top, stretch.bottom - piece.top).extent()
+      "row {strip.log.rows[piece.row].name} at {low}..{high}"
+    }
     :lost(_, log_line) => "the loss on line {log_line}"
   }
 }

@@ -23,15 +23,16 @@ test "losses and gaps have their lengths" {
 test "an overlap names every claimant" {
   expect report("{row_a}{row_b}depth 1.09\nrow C 0 18 5 9 left\ndepth 1.095\nlost 0.005\nskip 0..5")
     == [
-      "1.090-1.095 m  overlap: 0.005 m claimed by row A (shown) and row B",
+      "1.090-1.095 m  overlap: 0.005 m claimed by row A at 90..95 (shown) and row B at 0..5",
       "1.095-1.100 m  lost: 0.005 m, recorded on line 9",
-      "1.095-1.100 m  overlap: 0.005 m claimed by row A and row B and the loss on line 9 (shown)",
+      "1.095-1.100 m  overlap: 0.005 m claimed by row A at 95..100 and row B at 5..10"
+        + " and the loss on line 9 (shown)",
     ]
 }
 
 test "an overlap of one pixel is reported" {
   expect report("row A 0 0 101 9 right\ndepth 1\n{row_b}depth 1.01", 10_000)
-    == ["1.010-1.010 m  overlap: under 1 mm claimed by row A (shown) and row B"]
+    == ["1.010-1.010 m  overlap: under 1 mm claimed by row A at 100..101 (shown) and row B at 0..1"]
 }
 
 test "core that runs past the last marker is reported" {

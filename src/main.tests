@@ -49,7 +49,7 @@ test "check lists what it finds, and exits with 1 for an overlap" with scenarios
     5.000-5.130 m  2 trays, 4 rows, 12 pixels wide
     5.018-5.028 m  lost: 0.010 m, recorded on line 5
     5.062-5.070 m  gap: 0.008 m with no core, going by the markers
-    5.080-5.086 m  overlap: 0.006 m claimed by row B (shown) and row C
+    5.080-5.086 m  overlap: 0.006 m claimed by row B at 2..8 (shown) and row C at 0..6
 
     """
   with_hole(sample_log, () => {
@@ -81,7 +81,7 @@ test "export saves the whole strip, and reports its overlaps" with scenarios {
   with_hole(sample_log, () => {
     expect run_command("export h -o all.ppm") == CommandResult {
       stdout: "5.000-5.130 m  saved, 68 by 130 pixels\n",
-      stderr: "5.080-5.086 m  overlap: 0.006 m claimed by row B (shown) and row C\n",
+      stderr: "5.080-5.086 m  overlap: 0.006 m claimed by row B at 2..8 (shown) and row C at 0..6\n",
     }
 
     file = saved("all.ppm")
