@@ -18,6 +18,10 @@ pub fn Rect.has(self, point: Point) -> Bool {
   @left <= point.x < @right and @top <= point.y < @bottom
 }
 
+pub spec fn Rect.covers(self, other: Rect) -> Bool {
+  @left <= other.left and other.right <= @right and @top <= other.top and other.bottom <= @bottom
+}
+
 pub fn Rect.overlaps(self, other: Rect) -> Bool {
   @left < other.right and other.left < @right and @top < other.bottom and other.top < @bottom
 }

@@ -18,8 +18,18 @@ pub data Placed { pieces: List<Piece> = [], markers: List<Marker> = [] }
 
 type Step = rock(Cut) | mark(Meaning, log_line: Int)
 
+// The cut is inside the row, and runs as the row's line says, unless the user approved otherwise.
+spec fn follows(cut: Cut, row: Row) -> Bool {
+  (cut.direction == row.cut.direction or cut.direction == row.approved)
+    and row.cut.rect.covers(cut.rect)
+}
+
 // Returns what's in a row, from its top to its bottom.
 fn steps(row: Row) -> List<Step> {
+  claim every step in result {
+    if step is :rock(cut) { follows(cut, row) }
+  }
+
   if row.is_reversed() { reverse_rock(logged_steps(row)) } else { logged_steps(row) }
 }
 
@@ -49,6 +59,13 @@ fn logged_steps(row: Row) -> List<Step> {
 }
 
 pub fn place(log: CoreLog) -> Placed {
+  claim if succeeds {
+    every piece in result.pieces {
+      0 <= piece.row < log.rows.size
+        and if piece.content is :rock(cut) { follows(cut, log.rows[piece.row]) }
+    }
+  }
+
   var placed = Placed {}, cursor: Exact? = none, last_tray: Int? = none
   for index, row in log.rows {
     for step in steps(row) {
