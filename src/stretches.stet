@@ -75,7 +75,6 @@ fn claimants_between(edges: [Line], pieces: [Piece]) -> List<List<Int>> {
 
   var claimants = List.filled(max(edges.size - 1, 0), List<Int>())
   for index, piece in pieces {
-    invariant claimants.size == max(edges.size - 1, 0)
     invariant every k in 0..claimants.size {
       every i in 0..pieces.size {
         claimants[k].has(i) == (i < index and touches(pieces[i], edges[k], edges[k + 1]))
