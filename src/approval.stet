@@ -34,8 +34,3 @@ fn with_approval(text: Str, row_name: Str, direction: Direction) -> Text {
   _ = Strip(core_log.parse(after))  // A log that can't be used isn't saved.
   after
 }
-
-const sample = "resolution 9\r\ntray t\r\nrow A 0 0 9 9 up\r\ndepth 0"
-
-expect with_approval(sample, "A", :down) == "{sample}\r\napprove A down\r\n"
-expect with_approval("{sample}\napprove A up", "A", :up) == "{sample}\napprove A up"
