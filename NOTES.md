@@ -16,3 +16,22 @@
 4. Whenever two things claim the same depth, I'm told.
 5. No row is reversed unless I approved it.
 6. An export never damages my pictures or my log, and is either whole or not there.
+
+## Other rules that a user would notice
+- Marks at the same place apply in the order that they're written. Blocks may overlap each other.
+- A reversal turns everything from a row's first rock to its last, including the marks in between, so
+  a depth marker inside the row can make a new gap or overlap. Marks at the row's ends stay put.
+- The last `approve` for a row stands. It names a direction, so it can't reverse a row twice.
+- Only `check` looks for reversals. It compares rows that are neighbors by depth and no more than
+  20 mm apart, and says how many rows had no such neighbor.
+- Core that runs past a later marker in its tray is reported as an `overrun`, unless it's already an
+  overlap there. Trays that start with a marker may be listed in any order.
+- Every row needs its own name and every tray its own picture, and two rows can't share pixels.
+- Pictures have to be in or below the hole's folder, and all of them have to be there for `check`,
+  `export` and `trace`. Gray and 16-bit pictures are converted to 8-bit color.
+- The strip is as wide as the widest row, and narrower rows are centered on white. Depths above or
+  below all that's logged are white too.
+- A depth is drawn at its nearest line of pixels. A loss that's shorter than a pixel is refused.
+- Depths are whole millimeters from 0 to 100,000 m. Pictures are at most 1,000,000 pixels on a side,
+  at 1 to 1,000,000 pixels per meter.
+- Only a whole line can be a comment, so a picture's name may have spaces or a `#`.
