@@ -71,13 +71,70 @@ pub fn Header.offset(self, x: Pixels, y: Pixels) -> Int {
 pub fn Header.to_rgb(self, take stored: List<u8>) -> List<u8> {
   if not @is_gray and @max_sample == 255 { return stored }
 
-  levels = List.filled_by(@max_sample + 1, n => u8((255 * n + @max_sample / 2) / @max_sample))
-  samples = List.filled_by(stored.size / @sample_bytes(), i => {
-    sample = if @sample_bytes() == 2 { Int(stored.load_be16(2 * i)) } else { Int(stored[i]) }
-    levels.get(sample) else fail BadPicture.bad_sample
-  })
+  var levels = List.filled(stored.size / @sample_bytes(), u8(0))
+  if @max_sample == 65_535 {
+    scale_full(stored, edit levels)
+  } else if @sample_bytes() == 2 {
+    scale_deep(stored, @max_sample, edit levels)
+  } else {
+    scale_shallow(stored, @max_sample, edit levels)
+  }
 
-  if @is_gray { List.filled_by(3 * samples.size, i => samples[i / 3]) } else { samples }
+  if @is_gray { List.filled_by(3 * levels.size, i => levels[i / 3]) } else { levels }
+}
+
+// For samples that use all 16 bits, which can't be too high.
+simd fn scale_full(stored: [u8], edit levels: [u8]) {
+  require 2 * levels.size <= stored.size
+
+  for i in 0..levels.size { levels[i] = full_level(stored.load_be16(2 * i)) }
+}
+
+simd fn scale_deep(stored: [u8], max_sample: MaxSample, edit levels: [u8]) {
+  require 2 * levels.size <= stored.size
+
+  var largest: u16 = 0
+  for i in 0..levels.size {
+    sample = stored.load_be16(2 * i)
+    largest = max(largest, sample)
+    levels[i] = level(sample, max_sample)
+  }
+
+  if largest > max_sample { fail BadPicture.bad_sample }
+}
+
+simd fn scale_shallow(stored: [u8], max_sample: MaxSample, edit levels: [u8]) {
+  require levels.size == stored.size
+
+  var largest: u8 = 0
+  for i, sample in stored {
+    largest = max(largest, sample)
+    levels[i] = level(sample, max_sample)
+  }
+
+  if largest > max_sample { fail BadPicture.bad_sample }
+}
+
+spec fn nearest_level(sample: Int, max_sample: MaxSample) -> Int {
+  (255 * sample + max_sample / 2) / max_sample
+}
+
+// Divides by 257 without leaving 16 bits. Every sample that saturates is at the top level anyway.
+inline fn full_level(sample: u16) -> u8 {
+  tested claim result == nearest_level(sample, 65_535)
+
+  rounded = sample.saturating_add(128)
+  u8((rounded - (rounded >> 8)) >> 8)
+}
+
+// Vectors can't divide, so this multiplies by a reciprocal with 24 binary places. That gives the
+// level or the one below, and it then tests which. Only a sample that will be refused can wrap.
+inline fn level(sample: u16, max_sample: MaxSample) -> u8 {
+  tested claim if sample <= max_sample { result == nearest_level(sample, max_sample) }
+
+  guess = (u32(sample) *% u32((255 << 24) / max_sample)) >> 24
+  is_low = 255 * u32(sample) + u32(max_sample / 2) >= (guess + 1) * u32(max_sample)
+  u8.wrap(if is_low { guess + 1 } else { guess })
 }
 
 // The start of a PPM file, which the lines of pixels follow.

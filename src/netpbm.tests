@@ -20,3 +20,39 @@ test "gray and deep pixels become 8-bit color" {
   expect header_of("P6 1 1 65535\naabbcc").to_rgb([255, 255, 128, 0, 0, 127]) == [255, 128, 0]
   expect header_of("P5 1 1 15\na").to_rgb([16]) fails :bad_sample
 }
+
+// The plain version divides each sample.
+fn plain_rgb(samples: [Int], max_sample: MaxSample, is_gray: Bool) -> List<u8> {
+  samples.flat_map(sample => {
+    List.filled(if is_gray { 3 } else { 1 }, u8((255 * sample + max_sample / 2) / max_sample))
+  })
+}
+
+fn converted(samples: [Int], max_sample: MaxSample, is_gray: Bool) -> List<u8> {
+  var stored = List<u8>()
+  for sample in samples {
+    if max_sample > 255 { stored.put_be16(u16(sample)) } else { stored.push(u8(sample)) }
+  }
+
+  Header { width: 1, height: 1, is_gray, max_sample, pixels_at: 0 }.to_rgb(stored)
+}
+
+test "every sample of the usual depths is converted as the plain version does" {
+  max_sample = each(1, 100, 254, 255, 256, 1023, 4095, 16_383, 65_534, 65_535)
+  samples = List.filled_by(max_sample + 1, n => n)
+  expect converted(samples, max_sample, false) == plain_rgb(samples, max_sample, false)
+}
+
+test "any samples are converted as the plain version does, or refused for one that's too high" (
+  numbers: List<u16>,
+  max_sample: MaxSample,
+  is_gray: Bool,
+  place: u8,
+) {
+  var samples = numbers.map(number => Int(number) % (max_sample + 1))
+  expect converted(samples, max_sample, is_gray) == plain_rgb(samples, max_sample, is_gray)
+
+  if max_sample == 255 or max_sample == 65_535 { return }
+  samples.insert(Int(place) % (samples.size + 1), max_sample + 1)
+  expect converted(samples, max_sample, is_gray) fails :bad_sample
+}
