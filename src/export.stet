@@ -62,7 +62,7 @@ fn bands_from(first: Line, end: Line, band_lines: Int) -> List<Band> {
 }
 
 fn draw(hole: Hole, sheet: Sheet, band: Band) -> Canvas {
-  sheet.draw(hole.strip, band.top, band.bottom, (tray, rect) => hole.crop(tray, rect))
+  sheet.draw(hole.strip, band.top, band.bottom, (tray, rect) => hole.crop(tray, [rect]))
 }
 
 expect bands_from(5, 21, 8) == [Band { top: 5, bottom: 13 }, Band { top: 13, bottom: 21 }]

@@ -1,8 +1,10 @@
 // A hole's folder, which has its log and its tray pictures.
 import io
+import system { Disk }
 import ./core_log { CoreLog, Mistake, Tray }
 import ./geometry { Rect }
 import ./netpbm { Header }
+import ./spans { Span }
 import ./strip { Strip }
 
 // Every row is known to lie inside its picture. There's a picture for each of the log's trays.
@@ -58,21 +60,35 @@ pub fn Hole.has_file(self, path: Path) -> Bool {
   io.is_same_file(path, @log_path) or @pictures.any(picture => io.is_same_file(path, picture.path))
 }
 
-// Returns the red, green and blue bytes of part of a tray, line by line.
-pub fn Hole.crop(self, tray: Int, rect: Rect) -> List<u8> {
+// Returns the red, green and blue bytes of some parts of a tray: the first line by line, then the
+// next. Asking for both ends of a row at once is faster, since in the file one line's end is close
+// to the next line's start.
+pub fn Hole.crop(self, tray: Int, rects: [Rect]) -> List<u8> {
   picture = @pictures[tray]
   header = picture.header
-  line_bytes = rect.width() * header.pixel_bytes()
-  reading(picture.path, file => {
-    var stored = List.filled(rect.height() * line_bytes, u8(0))
-    for line in 0..rect.height() {
-      size =
-        file.read_at(header.offset(rect.left, rect.top + line), edit stored.chunk(line, line_bytes))
-      if size < line_bytes { fail netpbm.BadPicture.cut_short }
+  var lines = List<Span>(), to = 0
+  for rect in rects {
+    size = rect.width() * header.pixel_bytes()
+    for y in rect.top..rect.bottom {
+      lines.push(Span { at: header.offset(rect.left, y), size, to })
+      to += size
     }
+  }
 
+  lines.sort_by(line => line.at)
+  reading(picture.path, file => {
+    var stored = List.filled(to, u8(0))
+    spans.gather(lines, edit stored, (at, edit into) => read_whole(file, at, edit into))
     header.to_rgb(stored)
   })
+}
+
+// `File.read_at` would get ready to let other tasks run, which adds a tenth to a short read.
+fn read_whole(file: io.File, at: Size, edit into: [u8]) {
+  match Disk.read_at(file.handle, at, edit into) {
+    :ok(size) => if size < into.size { fail netpbm.BadPicture.cut_short }
+    :failed(reason) => fail file.error(reason)
+  }
 }
 
 // Opens a picture, and words any failure to read it.

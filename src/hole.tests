@@ -15,13 +15,21 @@ fn open_with(tray: Str, rect: Str) -> Hole {
 
 test "a crop has just its rectangle's pixels" {
   rect = Rect { left: 1, top: 0, right: 3, bottom: 2 }
-  expect open_with("t.ppm", "0 0 3 2").crop(0, rect) == "bbbccceeefff".bytes
+  expect open_with("t.ppm", "0 0 3 2").crop(0, [rect]) == "bbbccceeefff".bytes
+}
+
+test "rectangles come in the order asked for, even if they overlap" {
+  rects = [
+    Rect { left: 2, top: 0, right: 3, bottom: 2 },
+    Rect { left: 0, top: 0, right: 3, bottom: 1 },
+  ]
+  expect open_with("t.ppm", "0 0 3 2").crop(0, rects) == "cccfffaaabbbccc".bytes
 }
 
 test "a picture that shrinks after it's opened is noticed" {
   hole = open_with("t.ppm", "0 0 3 2")
   io.save("h/t.ppm", "P6 3 2 255\naaabbbcccdddeeeff")
-  expect hole.crop(0, hole.strip.log.rows[0].cut.rect) fails BadInput {
+  expect hole.crop(0, [hole.strip.log.rows[0].cut.rect]) fails BadInput {
     message: "h/t.ppm is cut short",
   }
 }

@@ -50,7 +50,7 @@ fn check(folder: Path) -> u8 {
   opened = hole.open(folder)
   strip = opened.strip
   seen = cores.map(reversals.ends_of(strip), ends => {
-    ends.look(rect => opened.crop(strip.log.rows[ends.row].tray, rect))
+    ends.look(rects => opened.crop(strip.log.rows[ends.row].tray, rects))
   })
 
   verdict = reversals.judge(seen, strip.log.resolution)

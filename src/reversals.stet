@@ -52,10 +52,15 @@ pub fn ends_of(strip: Strip) -> List<Ends> {
 
 pub data Seen { ends: Ends, first: Face, last: Face }
 
-// `crop` returns the pixels of part of the row's tray.
-pub fn Ends.look<E>(self, crop: fn(Rect) -> List<u8> fails E) -> Seen {
-  first = Face.of(crop(@first.rect), @first)
-  Seen { ends: self, first, last: Face.of(crop(@last.rect), @last) }
+// `crop` returns the pixels of some parts of the row's tray, one part after another.
+pub fn Ends.look<E>(self, crop: fn([Rect]) -> List<u8> fails E) -> Seen {
+  pixels = crop([@first.rect, @last.rect])
+  split = 3 * @first.length() * @first.breadth()
+  Seen {
+    ends: self,
+    first: Face.of(pixels[..split], @first),
+    last: Face.of(pixels[split..], @last),
+  }
 }
 
 // `uncompared` counts the rows that meet neither neighbor.

@@ -23,7 +23,8 @@ fn flagged(backward: [Int], after_row_2: Str = "") -> (List<Int>, Int) {
     if row == 2 { text.add("{after_row_2}\n") }
   }
 
-  seen = ends_of(Strip(core_log.parse(text))).map(ends => ends.look(rect => tray(rect, backward)))
+  seen = ends_of(Strip(core_log.parse(text)))
+    .map(ends => ends.look(rects => rects.flat_map(rect => tray(rect, backward))))
   verdict = judge(seen, 1000)
   (verdict.suspects.map(ends => ends.row), verdict.uncompared)
 }
@@ -46,7 +47,7 @@ test "ends aren't compared across missing core" {
 test "featureless rock is never flagged" {
   strip =
     Strip(core_log.parse("resolution 10\ntray t\nrow A 0 0 1 1 up\ndepth 0\nrow B 1 0 1 1 up"))
-  seen = ends_of(strip).map(ends => ends.look(_ => [9, 9, 9]))
+  seen = ends_of(strip).map(ends => ends.look(_ => List.filled(6, u8(9))))
   expect judge(seen, 10) == Verdict { suspects: [], uncompared: 0 }
 }
 
