@@ -5,29 +5,43 @@ import ./depths { Line }
 pub type Color = [u8; 3]
 pub type Width = Int where 1 <= it <= 2_000_000  // room for the widest row and its ruler
 
+// Spare bytes for a file format's own use, so that it needn't copy the pixels: at the start of the
+// canvas, before each line, and at the end.
+pub data Margins { start: Size = 0, line: Size = 0, end: Size = 0 }
+
 pub type Canvas {
   pub readonly top: Line,
   pub readonly bottom: Line,
   pub readonly width: Width,
+  margins: Margins,
   pub bytes: List<u8>,
 } where top < bottom
 
-pub fn Canvas.white(top: Line, bottom: Line, width: Width) -> Canvas {
+pub fn Canvas.white(
+  top: Line,
+  bottom: Line,
+  width: Width,
+  margins: Margins = Margins {},
+) -> Canvas {
   require top < bottom
 
-  Canvas { top, bottom, width, bytes: List.filled((bottom - top) * width * 3, u8(255)) }
+  size = margins.start + (bottom - top) * (margins.line + 3 * width) + margins.end
+  Canvas { top, bottom, width, margins, bytes: List.filled(size, u8(255)) }
 }
 
-pub fn Canvas.stride(self) -> Int { 3 * @width }
+pub fn Canvas.stride(self) -> Int { @margins.line + 3 * @width }
 
 // Returns where a pixel is in `bytes`.
-pub fn Canvas.offset(self, x: Int, line: Int) -> Int { (line - @top) * @stride() + 3 * x }
+pub fn Canvas.offset(self, x: Int, line: Int) -> Int {
+  @margins.start + (line - @top) * @stride() + @margins.line + 3 * x
+}
 
 pub fn Canvas.fill(edit self, left: Int, right: Int, top: Int, bottom: Int, color: Color) {
   require 0 <= left <= right <= @width
 
   for line in max(top, @top)..min(bottom, @bottom) {
-    for x in left..right { @bytes[@offset(x, line)..][..3].copy_from(color) }
+    edit pixels = @bytes[@offset(left, line)..@offset(right, line)]
+    for x in 0..right - left { pixels.chunk(x, 3).copy_from(color) }
   }
 }
 

@@ -3,7 +3,7 @@
 import cores
 import io
 import ./adler { Sums }
-import ./canvas { Canvas }
+import ./canvas { Canvas, Margins }
 import ./depths { Line }
 import ./hole { BadInput, Hole }
 import ./netpbm
@@ -34,7 +34,7 @@ pub fn save(hole: Hole, sheet: Sheet, format: Format, out: Path) {
     var all_sums = Sums {}
     for first in sheet.top..sheet.bottom by band_lines * bands_at_once {
       bands = bands_from(first, sheet.bottom, band_lines)
-      for (bytes, sums) in cores.map(bands, band => encode(draw(hole, sheet, band), format)) {
+      for (bytes, sums) in cores.map(bands, band => encode(hole, sheet, band, format)) {
         add(bytes)
         all_sums = all_sums.join(sums)
       }
@@ -44,11 +44,14 @@ pub fn save(hole: Hole, sheet: Sheet, format: Format, out: Path) {
   })
 }
 
-fn encode(take canvas: Canvas, format: Format) -> (List<u8>, Sums) {
-  match format {
-    :png => png.band(canvas.bytes, canvas.stride())
-    :ppm => (canvas.bytes, Sums {})
-  }
+fn encode(hole: Hole, sheet: Sheet, band: Band, format: Format) -> (List<u8>, Sums) {
+  if format is :ppm { return (draw(hole, sheet, band, Margins {}).bytes, Sums {}) }
+
+  lines = band.bottom - band.top
+  var encoder = png.Band(sheet.width, lines)
+  var canvas = draw(hole, sheet, band, encoder.margins(lines))
+  encoder.encode(lines, edit canvas.bytes)
+  (canvas.bytes, encoder.sums)
 }
 
 data Band { top: Line, bottom: Line }
@@ -61,8 +64,8 @@ fn bands_from(first: Line, end: Line, band_lines: Int) -> List<Band> {
   })
 }
 
-fn draw(hole: Hole, sheet: Sheet, band: Band) -> Canvas {
-  sheet.draw(hole.strip, band.top, band.bottom, (tray, rect) => hole.crop(tray, [rect]))
+fn draw(hole: Hole, sheet: Sheet, band: Band, margins: Margins) -> Canvas {
+  sheet.draw(hole.strip, band.top, band.bottom, (tray, rect) => hole.crop(tray, [rect]), margins)
 }
 
 expect bands_from(5, 21, 8) == [Band { top: 5, bottom: 13 }, Band { top: 13, bottom: 21 }]

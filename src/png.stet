@@ -2,6 +2,7 @@
 // fast as the disk.
 import crc
 import ./adler { Sums }
+import ./canvas { Margins, Width }
 import ./depths { Resolution }
 
 pub const max_height = (1 << 31) - 1
@@ -27,34 +28,78 @@ pub fn start(width: u32, height: u32, resolution: Resolution) -> List<u8> {
   out
 }
 
-// Returns a chunk with some whole lines of pixels, and its share of the final checksum.
-pub fn band(pixels: [u8], stride: Int) -> (List<u8>, Sums) {
-  require stride > 0
+// A chunk of whole lines of pixels. They're encoded where they were drawn, some lines at a time.
+// `sums` is the share of the final checksum of those so far.
+pub type Band {
+  width: Width,
+  height: Size,
+  lines_done: Size = 0,
+  crc: u32 = 0,
+  pub readonly sums: Sums = Sums {},
+}
 
-  var out = List<u8>(), sums = Sums {}
-  out.reserve(pixels.size + pixels.size / stride * (1 + 5 * stride.ceil_div(max_part)) + 12)
-  add_chunk(edit out, "IDAT", (edit body) => {
-    for line in pixels.chunks(stride) {
-      var is_line_start = true
-      for part in line.chunks(max_part) {
-        add_block_header(edit body, u16(part.size + Int(is_line_start)), false)
-        block_start = body.size
-        if is_line_start { body.push(0) }  // The line isn't filtered.
-        body.extend(part)
-        sums = sums.join(adler.sums(body[block_start..]))
-        is_line_start = false
-      }
-    }
-  })
+pub fn Band.new(width: Width, height: Size) -> Band { Band { width, height } }
 
-  (out, sums)
+// Returns the bytes that the band takes in the file.
+pub fn Band.size(self) -> Size { 8 + @body_size() + 4 }
+
+fn Band.body_size(self) -> Size { @height * (line_margin(@width) + 3 * @width) }
+
+// A line has a filter type, and a header for each of its blocks.
+fn line_margin(width: Width) -> Size { 1 + 5 * (3 * width).ceil_div(max_part) }
+
+// Returns the room that the next `lines` lines have to be drawn with.
+pub fn Band.margins(self, lines: Size) -> Margins {
+  Margins {
+    start: if @lines_done == 0 { 8 } else { 0 },
+    line: line_margin(@width),
+    end: if @lines_done + lines == @height { 4 } else { 0 },
+  }
+}
+
+// Fills in those margins, which makes `bytes` the next part of the file.
+pub fn Band.encode(edit self, lines: Size, edit bytes: [u8]) {
+  require 0 < lines <= @height - @lines_done
+
+  margins = @margins(lines)
+  if margins.start > 0 {
+    bytes.store_be32(0, u32(@body_size()))
+    bytes[4..8].copy_from("IDAT")
+    @crc = crc.crc32(0, "IDAT")
+  }
+
+  for index in 0..lines {
+    edit line = bytes[margins.start..].chunk(index, margins.line + 3 * @width)
+    @sums = @sums.join(encode_line(edit line, margins.line))
+    @crc = crc.crc32(@crc, line)
+  }
+
+  @lines_done += lines
+  if margins.end > 0 { bytes.store_be32(bytes.size - 4, @crc) }
+}
+
+// The pixels of every block but the last move up into the margin, to make room for the next header.
+fn encode_line(edit line: [u8], margin: Size) -> Sums {
+  var sums = Sums {}, to = 0
+  for from in margin..line.size by max_part {
+    part = min(max_part, line.size - from)
+    filter_size = Int(from == margin)
+    size = filter_size + part
+    line[to..][..5].copy_from(block_header(u16(size), false))
+    if filter_size > 0 { line[5] = 0 }  // The line isn't filtered.
+    if from + part < line.size { line.copy_items(from, to + 5 + filter_size, part) }
+    sums = sums.join(adler.sums(line[to + 5..][..size]))
+    to += 5 + size
+  }
+
+  sums
 }
 
 // `sums` are those of all the bands, joined in order.
 pub fn end(sums: Sums) -> List<u8> {
   var out = List<u8>()
   add_chunk(edit out, "IDAT", (edit body) => {
-    add_block_header(edit body, 0, true)
+    body.extend(block_header(0, true))
     body.put_be32(sums.checksum())
   })
 
@@ -62,13 +107,11 @@ pub fn end(sums: Sums) -> List<u8> {
   out
 }
 
-fn add_block_header(edit out: List<u8>, size: u16, is_last: Bool) {
-  out.push(if is_last { 1 } else { 0 })
-  out.put_le16(size)
-  out.put_le16(~size)
+fn block_header(size: u16, is_last: Bool) -> [u8; 5] {
+  [low, high] = size.le_bytes()
+  [if is_last { 1 } else { 0 }, low, high, ~low, ~high]
 }
 
-// `add_body` appends to `out` itself, so that a band's pixels are only copied once.
 fn add_chunk(edit out: List<u8>, name: Str, add_body: fn(edit List<u8>)) {
   start = out.size
   out.put_be32(0)

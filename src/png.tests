@@ -1,5 +1,49 @@
 // The expected checksums come from zlib.
 import codec
+import random
+import ./canvas { Canvas }
+
+// The plain version copies the pixels into a chunk, and returns its share of the final checksum.
+fn plain_band(pixels: [u8], stride: Int) -> (List<u8>, Sums) {
+  var out = List<u8>(), sums = Sums {}
+  add_chunk(edit out, "IDAT", (edit body) => {
+    for line in pixels.chunks(stride) {
+      var is_line_start = true
+      for part in line.chunks(max_part) {
+        size = u16(part.size + Int(is_line_start))
+        body.push(0)
+        body.put_le16(size)
+        body.put_le16(~size)
+        block_start = body.size
+        if is_line_start { body.push(0) }  // The line isn't filtered.
+        body.extend(part)
+        sums = sums.join(adler.sums(body[block_start..]))
+        is_line_start = false
+      }
+    }
+  })
+
+  (out, sums)
+}
+
+// Encodes a band as an export does, `step` lines at a time.
+fn band(pixels: [u8], stride: Int, step: Int = 1) -> (List<u8>, Sums) {
+  var encoder = Band(stride / 3, pixels.size / stride), out = List<u8>()
+  for some_lines in pixels.chunks(step * stride) {
+    lines = some_lines.size / stride
+    var canvas = Canvas.white(0, lines, stride / 3, encoder.margins(lines))
+    for line in 0..lines {
+      at = canvas.offset(0, line)
+      canvas.bytes[at..][..stride].copy_from(some_lines.chunk(line, stride))
+    }
+
+    encoder.encode(lines, edit canvas.bytes)
+    out.extend(canvas.bytes)
+  }
+
+  expect out.size == encoder.size()
+  (out, encoder.sums)
+}
 
 test "a picture of two pixels, in two bands" {
   (first, first_sums) = band([1, 2, 3], 3)
@@ -15,4 +59,20 @@ test "a line that's too long for one block is split" {
   (chunk, _) = band(List.filled(65_535, u8(7)), 65_535)
   expect chunk[8..15] == [0, 0xff, 0xff, 0, 0, 0, 7]
   expect chunk[13 + 65_535..chunk.size - 4] == [0, 1, 0, 0xfe, 0xff, 7]
+}
+
+fn expect_plain_result(width: Int, height: Int, step: Int) {
+  var rng = random.new(7)
+  pixels = List.filled_by(3 * width * height, _ => u8(rng.below(256)))
+  expect band(pixels, 3 * width, step) == plain_band(pixels, 3 * width)
+}
+
+type Side = Int where 1 <= it <= 40
+
+test "any band is encoded as the plain version does" (width: Side, height: Side, step: Side) {
+  expect_plain_result(width, height, step)
+}
+
+test "so are lines of one, two, three and four blocks" {
+  expect_plain_result(each(21_844, 21_845, 43_690, 65_534, 65_535), 3, 2)
 }

@@ -1,5 +1,5 @@
 // The picture of a range of depths: the strip, with its ruler on the right.
-import ./canvas { Canvas, Color, Width }
+import ./canvas { Canvas, Color, Margins, Width }
 import ./depths { Line }
 import ./geometry { Rect }
 import ./ruler { Ruler }
@@ -30,10 +30,11 @@ pub fn Sheet.draw<E>(
   top: Line,
   bottom: Line,
   crop: fn(Int, Rect) -> List<u8> fails E,
+  margins: Margins = Margins {},
 ) -> Canvas {
   require @top <= top < bottom <= @bottom
 
-  var canvas = Canvas.white(top, bottom, @width)
+  var canvas = Canvas.white(top, bottom, @width, margins)
   for section in strip.sections(top, bottom) {
     match section.fill {
       :rock(cut, row, left) => {
