@@ -3,14 +3,15 @@
 import cores
 import io
 import ./adler { Sums }
-import ./canvas { Canvas, Margins }
-import ./depths { Line }
+import ./canvas { Margins }
+import ./depths { Line, Resolution }
+import ./drafts
 import ./hole { BadInput, Hole }
 import ./netpbm
 import ./png
 import ./sheet { Sheet }
 
-const band_bytes = 2 << 20
+const parts_per_band = 2
 const bands_at_once = 16
 
 pub type Format = png | ppm
@@ -19,56 +20,123 @@ pub fn format_of(file_name: Str) -> Format? {
   Format.from_name((try file_name.cut_last('.').1).lower_ascii())
 }
 
-pub fn save(hole: Hole, sheet: Sheet, format: Format, out: Path) {
+// Only tests need smaller bands.
+pub fn save(hole: Hole, sheet: Sheet, format: Format, out: Path, band_bytes: Int = 2 << 20) {
   if format is :png and sheet.height() > png.max_height {
     fail BadInput { message: "the range is too long for a PNG, so export it in parts" }
   }
 
-  band_lines = max(band_bytes / (3 * sheet.width), 8)
-  io.save_with(out, add => {
-    match format {
-      :png => add(png.start(u32(sheet.width), u32(sheet.height()), hole.strip.log.resolution))
-      :ppm => add(netpbm.header_text(sheet.width, sheet.height()))
-    }
-
-    var all_sums = Sums {}
-    for first in sheet.top..sheet.bottom by band_lines * bands_at_once {
-      bands = bands_from(first, sheet.bottom, band_lines)
-      for (bytes, sums) in cores.map(bands, band => encode(hole, sheet, band, format)) {
-        add(bytes)
-        all_sums = all_sums.join(sums)
-      }
-    }
-
-    if format is :png { add(png.end(all_sums)) }
-  })
+  layout = Layout(sheet, format, hole.strip.log.resolution, band_bytes)
+  if not drafts.save(out, layout.end_offset(), file => write_in_place(hole, layout, file)) {
+    io.save_with(out, add => write_in_order(hole, layout, add))
+  }
 }
 
-fn encode(hole: Hole, sheet: Sheet, band: Band, format: Format) -> (List<u8>, Sums) {
-  if format is :ppm { return (draw(hole, sheet, band, Margins {}).bytes, Sums {}) }
+// A file has a start, then bands of `band_lines` lines, of which the last may be short, and an end.
+type Layout { sheet: Sheet, format: Format, start: List<u8>, band_lines: Int }
 
-  lines = band.bottom - band.top
-  var encoder = png.Band(sheet.width, lines)
-  var canvas = draw(hole, sheet, band, encoder.margins(lines))
-  encoder.encode(lines, edit canvas.bytes)
-  (canvas.bytes, encoder.sums)
+fn Layout.new(sheet: Sheet, format: Format, resolution: Resolution, band_bytes: Int) -> Layout {
+  start = match format {
+    :png => png.start(u32(sheet.width), u32(sheet.height()), resolution)
+    :ppm => netpbm.header_text(sheet.width, sheet.height()).into_bytes()
+  }
+
+  Layout { sheet, format, start, band_lines: max(band_bytes / (3 * sheet.width), 8) }
+}
+
+fn Layout.band_count(self) -> Int { @sheet.height().ceil_div(@band_lines) }
+
+fn Layout.band(self, index: Int) -> Band {
+  top = @sheet.top + index * @band_lines
+  Band { top, bottom: min(top + @band_lines, @sheet.bottom) }
+}
+
+fn Layout.band_size(self, index: Int) -> Size {
+  lines = @band(index).height()
+  match @format {
+    :png => png.Band(@sheet.width, lines).size()
+    :ppm => 3 * @sheet.width * lines
+  }
+}
+
+fn Layout.band_offset(self, index: Int) -> Size { @start.size + index * @band_size(0) }
+
+fn Layout.end_offset(self) -> Size {
+  last = @band_count() - 1
+  @band_offset(last) + @band_size(last)
+}
+
+fn Layout.end(self, sums: Sums) -> List<u8> {
+  if @format is :png { png.end(sums) } else { [] }
 }
 
 data Band { top: Line, bottom: Line }
 
-// Returns the next bands to draw together.
-fn bands_from(first: Line, end: Line, band_lines: Int) -> List<Band> {
-  List.filled_by(min((end - first).ceil_div(band_lines), bands_at_once), index => {
-    top = first + index * band_lines
-    Band { top, bottom: min(top + band_lines, end) }
-  })
+fn Band.height(self) -> Int { @bottom - @top }
+
+// Each core writes what it draws to its place in the file, while that's still in its cache.
+fn write_in_place(hole: Hole, layout: Layout, file: io.File) {
+  file.write_at(0, layout.start)
+  count = layout.band_count()
+  (sums, _) = cores.fold_stream(
+    0,
+    (edit next) => if next < count { replace(edit next, next + 1) } else { none },
+    :in_order,
+    Sums {},
+    (take index) => {
+      var at = layout.band_offset(index)
+      encode(hole, layout, layout.band(index), bytes => {
+        file.write_at(at, bytes)
+        at += bytes.size
+      })
+    },
+    (edit all, take later) => { all = all.join(later) },
+  )
+
+  file.write_at(layout.end_offset(), layout.end(sums))
 }
 
-fn draw(hole: Hole, sheet: Sheet, band: Band, margins: Margins) -> Canvas {
-  sheet.draw(hole.strip, band.top, band.bottom, (tray, rect) => hole.crop(tray, [rect]), margins)
+// For an output that is a link, which only `io.save_with` can follow.
+fn write_in_order(hole: Hole, layout: Layout, add: fn([u8]) fails io.Error) {
+  add(layout.start)
+  var all_sums = Sums {}
+  for first in 0..layout.band_count() by bands_at_once {
+    bands =
+      List.filled_by(min(layout.band_count() - first, bands_at_once), i => layout.band(first + i))
+    for (bytes, sums) in cores.map(bands, band => encoded(hole, layout, band)) {
+      add(bytes)
+      all_sums = all_sums.join(sums)
+    }
+  }
+
+  add(layout.end(all_sums))
 }
 
-expect bands_from(5, 21, 8) == [Band { top: 5, bottom: 13 }, Band { top: 13, bottom: 21 }]
-expect bands_from(5, 6, 8) == [Band { top: 5, bottom: 6 }]
-expect bands_from(0, 1000, 8).last() == Band { top: 120, bottom: 128 }
+fn encoded(hole: Hole, layout: Layout, band: Band) -> (List<u8>, Sums) {
+  var out = List<u8>()
+  sums = encode(hole, layout, band, bytes => out.extend(bytes))
+  (out, sums)
+}
+
+// Passes a band's bytes to `put`, a part at a time. Returns their share of a PNG's checksum.
+fn encode<E>(hole: Hole, layout: Layout, band: Band, put: fn([u8]) fails E) -> Sums {
+  var encoder = png.Band(layout.sheet.width, band.height())
+  part_lines = max(layout.band_lines.ceil_div(parts_per_band), 8)
+  for top in band.top..band.bottom by part_lines {
+    lines = min(part_lines, band.bottom - top)
+    margins = if layout.format is :png { encoder.margins(lines) } else { Margins {} }
+    var canvas = layout.sheet.draw(
+      hole.strip,
+      top,
+      top + lines,
+      (tray, rect) => hole.crop(tray, [rect]),
+      margins,
+    )
+    if layout.format is :png { encoder.encode(lines, edit canvas.bytes) }
+    put(canvas.bytes)
+  }
+
+  encoder.sums
+}
+
 expect format_of("a.b.PNG") == :png and format_of("png") is none

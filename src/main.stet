@@ -78,7 +78,7 @@ fn approve(folder: Path, row: Str, direction: Direction) -> u8 {
 }
 
 fn export_range(folder: Path, out: Path, from: Depth?, to: Depth?) -> u8 {
-  claim before export.save(_, _, _, saved) { hole.Hole.has_file(path: saved) returned false }
+  claim before export.save(_, _, _, saved, _) { hole.Hole.has_file(path: saved) returned false }
 
   opened = hole.open(folder)
   strip = opened.strip

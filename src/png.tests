@@ -2,29 +2,7 @@
 import codec
 import random
 import ./canvas { Canvas }
-
-// The plain version copies the pixels into a chunk, and returns its share of the final checksum.
-fn plain_band(pixels: [u8], stride: Int) -> (List<u8>, Sums) {
-  var out = List<u8>(), sums = Sums {}
-  add_chunk(edit out, "IDAT", (edit body) => {
-    for line in pixels.chunks(stride) {
-      var is_line_start = true
-      for part in line.chunks(max_part) {
-        size = u16(part.size + Int(is_line_start))
-        body.push(0)
-        body.put_le16(size)
-        body.put_le16(~size)
-        block_start = body.size
-        if is_line_start { body.push(0) }  // The line isn't filtered.
-        body.extend(part)
-        sums = sums.join(adler.sums(body[block_start..]))
-        is_line_start = false
-      }
-    }
-  })
-
-  (out, sums)
-}
+import ./plain_png
 
 // Encodes a band as an export does, `step` lines at a time.
 fn band(pixels: [u8], stride: Int, step: Int = 1) -> (List<u8>, Sums) {
@@ -64,7 +42,7 @@ test "a line that's too long for one block is split" {
 fn expect_plain_result(width: Int, height: Int, step: Int) {
   var rng = random.new(7)
   pixels = List.filled_by(3 * width * height, _ => u8(rng.below(256)))
-  expect band(pixels, 3 * width, step) == plain_band(pixels, 3 * width)
+  expect band(pixels, 3 * width, step) == plain_png.band(pixels, 3 * width)
 }
 
 type Side = Int where 1 <= it <= 40

@@ -1,0 +1,107 @@
+import file_details
+import sim
+import system { FakeDisk }
+import ./plain_png
+
+// Two trays of 8-bit and 16-bit pixels, with every direction, a loss and an overlap: 101 lines.
+fn disk() -> FakeDisk {
+  var disk = FakeDisk.new()
+  disk.files["h/1.ppm"] = concat(["P6 30 30 255\n", List.filled_by(2700, i => u8(i % 251))])
+  disk.files["h/2.ppm"] = concat(["P6 30 30 65000\n", List.filled_by(5400, i => u8(i % 241))])
+  disk.files["h/log.txt"] = copy """
+    resolution 1000
+    tray 1.ppm
+    row A 0 0 30 17 right
+      depth 5
+      lost 0.004 at 20
+    row B 3 20 27 9 left
+    tray 2.ppm
+    row C 0 0 12 30 down
+      depth 5.051
+    row D 20 3 10 20 up
+    """.bytes
+  disk
+}
+
+with Fs, Disk, FileInfo, FileControl = disk()
+
+fn whole_sheet(opened: Hole) -> Sheet {
+  Sheet(opened.strip, opened.strip.top(), opened.strip.bottom())
+}
+
+fn save_in_bands(opened: Hole, format: Format, out: Path, band_lines: Int = 8) {
+  sheet = whole_sheet(opened)
+  save(opened, sheet, format, out, 3 * sheet.width * band_lines)
+}
+
+// The plain version draws the whole picture at once, and copies its bands into the file in turn.
+fn plain_file(opened: Hole, format: Format, band_lines: Int = 8) -> List<u8> {
+  sheet = whole_sheet(opened)
+  stride = 3 * sheet.width
+  pixels = sheet.draw(opened.strip, sheet.top, sheet.bottom, (tray, rect) => opened.crop(tray, [
+    rect,
+  ])).bytes
+  if format is :ppm {
+    return concat([netpbm.header_text(sheet.width, sheet.height()), pixels])
+  }
+
+  var file = png.start(u32(sheet.width), u32(sheet.height()), 1000), all_sums = Sums {}
+  for band in pixels.chunks(band_lines * stride) {
+    (chunk, sums) = plain_png.band(band, stride)
+    file.extend(chunk)
+    all_sums = all_sums.join(sums)
+  }
+
+  file + png.end(all_sums)
+}
+
+test "bands of any size make the plain version's file, also through a link" {
+  opened = hole.open("h")
+  (format, band_lines) = (each(Format.all), each(8, 9, 17, 50, 100, 101, 500))
+  if each(false, true) { file_details.make_symlink("real", "out") }
+  save_in_bands(opened, format, "out", band_lines)
+  expect io.read("out") == plain_file(opened, format, band_lines)
+}
+
+test "a link stays a link" {
+  file_details.make_symlink("real", "out")
+  save_in_bands(hole.open("h"), :ppm, "out")
+  expect io.stat_no_follow("out")?.kind == :link
+}
+
+test "in whatever order the cores run, and whatever fails, the file is the old one or the new" {
+  opened = hole.open("h")
+  expected = plain_file(opened, :png, 20)
+  io.save("out", "old")
+  var is_saved = false
+  simulate(() => {
+    is_saved = {
+      save_in_bands(opened, :png, "out", 20)
+      true
+    } catch _ {
+      false
+    }
+  })
+
+  Disk.restart(Sim.below(9))
+  expect Fs.files["out"] == expected or (not is_saved and Fs.files["out"] == "old".bytes)
+}
+
+test "of two bad pictures the first is named, and no draft is left" {
+  opened = hole.open("h")
+  io.save("h/1.ppm", Fs.files["h/1.ppm"][..2000])
+  io.remove("h/2.ppm")
+  simulate(only: [], () => {
+    expect save_in_bands(opened, :png, "out") fails BadInput { message: "h/1.ppm is cut short" }
+  })
+
+  expect io.list_names(".") == ["h"]
+}
+
+test "a full disk leaves the old file, and no draft" {
+  opened = hole.open("h")
+  io.save("out", "old")
+  Fs.free_bytes = each(0, 5000, 20_000)
+  expect save_in_bands(opened, :ppm, "out") fails io.Error { reason: :full, .. }
+  expect io.read("out") == "old".bytes and io.list_names(".") == ["h", "out"]
+}
