@@ -93,6 +93,27 @@ pub fn Cut.part(self, start: Pixels, end: Pixels) -> Cut {
   Cut { rect, direction: @direction }
 }
 
+// Returns the pixels from `start` up to `end` of every line, counted from the cut's left side.
+pub fn Cut.strand(self, start: Pixels, end: Pixels) -> Cut {
+  require start < end <= @breadth()
+  tested claim result.direction == @direction
+  tested claim result.length() == @length() and result.breadth() == end - start
+  tested claim every along in 0..@length() {
+    every across in 0..end - start {
+      result.source(along, across) == @source(along, start + across)
+    }
+  }
+
+  rect = match @direction {
+    :right => Rect { ..@rect, top: @rect.bottom - end, bottom: @rect.bottom - start }
+    :left => Rect { ..@rect, top: @rect.top + start, bottom: @rect.top + end }
+    :down => Rect { ..@rect, left: @rect.left + start, right: @rect.left + end }
+    :up => Rect { ..@rect, left: @rect.right - end, right: @rect.right - start }
+  }
+
+  Cut { rect, direction: @direction }
+}
+
 pub proof fn no_pixel_is_used_twice(cut: Cut, a: (Pixels, Pixels), b: (Pixels, Pixels)) {
   claim if cut.source(a.0, a.1) == cut.source(b.0, b.1) { a == b }
 }

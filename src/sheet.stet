@@ -1,7 +1,7 @@
 // The picture of a range of depths: the strip, with its ruler on the right.
 import ./canvas { Canvas, Color, Margins, Width }
 import ./depths { Line }
-import ./geometry { Rect }
+import ./geometry { Cut, Pixels, Rect }
 import ./ruler { Ruler }
 import ./strip { Strip }
 import ./turning
@@ -11,6 +11,8 @@ const lost_paper: Color = [219, 234, 254]
 const lost_ink: Color = [37, 99, 235]
 const gap_paper: Color = [243, 244, 246]
 const gap_ink: Color = [156, 163, 175]
+
+const crop_bytes = 64 * 1024
 
 pub data Sheet { top: Line, bottom: Line, width: Width, ruler: Ruler } where top < bottom
 
@@ -38,10 +40,8 @@ pub fn Sheet.draw<E>(
   for section in strip.sections(top, bottom) {
     match section.fill {
       :rock(cut, row, left) => {
-        pixels = crop(strip.log.rows[row].tray, cut.rect)
-        start = canvas.offset(left, section.top)
-        stride = canvas.stride()
-        turning.turn(pixels, cut, edit canvas.bytes[start..], stride)
+        tray = strip.log.rows[row].tray
+        draw_rock(edit canvas, cut, left, section.top, crop_bytes, rect => crop(tray, rect))
       }
       :lost(_) => canvas.hatch(strip.width, section.top, section.bottom, lost_paper, lost_ink)
       :gap => canvas.hatch(strip.width, section.top, section.bottom, gap_paper, gap_ink)
@@ -54,4 +54,30 @@ pub fn Sheet.draw<E>(
 
   @ruler.draw(edit canvas)
   canvas
+}
+
+// Crops a few of the tray's lines at a time, so that they're still in the cache when they're
+// turned. Those come in eights, as turning's vectors do, so the last crop may overlap the one
+// before.
+fn draw_rock<E>(
+  edit canvas: Canvas,
+  cut: Cut,
+  left: Pixels,
+  top: Line,
+  bytes_per_crop: Int,
+  crop: fn(Rect) -> List<u8> fails E,
+) {
+  stride = canvas.stride()
+  height = cut.rect.height()
+  step = max((bytes_per_crop / (3 * cut.rect.width())).round_down(8), 8)
+  for next in 0..height by step {
+    (start, end) = (min(next, max(height - 8, 0)), min(next + step, height))
+    (piece, at) = if cut.direction.is_horizontal {
+      (cut.strand(start, end), canvas.offset(left + start, top))
+    } else {
+      (cut.part(start, end), canvas.offset(left, top + start))
+    }
+
+    turning.turn(crop(piece.rect), piece, edit canvas.bytes[at..], stride)
+  }
 }

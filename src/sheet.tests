@@ -131,6 +131,22 @@ test "any range of any log is drawn and traced as the plain version says" (
   }
 }
 
+type LongSide = Int where 1 <= it <= 40
+
+test "rock is the same however many crops it takes" (
+  width: LongSide,
+  height: LongSide,
+  direction: Direction,
+  bytes_per_crop: u8,
+) {
+  cut = Cut { rect: Rect { left: 5, top: 9, right: 5 + width, bottom: 9 + height }, direction }
+  var canvas = Canvas.white(0, 45, 45), expected = Canvas.white(0, 45, 45)
+  draw_rock(edit canvas, cut, 2, 3, 8 * Int(bytes_per_crop), rect => crop(0, rect))
+  at = expected.offset(2, 3)
+  turning.turn(crop(0, cut.rect), cut, edit expected.bytes[at..], 3 * 45)
+  expect canvas.bytes == expected.bytes
+}
+
 test "the picture is the same however it's divided into bands" (rows: TestRows, band: Side) {
   strip = Strip(core_log.parse(log_text(rows)))
   sheet = Sheet(strip, 3, 103)
