@@ -1,13 +1,8 @@
 // Saves a file that several cores write at once, with the same steps and promises as `io.save`: a
 // hidden draft is written and synced, takes the file's name, and the folder is synced.
-//
-// `io.save_with` takes its bytes in order and on one core. And while other cores are running, it
-// leaves the disk idle until the last byte has been written.
+// `io.save_with` won't do, since it takes its bytes in order and on one core.
 import io
-import system { Disk, OpenFile }
-import tasks
-
-const pause_between_syncs = 1ms
+import system { Disk }
 
 // `fill` may write in any order, about `size` bytes in all. Returns false, and does nothing, if
 // `path` is a link or can't have a draft. `io.save_with` then knows what to do, or what to say.
@@ -37,26 +32,11 @@ fn complete<E>(draft: io.File, size: Size, fill: fn(io.File) fails E | io.Error)
   // Writes are quicker where there's room set aside. If there's none to be had, they'll say so.
   _ = Disk.reserve(draft.handle, 0, size)
 
-  var failure: io.Error? = none
-  tasks.cancel_when_with(
-    edit failure,
-    () => {
-      fill(draft)
-      draft.sync()
-    },
-    (edit failed) => keep_syncing(draft) catch e { failed = e },
-  )
-
-  if failure is some(error) { fail error }
+  fill(draft)
+  draft.sync()
   match Disk.publish(draft.handle, false, false) {
     :done => {}
     :failed(reason) => fail draft.error(reason)
     else => fail draft.error(:other)
   }
-}
-
-// Keeps the disk busy with what has been written so far, so that little is left for the last sync.
-// A sync that has begun is always waited for, since it may be the only one to hear of a lost write.
-fn keep_syncing(draft: io.File) {
-  while tasks.sleep(pause_between_syncs) is :woke { tasks.uncanceled(forever, () => draft.sync()) }
 }

@@ -4,6 +4,7 @@ import cores
 import io
 import ./adler { Sums }
 import ./canvas { Margins }
+import ./crew
 import ./depths { Line, Resolution }
 import ./drafts
 import ./hole { BadInput, Hole }
@@ -77,21 +78,13 @@ fn Band.height(self) -> Int { @bottom - @top }
 // Each core writes what it draws to its place in the file, while that's still in its cache.
 fn write_in_place(hole: Hole, layout: Layout, file: io.File) {
   file.write_at(0, layout.start)
-  count = layout.band_count()
-  (sums, _) = cores.fold_stream(
-    0,
-    (edit next) => if next < count { replace(edit next, next + 1) } else { none },
-    :in_order,
-    Sums {},
-    (take index) => {
-      var at = layout.band_offset(index)
-      encode(hole, layout, layout.band(index), bytes => {
-        file.write_at(at, bytes)
-        at += bytes.size
-      })
-    },
-    (edit all, take later) => { all = all.join(later) },
-  )
+  sums = crew.write_bands(file, layout.band_count(), index => {
+    var at = layout.band_offset(index)
+    encode(hole, layout, layout.band(index), bytes => {
+      file.write_at(at, bytes)
+      at += bytes.size
+    })
+  })
 
   file.write_at(layout.end_offset(), layout.end(sums))
 }
