@@ -47,12 +47,18 @@ fn open_picture(folder: Path, tray: Tray) -> Picture {
   }
 
   header = reading(path, file => {
-    var start = List.filled(netpbm.max_header_bytes, u8(0))
-    size = file.read_at(0, edit start)
-    netpbm.read_header(start[..size], file.size())
+    header_within(file, netpbm.usual_header_bytes) catch netpbm.BadPicture(_) {
+      header_within(file, netpbm.max_header_bytes)
+    }
   })
 
   Picture { path, header }
+}
+
+fn header_within(file: io.File, max_bytes: Size) -> Header {
+  var start = List.filled(max_bytes, u8(0))
+  size = file.read_at(0, edit start)
+  netpbm.read_header(start[..size], file.size())
 }
 
 // Reports whether saving to `path` would replace the log or a picture.

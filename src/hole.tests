@@ -26,6 +26,12 @@ test "rectangles come in the order asked for, even if they overlap" {
   expect open_with("t.ppm", "0 0 3 2").crop(0, rects) == "cccfffaaabbbccc".bytes
 }
 
+test "a long header is read, wherever the first try cuts it" {
+  comment = "x".repeat(each(495..515))
+  io.save("h/t.ppm", "P5 #{comment}\n1 1 2550\n\t\t")
+  expect open_with("t.ppm", "0 0 1 1").pictures[0].header.max_sample == 2550
+}
+
 test "a picture that shrinks after it's opened is noticed" {
   hole = open_with("t.ppm", "0 0 3 2")
   io.save("h/t.ppm", "P6 3 2 255\naaabbbcccdddeeeff")

@@ -2,6 +2,7 @@
 import ./geometry { Pixels, Rect }
 
 // How much of a file's start to pass to `read_header`. Only its comments can make a header long.
+pub const usual_header_bytes = 512
 pub const max_header_bytes = 64 * 1024
 
 pub type MaxSample = Int where 1 <= it <= 65_535
