@@ -12,7 +12,7 @@ import ./netpbm
 import ./png
 import ./sheet { Sheet }
 
-const parts_per_band = 2
+const min_part_lines = 256
 const bands_at_once = 16
 
 pub type Format = png | ppm
@@ -43,6 +43,12 @@ fn Layout.new(sheet: Sheet, format: Format, resolution: Resolution, band_bytes: 
   }
 
   Layout { sheet, format, start, band_lines: max(band_bytes / (3 * sheet.width), 8) }
+}
+
+// Half a band stays in a core's cache. But each part takes a read for every pixel across a row that
+// lies on its side, so the short bands of a wide strip are drawn whole.
+fn Layout.part_lines(self) -> Int {
+  if @band_lines < 2 * min_part_lines { @band_lines } else { @band_lines.ceil_div(2) }
 }
 
 fn Layout.band_count(self) -> Int { @sheet.height().ceil_div(@band_lines) }
@@ -114,7 +120,7 @@ fn encoded(hole: Hole, layout: Layout, band: Band) -> (List<u8>, Sums) {
 // Passes a band's bytes to `put`, a part at a time. Returns their share of a PNG's checksum.
 fn encode<E>(hole: Hole, layout: Layout, band: Band, put: fn([u8]) fails E) -> Sums {
   var encoder = png.Band(layout.sheet.width, band.height())
-  part_lines = max(layout.band_lines.ceil_div(parts_per_band), 8)
+  part_lines = layout.part_lines()
   for top in band.top..band.bottom by part_lines {
     lines = min(part_lines, band.bottom - top)
     margins = if layout.format is :png { encoder.margins(lines) } else { Margins {} }

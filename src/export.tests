@@ -25,18 +25,19 @@ fn disk() -> FakeDisk {
 
 with Fs, Disk, FileInfo, FileControl = disk()
 
-fn whole_sheet(opened: Hole) -> Sheet {
-  Sheet(opened.strip, opened.strip.top(), opened.strip.bottom())
+// `blank` is how many lines to add above the core, and below it.
+fn whole_sheet(opened: Hole, blank: Int) -> Sheet {
+  Sheet(opened.strip, opened.strip.top() - blank, opened.strip.bottom() + blank)
 }
 
-fn save_in_bands(opened: Hole, format: Format, out: Path, band_lines: Int = 8) {
-  sheet = whole_sheet(opened)
+fn save_in_bands(opened: Hole, format: Format, out: Path, band_lines: Int = 8, blank: Int = 0) {
+  sheet = whole_sheet(opened, blank)
   save(opened, sheet, format, out, 3 * sheet.width * band_lines)
 }
 
 // The plain version draws the whole picture at once, and copies its bands into the file in turn.
-fn plain_file(opened: Hole, format: Format, band_lines: Int = 8) -> List<u8> {
-  sheet = whole_sheet(opened)
+fn plain_file(opened: Hole, format: Format, band_lines: Int = 8, blank: Int = 0) -> List<u8> {
+  sheet = whole_sheet(opened, blank)
   stride = 3 * sheet.width
   pixels = sheet.draw(opened.strip, sheet.top, sheet.bottom, (tray, rect) => opened.crop(tray, [
     rect,
@@ -61,6 +62,13 @@ test "bands of any size make the plain version's file, also through a link" {
   if each(false, true) { file_details.make_symlink("real", "out") }
   save_in_bands(opened, format, "out", band_lines)
   expect io.read("out") == plain_file(opened, format, band_lines)
+}
+
+test "so do bands that are drawn in two parts" {
+  opened = hole.open("h")
+  (format, band_lines) = (each(Format.all), each(512, 555, 601, 700))
+  save_in_bands(opened, format, "out", band_lines, blank: 250)
+  expect io.read("out") == plain_file(opened, format, band_lines, blank: 250)
 }
 
 test "a link stays a link" {
