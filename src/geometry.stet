@@ -96,9 +96,9 @@ pub fn Cut.part(self, start: Pixels, end: Pixels) -> Cut {
 // Returns the pixels from `start` up to `end` of every line, counted from the cut's left side.
 pub fn Cut.strand(self, start: Pixels, end: Pixels) -> Cut {
   require start < end <= @breadth()
-  tested claim result.direction == @direction
-  tested claim result.length() == @length() and result.breadth() == end - start
-  tested claim every along in 0..@length() {
+  claim result.direction == @direction
+  claim result.length() == @length() and result.breadth() == end - start
+  claim every along in 0..@length() {
     every across in 0..end - start {
       result.source(along, across) == @source(along, start + across)
     }

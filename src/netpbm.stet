@@ -122,7 +122,7 @@ spec fn nearest_level(sample: Int, max_sample: MaxSample) -> Int {
 
 // Divides by 257 without leaving 16 bits. Every sample that saturates is at the top level anyway.
 inline fn full_level(sample: u16) -> u8 {
-  tested claim result == nearest_level(sample, 65_535)
+  claim result == nearest_level(sample, 65_535)
 
   rounded = sample.saturating_add(128)
   u8((rounded - (rounded >> 8)) >> 8)
@@ -131,11 +131,33 @@ inline fn full_level(sample: u16) -> u8 {
 // Vectors can't divide, so this multiplies by a reciprocal with 24 binary places. That gives the
 // level or the one below, and it then tests which. Only a sample that will be refused can wrap.
 inline fn level(sample: u16, max_sample: MaxSample) -> u8 {
-  tested claim if sample <= max_sample { result == nearest_level(sample, max_sample) }
+  claim if sample <= max_sample { result == nearest_level(sample, max_sample) }
 
   guess = (u32(sample) *% u32((255 << 24) / max_sample)) >> 24
+  proof {
+    if sample <= max_sample { guess_is_close(sample, max_sample) }
+  }
+
   is_low = 255 * u32(sample) + u32(max_sample / 2) >= (guess + 1) * u32(max_sample)
   u8.wrap(if is_low { guess + 1 } else { guess })
+}
+
+proof fn guess_is_close(sample: u16, max_sample: MaxSample) {
+  require sample <= max_sample
+  claim Int(sample) * ((255 << 24) / max_sample) <= 255 << 24
+  claim {
+    guess = Int(sample) * ((255 << 24) / max_sample) / (1 << 24)
+    guess * max_sample <= 255 * Int(sample) + max_sample / 2 < (guess + 2) * max_sample
+  }
+
+  reciprocal = (255 << 24) / max_sample
+  product = Int(sample) * reciprocal
+  guess = product / (1 << 24)
+  prove (255 << 24) - max_sample < reciprocal * max_sample <= 255 << 24
+  prove product * max_sample <= Int(sample) * (255 << 24)
+  prove product * max_sample >= Int(sample) * (255 << 24) - 65_535 * max_sample
+  prove guess * max_sample * (1 << 24) <= product * max_sample
+  prove (guess + 1) * max_sample * (1 << 24) > product * max_sample
 }
 
 // The start of a PPM file, which the lines of pixels follow.

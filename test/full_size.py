@@ -1,7 +1,7 @@
 #!/usr/bin/env python3
 """Exports full-size rows in every direction, and compares each rock pixel with its tray's.
 
-This is the only test of the vector instructions themselves, and of exports that span many bands.
+This is the only test of the vector instructions that turn pixels, and of full-size bands.
 It reads the PNG with Python's zlib, which verifies both checksums.
 """
 import os
