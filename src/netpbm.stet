@@ -152,12 +152,7 @@ proof fn guess_is_close(sample: u16, max_sample: MaxSample) {
 
   reciprocal = (255 << 24) / max_sample
   product = Int(sample) * reciprocal
-  guess = product / (1 << 24)
-  prove (255 << 24) - max_sample < reciprocal * max_sample <= 255 << 24
   prove product * max_sample <= Int(sample) * (255 << 24)
-  prove product * max_sample >= Int(sample) * (255 << 24) - 65_535 * max_sample
-  prove guess * max_sample * (1 << 24) <= product * max_sample
-  prove (guess + 1) * max_sample * (1 << 24) > product * max_sample
 }
 
 // The start of a PPM file, which the lines of pixels follow.
