@@ -29,8 +29,11 @@ fn is_among_devices(path: Str) -> Bool {
 fn complete<E>(draft: io.File, size: Size, fill: fn(io.File) fails E | io.Error) {
   claim before Disk.publish(_, _, _) { io.File.sync returned _ }
 
-  // Writes are quicker where there's room set aside. If there's none to be had, they'll say so.
-  _ = Disk.reserve(draft.handle, 0, size)
+  // Writes are quicker where there's room set aside. If there's too little, they'll say so, while
+  // a reserve that failed could hold all of the disk until then.
+  if Disk.free_space(draft.handle) is :ok(free) and size < free {
+    _ = Disk.reserve(draft.handle, 0, size)
+  }
 
   fill(draft)
   draft.sync()
