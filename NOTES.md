@@ -26,7 +26,8 @@
   20 mm apart, and says how many rows had no such neighbor.
 - Core that runs past a later marker in its tray is reported as an `overrun`, unless it's already an
   overlap there. Trays that start with a marker may be listed in any order.
-- Every row needs its own name and every tray its own picture, and two rows can't share pixels.
+- Every row needs its own name and every tray its own picture, and two rows can't share pixels. Two
+  names for one file, as by a link, count as one picture.
 - Pictures have to be in or below the hole's folder, and all of them have to be there for `check`,
   `export` and `trace`. Gray and 16-bit pictures are converted to 8-bit color.
 - The strip is as wide as the widest row, and narrower rows are centered on white. Depths above or

@@ -10,7 +10,8 @@ import ./strip { Strip }
 // Every row is known to lie inside its picture. There's a picture for each of the log's trays.
 pub type Hole { pub readonly strip: Strip, log_path: Path, pictures: List<Picture> }
 
-type Picture { path: Path, header: Header }
+// `identity` is the file's device and inode, which are the same for all of its names.
+type Picture { path: Path, header: Header, identity: (Int, Int) }
 
 // Input that can't be used, with the message for the user.
 pub data BadInput { message: Text }
@@ -29,6 +30,7 @@ pub fn open(folder: Path) -> Hole {
 
 fn open_logged(folder: Path, take log: CoreLog) -> Hole {
   pictures = log.trays.map(tray => open_picture(folder, tray))
+  refuse_shared_pictures(log.trays, pictures)
   for row in log.rows {
     header = pictures[row.tray].header
     if not header.holds(row.cut.rect) {
@@ -46,13 +48,38 @@ fn open_picture(folder: Path, tray: Tray) -> Picture {
     message: "a picture has to be in the hole's folder",
   }
 
-  header = reading(path, file => {
-    header_within(file, netpbm.usual_header_bytes) catch netpbm.BadPicture(_) {
-      header_within(file, netpbm.max_header_bytes)
-    }
-  })
+  (header, stat) = reading(path, file => (header_of(file), file.stat()))
+  Picture { path, header, identity: (stat.device, stat.inode) }
+}
 
-  Picture { path, header }
+// A link, or a disk that ignores case, gives a picture a second name. Its rock could then be in the
+// strip twice.
+fn refuse_shared_pictures(trays: [Tray], pictures: [Picture]) {
+  claim succeeds == every j in 0..pictures.size {
+    every i in 0..j { pictures[i].identity != pictures[j].identity }
+  }
+
+  var first_user = Map<(Int, Int), Int>()
+  for index, picture in pictures {
+    invariant every identity, i in first_user {
+      0 <= i < index and pictures[i].identity == identity
+    }
+
+    if first_user.get(picture.identity) is some(earlier) {
+      prove pictures[earlier].identity == pictures[index].identity
+      (tray, other) = (trays[index], trays[earlier])
+      message = "{tray.picture} is the same file as {other.picture} on line {other.log_line}"
+      fail Mistake { log_line: tray.log_line, message }
+    }
+
+    first_user[picture.identity] = index
+  }
+}
+
+fn header_of(file: io.File) -> Header {
+  header_within(file, netpbm.usual_header_bytes) catch netpbm.BadPicture(_) {
+    header_within(file, netpbm.max_header_bytes)
+  }
 }
 
 fn header_within(file: io.File, max_bytes: Size) -> Header {

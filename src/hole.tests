@@ -1,3 +1,4 @@
+import file_details
 import system { FakeDisk }
 
 fn disk() -> FakeDisk {
@@ -54,4 +55,16 @@ test "pictures that can't be used are named" {
   }
 
   expect open_with("u.ppm", "0 0 1 1") fails BadInput { message: "h/u.ppm: no such file or folder" }
+}
+
+test "two trays can't share a picture by giving it two names" {
+  if each(false, true) {
+    file_details.make_symlink("t.ppm", "h/u.ppm")
+  } else {
+    file_details.make_hard_link("h/t.ppm", "h/u.ppm")
+  }
+
+  expect open_with("t.ppm\ntray u.ppm", "0 0 3 2") fails BadInput {
+    message: "h/log.txt:3: u.ppm is the same file as t.ppm on line 2",
+  }
 }
