@@ -2,7 +2,10 @@
 //
 // Pixels are three bytes, which no vector instruction moves as a unit. So eight of them at a time
 // are spread into 32-bit lanes, transposed or reversed there, and packed back into 24 bytes.
+part proofs/turning
+
 import ./geometry { Cut, Pixels }
+import ./grid { byte_at, is_same_outside }
 
 // The bytes from one line of pixels to the next.
 pub type Stride = Int where 0 <= it < 1 << 24
@@ -14,28 +17,89 @@ type Lanes = [u32; 8]
 pub fn turn(crop: [u8], cut: Cut, edit out: [u8], stride: Stride) {
   require crop.size == 3 * cut.length() * cut.breadth(), 3 * cut.breadth() <= stride
   require (cut.length() - 1) * stride + 3 * cut.breadth() <= out.size
+  claim is_turned(out, old out, stride, crop, cut)
 
   length = cut.length()
   breadth = cut.breadth()
   if length < 8 or breadth < 8 { return turn_by_pixel(crop, cut, edit out, stride) }
 
   match cut.direction {
-    :right => transpose(crop, length, breadth, true, edit out, stride)
-    :left => transpose(crop, length, breadth, false, edit out, stride)
-    :down => for line in 0..length {
-      out[line * stride..][..3 * breadth].copy_from(crop.chunk(line, 3 * breadth))
+    :right | :left => transpose(crop, cut, edit out, stride)
+    :down => copy_lines(crop, cut, edit out, stride)
+    :up => reverse_lines(crop, cut, edit out, stride)
+  }
+}
+
+// Returns a byte of a turned line. It's that color of the pixel that `Cut.source` names.
+pub spec fn turned_byte(crop: [u8], cut: Cut, line: Int, column: Int) -> u8 {
+  opaque
+  if not (0 <= line < cut.length() and 0 <= column < 3 * cut.breadth()) { return 0 }
+  point = cut.source(line, column / 3)
+  byte_at(
+    crop,
+    3 * cut.rect.width(),
+    point.y - cut.rect.top,
+    3 * (point.x - cut.rect.left) + column % 3,
+  )
+}
+
+// `after` has the turned lines, and is otherwise the same as `before`.
+pub spec fn is_turned(after: [u8], before: [u8], stride: Int, crop: [u8], cut: Cut) -> Bool {
+  after.size == before.size and every line: Size {
+    every column in 0..stride {
+      byte_at(after, stride, line, column)
+        == if line < cut.length() and column < 3 * cut.breadth() {
+          turned_byte(crop, cut, line, column)
+        } else {
+          byte_at(before, stride, line, column)
+        }
     }
-    :up => reverse_lines(crop, length, breadth, edit out, stride)
+  }
+}
+
+fn copy_lines(crop: [u8], cut: Cut, edit out: [u8], stride: Stride) {
+  proved require fits(crop, cut, out, stride), cut.direction is :down
+  claim is_turned(out, old out, stride, crop, cut)
+
+  size = 3 * cut.breadth()
+  for line in 0..cut.length() {
+    invariant has_lines(out, old out, stride, crop, cut, line)
+
+    spec before = out
+    out[line * stride..][..size].copy_from(crop.chunk(line, size))
+    proof grid.lines_are_apart(out, before, stride, line, 0, size)
+    prove every column in 0..size {
+      byte_at(out, stride, line, column) == turned_byte(crop, cut, line, column)
+    }
   }
 }
 
 // For a sliver that is too small to fill a vector.
 fn turn_by_pixel(crop: [u8], cut: Cut, edit out: [u8], stride: Stride) {
+  proved require fits(crop, cut, out, stride)
+  claim is_turned(out, old out, stride, crop, cut)
+
   for along in 0..cut.length() {
+    invariant has_lines(out, old out, stride, crop, cut, along)
+
+    spec before = out
     for across in 0..cut.breadth() {
+      invariant is_same_outside(out, before, along * stride, along * stride + 3 * across)
+      invariant every column in 0..3 * across {
+        out[along * stride + column] == turned_byte(crop, cut, along, column)
+      }
+
       source = cut.source(along, across)
       pixel = (source.y - cut.rect.top) * cut.rect.width() + source.x - cut.rect.left
       out[along * stride..].chunk(across, 3).copy_from(crop.chunk(pixel, 3))
+      prove every column in 3 * across..3 * across + 3 {
+        out[along * stride + column] == turned_byte(crop, cut, along, column)
+      }
+    }
+
+    proof grid.lines_are_apart(out, before, stride, along, 0, 3 * cut.breadth())
+    prove every column in 0..3 * cut.breadth() {
+      byte_at(out, stride, along, column) == turned_byte(crop, cut, along, column)
     }
   }
 }
@@ -43,16 +107,12 @@ fn turn_by_pixel(crop: [u8], cut: Cut, edit out: [u8], stride: Stride) {
 // Makes a quarter turn, in tiles of 8 by 8. The mirroring that makes a transpose into a turn is
 // free, since it only changes the order in which a tile's lines are loaded or stored. Where a side
 // isn't a multiple of 8, its last tile overlaps the one before.
-simd fn transpose(
-  crop: [u8],
-  length: Pixels,
-  breadth: Pixels,
-  is_clockwise: Bool,
-  edit out: [u8],
-  stride: Stride,
-) {
-  require length >= 8, breadth >= 8
+simd fn transpose(crop: [u8], cut: Cut, edit out: [u8], stride: Stride) {
+  require cut.length() >= 8, cut.breadth() >= 8
+  proved require fits(crop, cut, out, stride), cut.direction.is_horizontal
+  claim is_turned(out, old out, stride, crop, cut)
 
+  (length, breadth, is_clockwise) = (cut.length(), cut.breadth(), cut.direction is :right)
   (crop_start, crop_step) = if is_clockwise {
     (3 * length * (breadth - 1), -3 * length)
   } else {
@@ -62,12 +122,20 @@ simd fn transpose(
   (out_start, out_step) = if is_clockwise { (0, stride) } else { ((length - 1) * stride, -stride) }
 
   for next_column in 0..length by 8 {
+    invariant has_tiles(out, old out, stride, crop, cut, next_column, 0)
+
     column = min(next_column, length - 8)
     for next_across in 0..breadth by 8 {
+      invariant has_tiles(out, old out, stride, crop, cut, next_column, next_across)
+
       across = min(next_across, breadth - 8)
       from = crop_start + across * crop_step + 3 * column
       to = out_start + column * out_step + 3 * across
+      spec before = out
       transpose_tile(crop, from, crop_step, edit out, to, out_step)
+      proof tile_is_turned(
+        out, before, stride, crop, cut, column, across, to, out_step, from, crop_step,
+      )
     }
   }
 }
@@ -83,6 +151,8 @@ inline fn transpose_tile(
   // The first and last lines bound the rest, so these tests stand in for one on each line.
   require 0 <= from <= crop.size - 24, 0 <= from + 7 * crop_step <= crop.size - 24
   require 0 <= to <= out.size - 24, 0 <= to + 7 * out_step <= out.size - 24
+  proved require out_step.abs() >= 24
+  claim has_tile(out, old out, to, out_step, crop, from, crop_step)
 
   var tile = [[u32(0); 8]; 8], transposed = [[u32(0); 8]; 8]
   for line in 0..8 { tile[line] = load_pixels(crop, from + line * crop_step) }
@@ -96,19 +166,43 @@ inline fn transpose_tile(
 }
 
 // Makes a half turn.
-simd fn reverse_lines(crop: [u8], length: Pixels, breadth: Pixels, edit out: [u8], stride: Stride) {
-  require breadth >= 8
+simd fn reverse_lines(crop: [u8], cut: Cut, edit out: [u8], stride: Stride) {
+  require cut.breadth() >= 8
+  proved require fits(crop, cut, out, stride), cut.direction is :up
+  claim is_turned(out, old out, stride, crop, cut)
 
+  (length, breadth) = (cut.length(), cut.breadth())
   for line in 0..length {
+    invariant has_lines(out, old out, stride, crop, cut, line)
+
+    spec before = out
     from = crop.chunk(length - 1 - line, 3 * breadth)
-    edit to = out[line * stride..][..3 * breadth]
-    for next_across in 0..breadth by 8 {
-      across = min(next_across, breadth - 8)
-      pixels = load_pixels(from, 3 * (breadth - 8 - across))
-      var reversed = [u32(0); 8]
-      for k in 0..8 { reversed[k] = pixels[7 - k] }
-      store_pixels(edit to, 3 * across, reversed)
+    reverse_line(from, breadth, edit out[line * stride..][..3 * breadth])
+    proof grid.lines_are_apart(out, before, stride, line, 0, 3 * breadth)
+    prove every column in 0..3 * breadth {
+      byte_at(out, stride, line, column) == turned_byte(crop, cut, line, column)
     }
+  }
+}
+
+inline fn reverse_line(from: [u8], breadth: Pixels, edit to: [u8]) {
+  require breadth >= 8, from.size == 3 * breadth, to.size == 3 * breadth
+  claim every i in 0..to.size { to[i] == from[3 * (breadth - 1 - i / 3) + i % 3] }
+
+  for next_across in 0..breadth by 8 {
+    invariant every i in 0..3 * min(next_across, breadth) {
+      to[i] == from[3 * (breadth - 1 - i / 3) + i % 3]
+    }
+
+    across = min(next_across, breadth - 8)
+    pixels = load_pixels(from, 3 * (breadth - 8 - across))
+    var reversed = [u32(0); 8]
+    for k in 0..8 { reversed[k] = pixels[7 - k] }
+    prove every i in 0..24 {
+      lane_byte(reversed, i) == lane_byte(pixels, 3 * (7 - i / 3) + i % 3)
+    }
+
+    store_pixels(edit to, 3 * across, reversed)
   }
 }
 
@@ -116,6 +210,7 @@ simd fn reverse_lines(crop: [u8], length: Pixels, breadth: Pixels, edit out: [u8
 // nothing past the 24 bytes is read, and each half of the vector is shuffled only within itself.
 inline fn load_pixels(bytes: [u8], at: Int) -> Lanes {
   require 0 <= at <= bytes.size - 24
+  claim every i in 0..24 { lane_byte(result, i) == bytes[at + i] }
 
   var halves = [u8(0); 32], spread = [u8(0); 32], lanes = [u32(0); 8]
   for k in 0..16 { halves[k] = bytes[at + k] }
@@ -127,6 +222,8 @@ inline fn load_pixels(bytes: [u8], at: Int) -> Lanes {
 
 inline fn store_pixels(edit bytes: [u8], at: Int, lanes: Lanes) {
   require 0 <= at <= bytes.size - 24
+  claim every i in 0..24 { bytes[at + i] == lane_byte(lanes, i) }
+  claim is_same_outside(bytes, old bytes, at, at + 24)
 
   var spread = [u8(0); 32], packed = [u8(0); 32]
   for k in 0..32 { spread[k] = u8.wrap(lanes[k / 4] >> (8 * (k % 4))) }
