@@ -2,7 +2,29 @@
 import ./depths { Depth, Resolution }
 import ./geometry { Cut, Direction, Pixels, Rect }
 
-pub data CoreLog { resolution: Resolution, trays: List<Tray>, rows: List<Row> }
+pub type CoreLog {
+  pub readonly resolution: Resolution,
+  pub readonly trays: List<Tray>,
+  pub readonly rows: List<Row>,
+}
+  claim are_apart(@rows, @trays.size), every row in @rows { has_marks_in_order(row) }
+
+// Each row is in one of the trays, and no two rows of a tray share a pixel.
+pub spec fn are_apart(rows: [Row], tray_count: Int) -> Bool {
+  every j in 0..rows.size {
+    0 <= rows[j].tray < tray_count and every i in 0..j {
+      rows[i].tray < rows[j].tray
+        or (rows[i].tray == rows[j].tray and not rows[i].cut.rect.overlaps(rows[j].cut.rect))
+    }
+  }
+}
+
+// The marks are in the order that they were written.
+pub spec fn has_marks_in_order(row: Row) -> Bool {
+  every j in 0..row.marks.size {
+    every i in 0..j { row.marks[i].log_line < row.marks[j].log_line }
+  }
+}
 
 pub data Tray { picture: Text, log_line: Int }
 
@@ -15,7 +37,7 @@ pub data Row {
   marks: List<Mark> = [],
   approved: Direction? = none,
   log_line: Int,
-}
+} where approved is not some(direction) or direction.is_horizontal == cut.direction.is_horizontal
 
 pub fn Row.is_reversed(self) -> Bool { @approved == geometry.opposite(@cut.direction) }
 
@@ -40,10 +62,47 @@ type Parser {
   rows: List<Row> = [],
   row_by_name: Map<Text, Int> = Map(),
 }
+  claim are_apart(@rows, @trays.size), every row in @rows { has_marks_in_order(row) }
+  claim every name, index in @row_by_name { 0 <= index < @rows.size and @rows[index].name == name }
+  claim every index, row in @rows { @row_by_name.get(row.name) == index }
+
+spec fn Parser.approval(self, name: Str) -> Direction? {
+  index = @row_by_name.get(name) else return none
+  @rows[index].approved
+}
+
+spec fn are_marked_above(rows: [Row], log_line: Int) -> Bool {
+  every row in rows {
+    every mark in row.marks { mark.log_line < log_line }
+  }
+}
+
+// Returns the direction if the line reads `approve NAME DIRECTION`.
+spec fn approval_on(line: Str, name: Str) -> Direction? {
+  words = line.word_list()
+  if words.size != 3 or words[0] != "approve".bytes or words[1] != name.bytes { return none }
+  Direction.all.first_where(direction => direction.name.bytes == words[2])
+}
+
+spec fn last_approval(lines: [Str], name: Str) -> Direction? {
+  last = lines.last() else return none
+  approval_on(last.trim(), name) else last_approval(lines[..lines.size - 1], name)
+}
 
 pub fn parse(text: Str) -> CoreLog {
+  // A row has the last approval that the log gives it, and no other.
+  claim if succeeds {
+    every row in result.rows {
+      row.approved == last_approval(text.trim_prefix("\u{feff}").lines(), row.name)
+    }
+  }
+
   var parser = Parser {}
-  for line in text.trim_prefix("\u{feff}").lines() {
+  lines = text.trim_prefix("\u{feff}").lines()
+  for at, line in lines {
+    invariant are_marked_above(parser.rows, parser.log_line + 1)
+    invariant every name: Text { parser.approval(name) == last_approval(lines[..at], name) }
+
     parser.log_line += 1
     parser.add(line.trim())
   }
@@ -58,6 +117,14 @@ fn Parser.mistake(self, message: Str) -> Mistake {
 }
 
 fn Parser.add(edit self, line: Str) {
+  proved require are_marked_above(@rows, @log_line)
+  claim are_marked_above(@rows, @log_line + 1)
+  claim if succeeds {
+    every name: Text {
+      @approval(name) == (approval_on(line, name) else (old self).approval(name))
+    }
+  }
+
   if line.is_empty() or line.starts_with("#") { return }
   if line.chars.any(c => c != '\t' and c.is_unsafe_to_print()) {
     fail @mistake("there's a control character in this line")
@@ -132,6 +199,8 @@ fn Parser.approve(edit self, name: Str, direction: Direction) {
 
 // A mark with no place is at the start of its row.
 fn Parser.add_mark(edit self, meaning: Meaning, place: Str?) {
+  proved require are_marked_above(@rows, @log_line)
+
   some(row) = @rows.last() else fail @mistake("a mark needs a row above it")
   if row.tray != @trays.size - 1 { fail @mistake("a mark needs a row above it") }
   (start, end) = if place is some(word) { @span(word, row.cut) } else { (0, 0) }
