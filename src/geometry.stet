@@ -57,6 +57,17 @@ pub fn Cut.breadth(self) -> Pixels {
   if @direction.is_horizontal { @rect.height() } else { @rect.width() }
 }
 
+// Returns the lines of the cut that a rectangle inside it reaches from and to, counted from its
+// top.
+pub spec fn Cut.span_of(self, rect: Rect) -> (Int, Int) {
+  match @direction {
+    :right => (rect.left - @rect.left, rect.right - @rect.left)
+    :left => (@rect.right - rect.right, @rect.right - rect.left)
+    :down => (rect.top - @rect.top, rect.bottom - @rect.top)
+    :up => (@rect.bottom - rect.bottom, @rect.bottom - rect.top)
+  }
+}
+
 pub fn Cut.reversed(self) -> Cut { Cut { rect: @rect, direction: opposite(@direction) } }
 
 // Returns the picture pixel that is `along` lines from the top of the cut and `across` pixels from
@@ -77,6 +88,7 @@ pub fn Cut.part(self, start: Pixels, end: Pixels) -> Cut {
   require start < end <= @length()
   claim result.direction == @direction
   claim result.length() == end - start and result.breadth() == @breadth()
+  claim @rect.covers(result.rect) and @span_of(result.rect) == (start, end)
   claim every along in 0..end - start {
     every across in 0..@breadth() {
       result.source(along, across) == @source(start + along, across)

@@ -1,7 +1,8 @@
 // Follows the log from mark to mark, and gives each length of rock and each loss its depth.
-import ./core_log { CoreLog, Meaning, Mistake, Row }
+import ./core_log { CoreLog, Mark, Mistake }
 import ./depths { Depth, Exact, Line, Resolution }
 import ./geometry { Cut }
+import ./route { follows }
 
 // An unbroken length of rock, or a recorded loss, and the lines that it claims. `row` is an index
 // into the log's rows.
@@ -16,48 +17,6 @@ pub data Marker { line: Line, reached: Line?, log_line: Int }
 // Both lists are in the order that the core was followed.
 pub data Placed { pieces: List<Piece> = [], markers: List<Marker> = [] }
 
-type Step = rock(Cut) | mark(Meaning, log_line: Int)
-
-// The cut is inside the row, and runs as the row's line says, unless the user approved otherwise.
-spec fn follows(cut: Cut, row: Row) -> Bool {
-  (cut.direction == row.cut.direction or cut.direction == row.approved)
-    and row.cut.rect.covers(cut.rect)
-}
-
-// Returns what's in a row, from its top to its bottom.
-fn steps(row: Row) -> List<Step> {
-  claim every step in result {
-    if step is :rock(cut) { follows(cut, row) }
-  }
-
-  if row.is_reversed() { reverse_rock(logged_steps(row)) } else { logged_steps(row) }
-}
-
-// Turns a row's rock end for end. Marks inside the rock go with it, while those above and below all
-// of it stay, since they say where the row starts and ends.
-fn reverse_rock(take steps: List<Step>) -> List<Step> {
-  first = steps.find_where(step => step is :rock(_)) else return steps
-  last = steps.find_last_where(step => step is :rock(_)) else return steps
-  List.filled_by(steps.size, i => {
-    match steps[if first <= i <= last { first + last - i } else { i }] {
-      :rock(cut) => :rock(cut.reversed())
-      :mark(meaning, log_line) => :mark(meaning, log_line)
-    }
-  })
-}
-
-fn logged_steps(row: Row) -> List<Step> {
-  var steps = List<Step>(), done = 0
-  for mark in row.marks.sorted_by(mark => mark.start) {
-    if mark.start > done { steps.push(:rock(row.cut.part(done, mark.start))) }
-    steps.push(:mark(mark.meaning, mark.log_line))
-    done = max(done, mark.end)
-  }
-
-  if done < row.cut.length() { steps.push(:rock(row.cut.part(done, row.cut.length()))) }
-  steps
-}
-
 pub fn place(log: CoreLog) -> Placed {
   claim if succeeds {
     every piece in result.pieces {
@@ -67,29 +26,28 @@ pub fn place(log: CoreLog) -> Placed {
   }
 
   var placed = Placed {}, cursor: Exact? = none, last_tray: Int? = none
-  for index, row in log.rows {
-    for step in steps(row) {
-      match step {
-        :mark(:skip, _) => continue
-        :mark(:depth(depth), log_line) => {
-          // Trays may be listed in any order, so one can start above the end of the last.
-          reached = if last_tray == row.tray { cursor.map(depths.nearest_line) } else { none }
-          line = depths.line_of(depth, log.resolution)
-          placed.markers.push(Marker { line, reached, log_line })
-          cursor = depths.exact(depth, log.resolution)
-        }
-        :mark(:lost(length), log_line) => {
-          (top, bottom) = place_loss(edit cursor, length, log.resolution, log_line)
-          placed.pieces.push(Piece { top, bottom, content: :lost(length, log_line), row: index })
-        }
-        :rock(cut) => {
-          (top, bottom) = advance(edit cursor, cut.length() * depths.exact_per_line, row.log_line)
-          placed.pieces.push(Piece { top, bottom, content: :rock(cut), row: index })
-        }
+  for leg in route.of(log) {
+    row = log.rows[leg.row]
+    match leg.step {
+      :mark(Mark { meaning: :skip, .. }) => continue
+      :mark(Mark { meaning: :depth(depth), log_line, .. }) => {
+        // Trays may be listed in any order, so one can start above the end of the last.
+        reached = if last_tray == row.tray { cursor.map(depths.nearest_line) } else { none }
+        line = depths.line_of(depth, log.resolution)
+        placed.markers.push(Marker { line, reached, log_line })
+        cursor = depths.exact(depth, log.resolution)
       }
-
-      last_tray = row.tray
+      :mark(Mark { meaning: :lost(length), log_line, .. }) => {
+        (top, bottom) = place_loss(edit cursor, length, log.resolution, log_line)
+        placed.pieces.push(Piece { top, bottom, content: :lost(length, log_line), row: leg.row })
+      }
+      :rock(cut) => {
+        (top, bottom) = advance(edit cursor, cut.length() * depths.exact_per_line, row.log_line)
+        placed.pieces.push(Piece { top, bottom, content: :rock(cut), row: leg.row })
+      }
     }
+
+    last_tray = row.tray
   }
 
   placed

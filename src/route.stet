@@ -1,0 +1,179 @@
+// The order in which a log's rock and marks are followed, from the top of the core to its bottom.
+part proofs/route
+
+import ./core_log { CoreLog, Mark, Row }
+import ./geometry { Cut }
+
+pub type Step = rock(Cut) | mark(Mark)
+
+// `row` is an index into the log's rows.
+pub data Leg { row: Int, step: Step }
+
+// The cut is a length of the row at its whole breadth. It runs the way that the user approved, or
+// else as the row's line says.
+pub spec fn follows(cut: Cut, row: Row) -> Bool {
+  cut.direction == (row.approved else row.cut.direction) and is_length_of(cut, row)
+}
+
+pub spec fn is_length_of(cut: Cut, row: Row) -> Bool {
+  row.cut.rect.covers(cut.rect)
+    and cut.breadth() == row.cut.breadth()
+    and cut.direction.is_horizontal == row.cut.direction.is_horizontal
+}
+
+// Returns where a step starts and ends, counted from the start of the row as it was logged.
+pub spec fn span(step: Step, row: Row) -> (Int, Int) {
+  match step {
+    :mark(mark) => (mark.start, mark.end)
+    :rock(cut) => row.cut.span_of(cut.rect)
+  }
+}
+
+// No block takes out the line that is this far from the start of the row.
+pub spec fn is_rock(row: Row, along: Int) -> Bool {
+  0 <= along < row.cut.length() and every mark in row.marks { not mark.start <= along < mark.end }
+}
+
+// The step is one of the row's marks, or has only its rock.
+pub spec fn is_step_of(step: Step, row: Row) -> Bool {
+  match step {
+    :mark(mark) => row.marks.has(mark)
+    :rock(cut) => follows(cut, row) and has_only_rock(cut, row)
+  }
+}
+
+pub spec fn has_only_rock(cut: Cut, row: Row) -> Bool {
+  (start, end) = row.cut.span_of(cut.rect)
+  every mark in row.marks { mark.end <= start or end <= mark.start }
+}
+
+pub spec fn has_rock_at(step: Step, row: Row, along: Int) -> Bool {
+  step is :rock(_) and span(step, row).0 <= along < span(step, row).1
+}
+
+// Marks at the same place go in the order that they were written.
+pub spec fn is_logged_before(a: Step, b: Step, row: Row) -> Bool {
+  if a is :mark(first) and b is :mark(second) {
+    first.start < second.start or (first.start == second.start and first.log_line < second.log_line)
+  } else {
+    span(a, row).1 <= span(b, row).0
+  }
+}
+
+// A reversal turns everything from a row's first rock to its last. Marks at its ends stay put.
+pub spec fn is_turned(step: Step, row: Row) -> Bool {
+  :mark(mark) = step else return row.is_reversed()
+  row.is_reversed()
+    and (any along in 0..mark.start { is_rock(row, along) })
+    and any along in mark.start..row.cut.length() { is_rock(row, along) }
+}
+
+pub spec fn comes_before(a: Step, b: Step, row: Row) -> Bool {
+  opaque
+  if is_turned(a, row) and is_turned(b, row) {
+    is_logged_before(b, a, row)
+  } else {
+    is_logged_before(a, b, row)
+  }
+}
+
+pub fn of(log: CoreLog) -> List<Leg> {
+  // Nothing is made up.
+  claim every leg in result {
+    0 <= leg.row < log.rows.size and is_step_of(leg.step, log.rows[leg.row])
+  }
+
+  // Nothing is left out.
+  claim every index, row in log.rows {
+    (every mark in row.marks {
+      any leg in result { leg.row == index and leg.step == :mark(mark) }
+    })
+      and every along in 0..row.cut.length() {
+        if is_rock(row, along) {
+          any leg in result { leg.row == index and has_rock_at(leg.step, row, along) }
+        }
+      }
+  }
+
+  // Nothing is repeated, or out of order.
+  claim every j in 0..result.size {
+    every i in 0..j {
+      result[i].row < result[j].row
+        or (result[i].row == result[j].row
+          and comes_before(result[i].step, result[j].step, log.rows[result[j].row]))
+    }
+  }
+
+  var legs = List<Leg>()
+  for index, row in log.rows {
+    legs.append(steps(row).map(step => Leg { row: index, step }))
+  }
+
+  legs
+}
+
+// Returns what's in a row, from its top to its bottom.
+fn steps(row: Row) -> List<Step> {
+  proved require core_log.has_marks_in_order(row)
+  claim are_steps_of(result, row), has_all_of(result, row), is_in_order(result, row)
+
+  if row.is_reversed() { reversed_steps(row) } else { logged_steps(row) }
+}
+
+// Turns a row's rock end for end. Marks inside the rock go with it, while those above and below all
+// of it stay, since they say where the row starts and ends.
+fn reversed_steps(row: Row) -> List<Step> {
+  proved require core_log.has_marks_in_order(row), row.is_reversed()
+  claim are_steps_of(result, row), has_all_of(result, row), is_in_order(result, row)
+
+  logged = logged_steps(row)
+  first = logged.find_where(step => step is :rock(_)) else return logged
+  last = logged.find_last_where(step => step is :rock(_)) else return logged
+  proof turns_from_first_rock_to_last(logged, row, first, last)
+  reversed = List.filled_by(logged.size, i => opposite(logged[mirror(i, first, last)]))
+  prove every i in 0..logged.size { reversed[mirror(i, first, last)] == opposite(logged[i]) }
+  prove every i in 0..logged.size { is_turned(reversed[i], row) == (first <= i <= last) }
+  reversed
+}
+
+fn mirror(i: Size, first: Size, last: Size) -> Size {
+  if first <= i <= last { first + last - i } else { i }
+}
+
+fn opposite(step: Step) -> Step {
+  if step is :rock(cut) { :rock(cut.reversed()) } else { step }
+}
+
+fn logged_steps(row: Row) -> List<Step> {
+  proved require core_log.has_marks_in_order(row)
+  claim every step in result { is_logged_step(step, row) }
+  claim has_all_of(result, row), is_in_logged_order(result, row)
+
+  marks = row.marks.sorted_by(mark => mark.start)
+  prove every j in 0..marks.size {
+    every i in 0..j { is_logged_before(:mark(marks[i]), :mark(marks[j]), row) }
+  }
+
+  var steps = List<Step>(), done = 0
+  for at, mark in marks {
+    invariant every step in steps { is_logged_step(step, row) and span(step, row).1 <= done }
+    invariant is_in_logged_order(steps, row)
+    invariant every step in steps {
+      every k in at..marks.size { is_logged_before(step, :mark(marks[k]), row) }
+    }
+
+    invariant every k in 0..at { steps.has(:mark(marks[k])) }
+    invariant every along in 0..done {
+      if is_rock(row, along) {
+        any step in steps { has_rock_at(step, row, along) }
+      }
+    }
+
+    if mark.start > done { steps.push(:rock(row.cut.part(done, mark.start))) }
+    steps.push(:mark(mark))
+    done = max(done, mark.end)
+  }
+
+  if done < row.cut.length() { steps.push(:rock(row.cut.part(done, row.cut.length()))) }
+  steps
+}
