@@ -1,8 +1,10 @@
 // Follows the log from mark to mark, and gives each length of rock and each loss its depth.
+part rules/placing
+
 import ./core_log { CoreLog, Mark, Mistake }
 import ./depths { Depth, Exact, Line, Resolution }
 import ./geometry { Cut }
-import ./route { follows }
+import ./route { Leg, Step }
 
 // An unbroken length of rock, or a recorded loss, and the lines that it claims. `row` is an index
 // into the log's rows.
@@ -18,15 +20,71 @@ pub data Marker { line: Line, reached: Line?, log_line: Int }
 pub data Placed { pieces: List<Piece> = [], markers: List<Marker> = [] }
 
 pub fn place(log: CoreLog) -> Placed {
+  claim if route.of(log) returns legs {
+    succeeds == (every k in 0..legs.size { can_be_placed(legs, k, log.resolution) })
+      and if succeeds { are_at_their_depths(result.pieces, legs, log.resolution) }
+  }
+
   claim if succeeds {
     every piece in result.pieces {
-      0 <= piece.row < log.rows.size
-        and if piece.content is :rock(cut) { follows(cut, log.rows[piece.row]) }
+      is_logged(piece, log) and has_its_length(piece, log.resolution)
     }
   }
 
+  claim if succeeds { has_all_of(result.pieces, log) }
+  claim if succeeds { share_no_pixel(result.pieces, log) }
+
+  // Rounding never makes a gap or an overlap. Only a marker can.
+  claim if succeeds { are_joined(result) }
+
+  legs = route.of(log)
+  placed = follow(legs, log)
+  spec from = with_length(legs, legs.size)
+  prove every leg in legs {
+    if has_length(leg.step) {
+      any piece in placed.pieces { is_made_from(piece, leg) }
+    }
+  }
+
+  prove every j in 0..from.size {
+    every i in 0..j { not share_a_pixel(placed.pieces[i], placed.pieces[j], log) }
+  } by {
+    prove from[i] < from[j]
+    (above, below) = (legs[from[i]], legs[from[j]])
+    prove is_made_from(placed.pieces[i], above) and is_made_from(placed.pieces[j], below)
+    route.rock_is_followed_once(above.step, below.step, log.rows[below.row])
+  }
+
+  placed
+}
+
+fn follow(legs: [Leg], log: CoreLog) -> Placed {
+  claim succeeds == every k in 0..legs.size { can_be_placed(legs, k, log.resolution) }
+  claim if succeeds {
+    are_at_their_depths(result.pieces, legs, log.resolution) and are_joined(result)
+  }
+
+  claim if succeeds {
+    every piece in result.pieces { has_its_length(piece, log.resolution) }
+  }
+
   var placed = Placed {}, cursor: Exact? = none, last_tray: Int? = none
-  for leg in route.of(log) {
+  for at, leg in legs {
+    invariant cursor == depth_after(legs[..at], log.resolution)
+    invariant every k in 0..at { can_be_placed(legs, k, log.resolution) }
+    invariant placed.pieces.size == with_length(legs, at).size
+    invariant every i, piece in placed.pieces {
+      is_placed(piece, legs, with_length(legs, at)[i], log.resolution)
+    }
+
+    invariant every piece in placed.pieces { has_its_length(piece, log.resolution) }
+    invariant are_joined(placed)
+    invariant if placed.pieces.last() is some(last) {
+      is_nearest(last.bottom, cursor)
+        or any marker in placed.markers { is_nearest(marker.line, cursor) }
+    }
+
+    prove legs[..at + 1][..at] == legs[..at]
     row = log.rows[leg.row]
     match leg.step {
       :mark(Mark { meaning: :skip, .. }) => continue
