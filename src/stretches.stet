@@ -3,30 +3,45 @@ import ./depths { Line }
 import ./placing { Piece }
 
 // Lines that all have the same claimants, which are indexes into the pieces, in rising order.
-pub data Stretch { top: Line, bottom: Line, claimants: List<Int> }
+pub data Stretch { top: Line, bottom: Line, claimants: List<Int> } where top < bottom
 
 pub fn Stretch.is_overlap(self) -> Bool { @claimants.size > 1 }
 
-spec fn touches(piece: Piece, top: Line, bottom: Line) -> Bool {
+pub spec fn touches(piece: Piece, top: Line, bottom: Line) -> Bool {
   piece.top < bottom and top < piece.bottom
+}
+
+// The stretches follow each other with no break, and reach the ends of every piece.
+pub spec fn span(stretches: [Stretch], pieces: [Piece]) -> Bool {
+  (every k in 1..stretches.size { stretches[k - 1].bottom == stretches[k].top })
+    and (every j in 0..stretches.size {
+      every i in 0..j { stretches[i].bottom <= stretches[j].top }
+    })
+    and every piece in pieces {
+      stretches.size > 0
+        and stretches[0].top <= piece.top
+        and piece.bottom <= stretches[stretches.size - 1].bottom
+    }
+}
+
+// A stretch lists just the pieces that have any of its lines, in order, and they have all of them.
+pub spec fn lists_its_claimants(stretch: Stretch, pieces: [Piece]) -> Bool {
+  are_rising_below(stretch.claimants, pieces.size) and every i, piece in pieces {
+    stretch.claimants.has(i) == touches(piece, stretch.top, stretch.bottom)
+      and stretch.claimants.has(i) == (piece.top <= stretch.top and stretch.bottom <= piece.bottom)
+  }
+}
+
+pub spec fn are_rising_below(indexes: [Int], end: Int) -> Bool {
+  every j in 0..indexes.size {
+    0 <= indexes[j] < end and every i in 0..j { indexes[i] < indexes[j] }
+  }
 }
 
 // Divides the hole wherever a piece starts or ends, and at each marker.
 pub fn divide(pieces: [Piece], markers: [Line]) -> List<Stretch> {
-  // The stretches follow each other with no break, and reach the ends of every piece.
-  claim every k in 1..result.size { result[k - 1].bottom == result[k].top }
-  claim every piece in pieces {
-    result.size > 0
-      and result[0].top <= piece.top
-      and piece.bottom <= result[result.size - 1].bottom
-  }
-
-  // A stretch lists just the pieces that have any of its lines.
-  claim every stretch in result {
-    every i in 0..pieces.size {
-      stretch.claimants.has(i) == touches(pieces[i], stretch.top, stretch.bottom)
-    }
-  }
+  claim span(result, pieces)
+  claim every stretch in result { lists_its_claimants(stretch, pieces) }
 
   edges = edges_of(pieces, markers)
   claimants = claimants_between(edges, pieces)
@@ -67,6 +82,7 @@ fn edges_of(pieces: [Piece], markers: [Line]) -> List<Line> {
 fn claimants_between(edges: [Line], pieces: [Piece]) -> List<List<Int>> {
   proved require is_rising(edges), has_ends(edges, pieces)
   claim result.size == max(edges.size - 1, 0)
+  claim every indexes in result { are_rising_below(indexes, pieces.size) }
   claim every k in 0..result.size {
     every i in 0..pieces.size {
       result[k].has(i) == touches(pieces[i], edges[k], edges[k + 1])
@@ -75,6 +91,7 @@ fn claimants_between(edges: [Line], pieces: [Piece]) -> List<List<Int>> {
 
   var claimants = List.filled(max(edges.size - 1, 0), List<Int>())
   for index, piece in pieces {
+    invariant every indexes in claimants { are_rising_below(indexes, index) }
     invariant every k in 0..claimants.size {
       every i in 0..pieces.size {
         claimants[k].has(i) == (i < index and touches(pieces[i], edges[k], edges[k + 1]))
@@ -108,6 +125,10 @@ pub fn shown(pieces: [Piece], stretch: Stretch) -> Int? {
   require every index in stretch.claimants { 0 <= index < pieces.size }
   claim (result is none) == stretch.claimants.is_empty()
   claim if result is some(index) { stretch.claimants.has(index) }
+
+  claim result
+    == (stretch.claimants.first_where(index => pieces[index].content is :lost(_, _))
+      else stretch.claimants.first())
 
   // No rock is drawn where core was recorded as lost.
   claim if result is some(index) and pieces[index].content is :rock(_) {

@@ -1,11 +1,12 @@
 // A hole's whole strip: what is shown at each depth, and where it comes from.
+part rules/strip
+
 import ./core_log { CoreLog, Mistake }
 import ./depths { Depth, Line }
 import ./geometry { Cut, Pixels, Point }
 import ./placing { Marker, Piece }
 import ./stretches { Stretch }
 
-// The stretches follow each other with no break, and there's at least one.
 pub type Strip {
   pub readonly log: CoreLog,
   pub readonly pieces: List<Piece>,
@@ -13,14 +14,23 @@ pub type Strip {
   pub readonly stretches: List<Stretch>,
   pub readonly width: Pixels,
 }
+  claim every piece in @pieces { placing.is_logged(piece, @log) }
+  claim placing.share_no_pixel(@pieces, @log)
+  claim @stretches.size > 0, stretches.span(@stretches, @pieces)
+  claim every stretch in @stretches { stretches.lists_its_claimants(stretch, @pieces) }
+  claim every row in @log.rows { row.cut.breadth() <= @width }
 
 // What to draw on some lines. Drawing and tracing both start from these, so that they agree.
-pub data Section { top: Line, bottom: Line, fill: Fill, is_overlap: Bool }
+pub data Section { top: Line, bottom: Line, fill: Fill, is_overlap: Bool } where top < bottom
 
 // Rock starts `left` pixels from the strip's left side, so that a narrow row is centered.
 pub type Fill = rock(cut: Cut, row: Int, left: Pixels) | lost(log_line: Int) | gap
 
 pub fn Strip.new(take log: CoreLog) -> Strip {
+  claim if succeeds {
+    result.log == log and result.pieces == placing.place(log).pieces
+  }
+
   placed = placing.place(log)
   if placed.pieces.is_empty() {
     fail Mistake { log_line: log.rows[0].log_line, message: "every row is skipped from end to end" }
@@ -39,6 +49,16 @@ pub fn Strip.line_at(self, depth: Depth?) -> Line? { depths.line_of(try depth, @
 // Returns the stretches that have any of the lines from `top` up to `bottom`.
 pub fn Strip.stretches_in(self, top: Int, bottom: Int) -> [Stretch] {
   require top < bottom
+  claim every stretch in result {
+    @stretches.has(stretch) and stretch.top < bottom and top < stretch.bottom
+  }
+
+  claim every k in 1..result.size { result[k - 1].bottom == result[k].top }
+  claim if top < @bottom() and @top() < bottom {
+    result.size > 0
+      and result[0].top <= max(top, @top())
+      and min(bottom, @bottom()) <= result[result.size - 1].bottom
+  }
 
   first = @stretches.partition_point(stretch => stretch.bottom <= top)
   end = @stretches.partition_point(stretch => stretch.top < bottom)
@@ -47,18 +67,42 @@ pub fn Strip.stretches_in(self, top: Int, bottom: Int) -> [Stretch] {
 
 // Lines above or below all that's logged have no section.
 pub fn Strip.sections(self, top: Int, bottom: Int) -> List<Section> {
-  @stretches_in(top, bottom).map(stretch => {
-    first = max(top, stretch.top)
-    end = min(bottom, stretch.bottom)
-    fill = @fill(stretch, first, end)
-    Section { top: first, bottom: end, fill, is_overlap: stretch.is_overlap() }
-  })
+  claim fill_lines(result, max(top, @top()), min(bottom, @bottom()))
+  claim every section in result { @has_section(section) }
+
+  inside = @stretches_in(top, bottom)
+  prove every stretch in inside { @top() <= stretch.top and stretch.bottom <= @bottom() }
+  prove if inside.size > 0 { top < @bottom() and @top() < bottom }
+  inside.map(stretch => @section(stretch, max(top, stretch.top), min(bottom, stretch.bottom)))
+}
+
+fn Strip.section(self, stretch: Stretch, top: Line, bottom: Line) -> Section {
+  proved require @stretches.has(stretch), stretch.top <= top < bottom <= stretch.bottom
+  claim result.top == top and result.bottom == bottom and @has_section(result)
+
+  proof overlap_is_claimed_twice(self, stretch)
+  Section { top, bottom, fill: @fill(stretch, top, bottom), is_overlap: stretch.is_overlap() }
+}
+
+pub proof fn overlap_is_claimed_twice(strip: Strip, stretch: Stretch) {
+  require strip.stretches.has(stretch)
+  claim every line in stretch.top..stretch.bottom {
+    strip.is_claimed_twice(line) == (stretch.claimants.size > 1)
+  } by {
+    prove every i, piece in strip.pieces { has_line(piece, line) == stretch.claimants.has(i) }
+    if stretch.claimants.size > 1 {
+      prove has_line(strip.pieces[stretch.claimants[0]], line)
+      prove has_line(strip.pieces[stretch.claimants[1]], line)
+    }
+  }
 }
 
 // Where a pixel of the strip comes from. `:blank` is above, below or beside the core.
 pub type Origin = rock(row: Int, point: Point) | lost(log_line: Int) | gap | blank
 
 pub fn Strip.origin(self, x: Size, line: Line) -> Origin {
+  claim result == @plain_origin(x, line)
+
   sections = @sections(line, line + 1)
   if x >= @width or sections.is_empty() { return :blank }
   match sections[0].fill {
@@ -69,7 +113,29 @@ pub fn Strip.origin(self, x: Size, line: Line) -> Origin {
   }
 }
 
+// No tray pixel is at two places in the strip.
+pub proof fn no_pixel_is_shown_twice(strip: Strip, a: (Size, Line), b: (Size, Line)) {
+  claim if strip.plain_origin(a.0, a.1) is :rock(row, point)
+      and strip.plain_origin(b.0, b.1) is :rock(other_row, other_point) {
+    a == b or point != other_point or strip.log.rows[row].tray != strip.log.rows[other_row].tray
+  }
+}
+
+// A loss has the strip's whole width on every one of its lines, whatever else claims them.
+pub proof fn no_rock_is_shown_in_a_loss(strip: Strip, piece: Piece, x: Size, line: Line) {
+  claim if strip.pieces.has(piece)
+      and piece.content is :lost(_, _)
+      and has_line(piece, line)
+      and x < strip.width {
+    strip.plain_origin(x, line) is :lost(_)
+  }
+}
+
 fn Strip.fill(self, stretch: Stretch, top: Line, bottom: Line) -> Fill {
+  proved require @stretches.has(stretch), stretch.top <= top < bottom <= stretch.bottom
+  claim @has_fill(result, top, bottom)
+
+  prove every line in top..bottom { @shown_at(line) == stretches.shown(@pieces, stretch) }
   piece = @pieces[stretches.shown(@pieces, stretch) else return :gap]
   match piece.content {
     :lost(_, log_line) => :lost(log_line)

@@ -1,0 +1,72 @@
+// What a strip shows, worked out from its pieces alone, a line at a time.
+part of strip
+
+pub spec fn has_line(piece: Piece, line: Int) -> Bool { piece.top <= line < piece.bottom }
+
+pub spec fn Strip.is_claimed_twice(self, line: Int) -> Bool {
+  any j in 0..@pieces.size {
+    has_line(@pieces[j], line) and any i in 0..j { has_line(@pieces[i], line) }
+  }
+}
+
+// Returns the index of a loss that has the line, or else of the first rock that does.
+pub spec fn Strip.shown_at(self, line: Int) -> Int? {
+  @pieces.find_where(piece => has_line(piece, line) and piece.content is :lost(_, _))
+    else @pieces.find_where(piece => has_line(piece, line))
+}
+
+pub spec fn Strip.plain_origin(self, x: Int, line: Int) -> Origin {
+  opaque
+  if not (0 <= x < @width and @top() <= line < @bottom()) { return :blank }
+  index = @shown_at(line) else return :gap
+  piece = @pieces[index]
+  match piece.content {
+    :lost(_, log_line) => :lost(log_line)
+    :rock(cut) => {
+      across = x - (@width - cut.breadth()) / 2
+      if 0 <= across < cut.breadth() {
+        :rock(piece.row, cut.source(line - piece.top, across))
+      } else {
+        :blank
+      }
+    }
+  }
+}
+
+// The sections have each line from `top` up to `bottom`, once and in order.
+pub spec fn fill_lines(sections: [Section], top: Int, bottom: Int) -> Bool {
+  if top >= bottom { return sections.is_empty() }
+  sections.size > 0
+    and sections[0].top == top
+    and sections[sections.size - 1].bottom == bottom
+    and (every section in sections { top <= section.top and section.bottom <= bottom })
+    and every k in 1..sections.size { sections[k - 1].bottom == sections[k].top }
+}
+
+pub spec fn Strip.has_section(self, section: Section) -> Bool {
+  @has_fill(section.fill, section.top, section.bottom)
+    and every line in section.top..section.bottom { section.is_overlap == @is_claimed_twice(line) }
+}
+
+// The fill has what the strip shows on these lines.
+pub spec fn Strip.has_fill(self, fill: Fill, top: Line, bottom: Line) -> Bool {
+  (fill is not :rock(cut, row, left)
+      or (0 <= row < @log.rows.size
+        and cut.length() == bottom - top
+        and left + cut.breadth() <= @width))
+    and every line in top..bottom {
+      every x in 0..@width { @plain_origin(x, line) == origin_in(fill, x, line - top) }
+    }
+}
+
+pub spec fn origin_in(fill: Fill, x: Int, along: Int) -> Origin {
+  match fill {
+    :rock(cut, row, left) => if 0 <= x - left < cut.breadth() and 0 <= along < cut.length() {
+      :rock(row, cut.source(along, x - left))
+    } else {
+      :blank
+    }
+    :lost(log_line) => :lost(log_line)
+    :gap => :gap
+  }
+}
