@@ -4,7 +4,7 @@ import ./geometry
 import ./placing { Marker, Piece }
 import ./reversals { Ends }
 import ./stretches { Stretch }
-import ./strip { Origin, Strip }
+import ./strip { Origin, Strip, overlap_is_claimed_twice }
 
 pub table Kind | is_problem: Bool {
   lost         | false
@@ -16,16 +16,48 @@ pub table Kind | is_problem: Bool {
 
 pub data Finding { top: Line, bottom: Line, kind: Kind, detail: Text }
 
+pub spec fn is_overlap_at(finding: Finding, line: Int) -> Bool {
+  finding.kind is :overlap and finding.top <= line < finding.bottom
+}
+
 // Returns the gaps and the conflicting depth claims, from the top down.
 pub fn of_depths(strip: Strip) -> List<Finding> {
+  // Overlaps are reported on just the lines that two pieces claim.
+  claim every line: Line {
+    strip.is_claimed_twice(line) == any found in result { is_overlap_at(found, line) }
+  }
+
   findings = strip.pieces.filter_map(piece => of_piece(piece))
-    + strip.stretches.filter_map(stretch => of_stretch(strip, stretch))
+    + of_stretches(strip)
     + strip.markers.filter_map(marker => of_marker(strip, marker))
   findings.sorted_by(finding => finding.top)
 }
 
+fn of_stretches(strip: Strip) -> List<Finding> {
+  claim every line: Line {
+    strip.is_claimed_twice(line) == any found in result { is_overlap_at(found, line) }
+  }
+
+  var findings = List<Finding>()
+  for at, stretch in strip.stretches {
+    invariant every line: Line {
+      (at > 0 and line < strip.stretches[at - 1].bottom and strip.is_claimed_twice(line))
+        == any found in findings { is_overlap_at(found, line) }
+    }
+
+    proof overlap_is_claimed_twice(strip, stretch)
+    if of_stretch(strip, stretch) is some(found) { findings.push(found) }
+  }
+
+  findings
+}
+
 // Returns the conflicts that touch the lines from `top` up to `bottom`.
 pub fn problems_in(strip: Strip, top: Line, bottom: Line) -> List<Finding> {
+  claim every line in top..bottom {
+    strip.is_claimed_twice(line) == any found in result { is_overlap_at(found, line) }
+  }
+
   of_depths(strip)
     .filter(found => found.kind.is_problem and found.top < bottom and top < found.bottom)
 }
@@ -38,6 +70,9 @@ fn of_piece(piece: Piece) -> Finding? {
 
 fn of_stretch(strip: Strip, stretch: Stretch) -> Finding? {
   claim (result is some(finding) and finding.kind is :overlap) == (stretch.claimants.size > 1)
+  claim if result is some(finding) {
+    finding.top == stretch.top and finding.bottom == stretch.bottom
+  }
 
   if stretch.claimants.size == 1 { return none }
   length = length_text(strip, stretch.bottom - stretch.top)

@@ -6,7 +6,7 @@ import system
 import ./approval
 import ./depths { Depth, Line }
 import ./export
-import ./findings
+import ./findings { Finding }
 import ./geometry { Direction }
 import ./hole { BadInput }
 import ./reversals
@@ -47,6 +47,19 @@ fn check(folder: Path) -> u8 {
   // Suspecting a reversal changes nothing.
   claim never uses files except [files.read]
 
+  // Every line that two pieces claim is in an overlap that was printed, and the exit code says so.
+  claim if succeeds {
+    any hole.open(from) returned opened {
+      from == folder and every line: Line {
+        if opened.strip.is_claimed_twice(line) {
+          result == exit_problems and any print_findings(strip, found) returned _ {
+            strip == opened.strip and any finding in found { findings.is_overlap_at(finding, line) }
+          }
+        }
+      }
+    }
+  }
+
   opened = hole.open(folder)
   strip = opened.strip
   seen = cores.map(reversals.ends_of(strip), ends => {
@@ -57,7 +70,7 @@ fn check(folder: Path) -> u8 {
   found = findings.of_depths(strip) + verdict.suspects.map(ends => findings.of_suspect(strip, ends))
 
   Console.print(findings.summary(strip))
-  for finding in found.sorted_by(finding => finding.top) { Console.print(finding.text(strip)) }
+  print_findings(strip, found.sorted_by(finding => finding.top))
   if not verdict.suspects.is_empty() {
     Console.print("To settle a reversal either way: corestrip approve HOLE ROW DIRECTION")
   }
@@ -71,6 +84,12 @@ fn check(folder: Path) -> u8 {
   if found.any(finding => finding.kind.is_problem) { exit_problems } else { 0 }
 }
 
+fn print_findings(strip: Strip, found: [Finding]) {
+  claim every finding in found { Console.print(finding.text(strip)) called }
+
+  for finding in found { Console.print(finding.text(strip)) }
+}
+
 fn approve(folder: Path, row: Str, direction: Direction) -> u8 {
   approval.record(folder, row, direction)
   Console.print("row {row} runs {direction.name}")
@@ -79,6 +98,19 @@ fn approve(folder: Path, row: Str, direction: Direction) -> u8 {
 
 fn export_range(folder: Path, out: Path, from: Depth?, to: Depth?) -> u8 {
   claim before export.save(_, _, _, saved, _) { hole.Hole.has_file(path: saved) returned false }
+
+  // So is every such line of what was saved.
+  claim if succeeds {
+    any export.save(opened, sheet, _, _, _) returned _ {
+      every line in sheet.top..sheet.bottom {
+        if opened.strip.is_claimed_twice(line) {
+          any warn_of(strip, found) returned _ {
+            strip == opened.strip and any finding in found { findings.is_overlap_at(finding, line) }
+          }
+        }
+      }
+    }
+  }
 
   opened = hole.open(folder)
   strip = opened.strip
@@ -91,13 +123,16 @@ fn export_range(folder: Path, out: Path, from: Depth?, to: Depth?) -> u8 {
     else fail BadInput { message: "--out has to end in .png or .ppm" }
   export.save(opened, sheet, format, out)
 
-  for problem in findings.problems_in(strip, sheet.top, sheet.bottom) {
-    io.print_error(problem.text(strip))
-  }
-
+  warn_of(strip, findings.problems_in(strip, sheet.top, sheet.bottom))
   range = findings.range_text(strip, sheet.top, sheet.bottom)
   Console.print("{range}  saved, {sheet.width} by {sheet.height()} pixels")
   0
+}
+
+fn warn_of(strip: Strip, problems: [Finding]) {
+  claim every problem in problems { io.print_error(problem.text(strip)) called }
+
+  for problem in problems { io.print_error(problem.text(strip)) }
 }
 
 fn sheet_between(strip: Strip, from: Depth?, to: Depth?) -> Sheet {
