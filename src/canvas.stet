@@ -1,6 +1,11 @@
 // A band of an exported picture. Its lines have the strip's numbers, and drawing is clipped to
 // them, so a shape comes out the same however the picture is divided into bands.
+part proofs/canvas
+
 import ./depths { Line }
+import ./geometry { Cut, Pixels, Point, Rect }
+import ./grid { byte_at, is_same_outside }
+import ./turning
 
 pub type Color = [u8; 3]
 pub type Width = Int where 1 <= it <= 2_000_000  // room for the widest row and its ruler
@@ -17,6 +22,44 @@ pub type Canvas {
   pub bytes: List<u8>,
 } where top < bottom
 
+pub spec fn Canvas.pixel(self, x: Int, line: Int) -> Color {
+  opaque
+  at = @margins.start + (line - @top) * (@margins.line + 3 * @width) + @margins.line + 3 * x
+  [@bytes.get(at) else 0, @bytes.get(at + 1) else 0, @bytes.get(at + 2) else 0]
+}
+
+// Only the pixels from `left` up to `right`, on the lines from `top` up to `bottom`, may differ.
+pub spec fn Canvas.differs_within(
+  self,
+  before: Canvas,
+  left: Int,
+  right: Int,
+  top: Int,
+  bottom: Int,
+) -> Bool {
+  @top == before.top
+    and @bottom == before.bottom
+    and @width == before.width
+    and @margins == before.margins
+    and @bytes.size == before.bytes.size
+    and every line in @top..@bottom {
+      every x in 0..@width {
+        (left <= x < right and top <= line < bottom) or @pixel(x, line) == before.pixel(x, line)
+      }
+    }
+}
+
+// Returns the color of a picture's pixel, given the pixels of a rectangle that has it.
+pub spec fn color_in(crop: [u8], rect: Rect, point: Point) -> Color {
+  opaque
+  (stride, line, column) = (3 * rect.width(), point.y - rect.top, 3 * (point.x - rect.left))
+  [
+    byte_at(crop, stride, line, column),
+    byte_at(crop, stride, line, column + 1),
+    byte_at(crop, stride, line, column + 2),
+  ]
+}
+
 pub fn Canvas.white(
   top: Line,
   bottom: Line,
@@ -24,6 +67,12 @@ pub fn Canvas.white(
   margins: Margins = Margins {},
 ) -> Canvas {
   require top < bottom
+  claim result.top == top and result.bottom == bottom and result.width == width
+  claim result.bytes.size
+    == margins.start + (bottom - top) * (margins.line + 3 * width) + margins.end
+  claim every line in top..bottom {
+    every x in 0..width { result.pixel(x, line) == [255, 255, 255] }
+  }
 
   size = margins.start + (bottom - top) * (margins.line + 3 * width) + margins.end
   Canvas { top, bottom, width, margins, bytes: List.filled(size, u8(255)) }
@@ -38,24 +87,72 @@ pub fn Canvas.offset(self, x: Int, line: Int) -> Int {
 
 pub fn Canvas.fill(edit self, left: Int, right: Int, top: Int, bottom: Int, color: Color) {
   require 0 <= left <= right <= @width
+  claim @differs_within(old self, left, right, top, bottom)
 
   for line in max(top, @top)..min(bottom, @bottom) {
-    edit pixels = @bytes[@offset(left, line)..@offset(right, line)]
-    for x in 0..right - left { pixels.chunk(x, 3).copy_from(color) }
+    invariant @differs_within(old self, left, right, top, line)
+
+    spec before = self
+    fill_pixels(edit @bytes[@offset(left, line)..@offset(right, line)], color)
+    proof other_pixels_are_kept(self, before, left, right, line)
   }
+}
+
+fn fill_pixels(edit pixels: [u8], color: Color) {
+  for x in 0..pixels.size / 3 { pixels.chunk(x, 3).copy_from(color) }
+}
+
+// Draws a cut so that its core runs downward. `crop` has the pixels of its rectangle.
+pub fn Canvas.turn(edit self, crop: [u8], cut: Cut, left: Pixels, top: Line) {
+  require left + cut.breadth() <= @width, @top <= top, top + cut.length() <= @bottom
+  claim @differs_within(old self, left, left + cut.breadth(), top, top + cut.length())
+  claim every line in top..top + cut.length() {
+    every x in left..left + cut.breadth() {
+      @pixel(x, line) == color_in(crop, cut.rect, cut.source(line - top, x - left))
+    }
+  }
+
+  (at, stride) = (@offset(left, top), @stride())
+  turning.turn(crop, cut, edit @bytes[at..], stride)
+  proof turned_pixels(self, old self, crop, cut, left, top)
 }
 
 // Paints diagonal stripes from the left side.
 pub fn Canvas.hatch(edit self, width: Int, top: Int, bottom: Int, paper: Color, ink: Color) {
+  require 0 <= width <= @width
+  claim @differs_within(old self, 0, width, top, bottom)
+  claim @is_hatched(width, top, bottom, paper, ink)
+
   period = 8 * (1 + width / 100)
   var pattern = List<u8>()
   for x in 0..width + period {
+    invariant pattern.size == 3 * x
+    invariant every k in 0..x { color_at(pattern, k) == paper or color_at(pattern, k) == ink }
+
     pattern.extend(if x % period < period / 8 { ink } else { paper })
   }
 
   for line in max(top, @top)..min(bottom, @bottom) {
-    @bytes[@offset(0, line)..@offset(width, line)].copy_from(
-      pattern[3 * (line % period)..][..3 * width]
-    )
+    invariant @differs_within(old self, 0, width, top, line)
+    invariant @is_hatched(width, top, line, paper, ink)
+
+    spec before = self
+    shift = line % period
+    @bytes[@offset(0, line)..@offset(width, line)].copy_from(pattern[3 * shift..][..3 * width])
+    proof other_pixels_are_kept(self, before, 0, width, line)
+    prove every x in 0..width { @pixel(x, line) == color_at(pattern, shift + x) }
+  }
+}
+
+pub spec fn Canvas.is_hatched(
+  self,
+  width: Int,
+  top: Int,
+  bottom: Int,
+  paper: Color,
+  ink: Color,
+) -> Bool {
+  every line in max(top, @top)..min(bottom, @bottom) {
+    every x in 0..width { @pixel(x, line) == paper or @pixel(x, line) == ink }
   }
 }

@@ -19,11 +19,11 @@ const min_label_spacing = 40
 // It runs from `top` up to `bottom`. `tick` is the millimeters between ticks, and every tenth tick
 // has a label.
 pub type Ruler {
-  left: Pixels,
+  pub readonly left: Pixels,
   top: Line,
   bottom: Line,
   resolution: Resolution,
-  dot: Int,
+  dot: Size,
   tick: Int,
 }
 
@@ -51,9 +51,15 @@ pub fn Ruler.width(self) -> Int {
 
 fn label(millimeters: Int) -> Text { "{decimal.text(millimeters, 3)} m" }
 
+pub spec fn Ruler.spares_the_strip(self, after: Canvas, before: Canvas) -> Bool {
+  after.differs_within(before, @left, before.width, before.top, before.bottom)
+}
+
 // The top edge of a tick is at its depth, and its label is just below. The top of the range always
 // has a label, so that even a short range has one.
 pub fn Ruler.draw(self, edit canvas: Canvas) {
+  claim @spares_the_strip(canvas, old canvas)
+
   @paint(edit canvas, spine_x, 1, @top, @bottom, ink)
   @draw_label(edit canvas, @top, depths.millimeters(@top, @resolution))
 
@@ -72,10 +78,14 @@ pub fn Ruler.draw(self, edit canvas: Canvas) {
 
 // Puts a red bar between the strip and the scale.
 pub fn Ruler.flag_overlap(self, edit canvas: Canvas, top: Line, bottom: Line) {
+  claim @spares_the_strip(canvas, old canvas)
+
   @paint(edit canvas, 1, flag_width, top, bottom, overlap_color)
 }
 
 fn Ruler.draw_label(self, edit canvas: Canvas, line: Line, millimeters: Int) {
+  claim @spares_the_strip(canvas, old canvas)
+
   text = label(millimeters)
   @paint(edit canvas, spine_x, label_x - spine_x + glyph_width, line, line + @dot, ink)
   for index, character in text.bytes {
@@ -91,7 +101,17 @@ fn Ruler.draw_label(self, edit canvas: Canvas, line: Line, millimeters: Int) {
 }
 
 // `x` and `width` are in dots.
-fn Ruler.paint(self, edit canvas: Canvas, x: Int, width: Int, top: Int, bottom: Int, color: Color) {
+fn Ruler.paint(
+  self,
+  edit canvas: Canvas,
+  x: Size,
+  width: Int,
+  top: Int,
+  bottom: Int,
+  color: Color,
+) {
+  claim @spares_the_strip(canvas, old canvas)
+
   canvas.fill(@left + x * @dot, @left + (x + width) * @dot, top, bottom, color)
 }
 

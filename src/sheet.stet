@@ -4,7 +4,6 @@ import ./depths { Line }
 import ./geometry { Cut, Pixels, Rect }
 import ./ruler { Ruler }
 import ./strip { Strip }
-import ./turning
 
 // Neither looks like rock: a recorded loss is blue, and any other gap is gray.
 const lost_paper: Color = [219, 234, 254]
@@ -67,17 +66,16 @@ fn draw_rock<E>(
   bytes_per_crop: Int,
   crop: fn(Rect) -> List<u8> fails E,
 ) {
-  stride = canvas.stride()
   height = cut.rect.height()
   step = max((bytes_per_crop / (3 * cut.rect.width())).round_down(8), 8)
   for next in 0..height by step {
     (start, end) = (min(next, max(height - 8, 0)), min(next + step, height))
-    (piece, at) = if cut.direction.is_horizontal {
-      (cut.strand(start, end), canvas.offset(left + start, top))
+    (piece, x, line) = if cut.direction.is_horizontal {
+      (cut.strand(start, end), left + start, top)
     } else {
-      (cut.part(start, end), canvas.offset(left, top + start))
+      (cut.part(start, end), left, top + start)
     }
 
-    turning.turn(crop(piece.rect), piece, edit canvas.bytes[at..], stride)
+    canvas.turn(crop(piece.rect), piece, x, line)
   }
 }

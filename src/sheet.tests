@@ -1,5 +1,6 @@
 import ./core_log
 import ./geometry { Direction, Point }
+import ./turning
 
 // A tray pixel's color is its x and y, with a blue of 1, which nothing else that's drawn has.
 fn crop(_tray: Int, rect: Rect) -> List<u8> {
