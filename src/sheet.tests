@@ -142,7 +142,7 @@ test "rock is the same however many crops it takes" (
 ) {
   cut = Cut { rect: Rect { left: 5, top: 9, right: 5 + width, bottom: 9 + height }, direction }
   var canvas = Canvas.white(0, 45, 45), expected = Canvas.white(0, 45, 45)
-  draw_rock(edit canvas, cut, 2, 3, 8 * Int(bytes_per_crop), rect => crop(0, rect))
+  draw_rock(edit canvas, 0, cut, 2, 3, 8 * Int(bytes_per_crop), crop)
   at = expected.offset(2, 3)
   turning.turn(crop(0, cut.rect), cut, edit expected.bytes[at..], 3 * 45)
   expect canvas.bytes == expected.bytes
