@@ -1,14 +1,31 @@
 // A hole's folder, which has its log and its tray pictures.
+part proofs/hole
+
 import io
 import system { Disk }
-import ./core_log { CoreLog, Mistake, Tray }
-import ./geometry { Rect }
+import ./canvas { color_in }
+import ./core_log { CoreLog, Mistake, Row, Tray }
+import ./geometry { Point, Rect }
 import ./netpbm { Header }
 import ./spans { Span }
 import ./strip { Strip }
 
-// Every row is known to lie inside its picture. There's a picture for each of the log's trays.
 pub type Hole { pub readonly strip: Strip, log_path: Path, pictures: List<Picture> }
+  // Each tray has a picture of its own, and every row lies inside its picture.
+  claim @pictures.size == @strip.log.trays.size, are_different_files(@pictures)
+  claim every row in @strip.log.rows { is_inside(row, @pictures) }
+
+spec fn are_different_files(pictures: [Picture]) -> Bool {
+  every j in 0..pictures.size {
+    every i in 0..j { pictures[i].identity != pictures[j].identity }
+  }
+}
+
+spec fn is_inside(row: Row, pictures: [Picture]) -> Bool {
+  pictures.get(row.tray) is some(picture)
+    and row.cut.rect.right <= picture.header.width
+    and row.cut.rect.bottom <= picture.header.height
+}
 
 // `identity` is the file's device and inode, which are the same for all of its names.
 type Picture { path: Path, header: Header, identity: (Int, Int) }
@@ -55,9 +72,7 @@ fn open_picture(folder: Path, tray: Tray) -> Picture {
 // A link, or a disk that ignores case, gives a picture a second name. Its rock could then be in the
 // strip twice.
 fn refuse_shared_pictures(trays: [Tray], pictures: [Picture]) {
-  claim succeeds == every j in 0..pictures.size {
-    every i in 0..j { pictures[i].identity != pictures[j].identity }
-  }
+  claim succeeds == are_different_files(pictures)
 
   var first_user = Map<(Int, Int), Int>()
   for index, picture in pictures {
@@ -97,27 +112,94 @@ pub fn Hole.has_file(self, path: Path) -> Bool {
 // next. Asking for both ends of a row at once is faster, since in the file one line's end is close
 // to the next line's start.
 pub fn Hole.crop(self, tray: Int, rects: [Rect]) -> List<u8> {
+  claim never uses files except [files.read]
+  claim before io.open(path) { path == @pictures[tray].path }
+
+  // An export asks for one rectangle at a time.
+  claim every contents: List<u8> {
+    if succeeds and rects.size == 1 and spans.reads_agree(contents) {
+      is_crop_of(result, rects[0], @pictures[tray].header, contents)
+    }
+  }
+
   picture = @pictures[tray]
-  header = picture.header
-  var lines = List<Span>(), to = 0
-  for rect in rects {
+  reading(picture.path, file => read_pixels(file, picture.header, rects))
+}
+
+fn read_pixels(file: io.File, header: Header, rects: [Rect]) -> List<u8> {
+  claim every contents: List<u8> {
+    if succeeds and rects.size == 1 and spans.reads_agree(contents) {
+      is_crop_of(result, rects[0], header, contents)
+    }
+  }
+
+  (lines, size) = lines_of(header, rects)
+  spec in_order = lines
+  var stored = List.filled(size, u8(0))
+  spans.gather(
+    lines.sorted_by(line => line.at),
+    edit stored,
+    (at, edit into) => read_whole(file, at, edit into),
+  )
+  spec gathered = stored
+  pixels = header.to_rgb(stored)
+  prove every contents: List<u8> {
+    if rects.size == 1 and spans.reads_agree(contents) {
+      is_crop_of(pixels, rects[0], header, contents)
+    }
+  } by {
+    lines_make_a_crop(pixels, gathered, in_order, rects[0], header, contents)
+  }
+
+  pixels
+}
+
+// Each pixel has the levels that the picture's file gives that point.
+pub spec fn is_crop_of(crop: [u8], rect: Rect, header: Header, contents: [u8]) -> Bool {
+  every y in rect.top..rect.bottom {
+    every x in rect.left..rect.right {
+      header.has_color(contents, Point { x, y }, color_in(crop, rect, Point { x, y }))
+    }
+  }
+}
+
+// Returns where each of the rectangles' lines is in the file, and their total size.
+fn lines_of(header: Header, rects: [Rect]) -> (List<Span>, Size) {
+  claim every j in 0..result.0.size {
+    every i in 0..j { spans.are_apart(result.0[i], result.0[j]) }
+  }
+
+  claim if rects.size == 1 { are_lines_of(result.0, rects[0], header, rects[0].height()) }
+
+  var lines = List<Span>(), to: Size = 0
+  for index, rect in rects {
+    invariant every line in lines { line.to + line.size <= to }
+    invariant if index == 0 { lines.is_empty() and to == 0 }
+    invariant if index == 1 { are_lines_of(lines, rects[0], header, rects[0].height()) }
+
     size = rect.width() * header.pixel_bytes()
     for y in rect.top..rect.bottom {
+      invariant every line in lines { line.to + line.size <= to }
+      invariant if index == 0 {
+        are_lines_of(lines, rect, header, y - rect.top) and to == (y - rect.top) * size
+      }
+
       lines.push(Span { at: header.offset(rect.left, y), size, to })
       to += size
     }
   }
 
-  lines.sort_by(line => line.at)
-  reading(picture.path, file => {
-    var stored = List.filled(to, u8(0))
-    spans.gather(lines, edit stored, (at, edit into) => read_whole(file, at, edit into))
-    header.to_rgb(stored)
-  })
+  (lines, to)
 }
 
 // `File.read_at` would get ready to let other tasks run, which adds a tenth to a short read.
 fn read_whole(file: io.File, at: Size, edit into: [u8]) {
+  claim if succeeds {
+    any Disk.read_at(_, from, bytes) returned :ok(size) {
+      from == at and size == into.size and bytes == into
+    }
+  }
+
   match Disk.read_at(file.handle, at, edit into) {
     :ok(size) => if size < into.size { fail netpbm.BadPicture.cut_short }
     :failed(reason) => fail file.error(reason)

@@ -1,5 +1,5 @@
 // Binary PPM and PGM pictures. They aren't compressed, so any part can be read without the rest.
-import ./geometry { Pixels, Rect }
+import ./geometry { Pixels, Point, Rect }
 
 // How much of a file's start to pass to `read_header`. Only its comments can make a header long.
 pub const usual_header_bytes = 512
@@ -68,8 +68,50 @@ pub fn Header.offset(self, x: Pixels, y: Pixels) -> Int {
   @pixels_at + (y * @width + x) * @pixel_bytes()
 }
 
+// Pixels are stored line by line, after the header.
+pub spec fn Header.start_of(self, x: Int, y: Int) -> Int {
+  @pixels_at
+    + (y * @width + x) * (if @max_sample > 255 { 2 } else { 1 }) * (if @is_gray { 1 } else { 3 })
+}
+
+// Returns the sample that starts at an offset. The high byte of two comes first.
+pub spec fn Header.sample_at(self, bytes: [u8], at: Int) -> Int {
+  first = Int(bytes.get(at) else 0)
+  if @max_sample > 255 { 256 * first + Int(bytes.get(at + 1) else 0) } else { first }
+}
+
+// Returns the red, green or blue level of the pixel that starts at an offset.
+pub spec fn Header.level_at(self, bytes: [u8], at: Int, channel: Int) -> Int {
+  opaque
+  skipped = if @is_gray { 0 } else if @max_sample > 255 { 2 * channel } else { channel }
+  nearest_level(@sample_at(bytes, at + skipped), @max_sample)
+}
+
+// The file gives the point this color.
+pub spec fn Header.has_color(self, file: [u8], point: Point, color: [u8; 3]) -> Bool {
+  opaque
+  every channel in 0..3 {
+    color[channel] == @level_at(file, @start_of(point.x, point.y), channel)
+  }
+}
+
+pub spec fn Header.has_levels(self, levels: [u8], stored: [u8]) -> Bool {
+  every pixel in 0..stored.size / @pixel_bytes() {
+    every channel in 0..3 {
+      levels.get(3 * pixel + channel) is some(byte)
+        and byte == @level_at(stored, pixel * @pixel_bytes(), channel)
+    }
+  }
+}
+
 // Converts pixels as they're stored to red, green and blue bytes.
 pub fn Header.to_rgb(self, take stored: List<u8>) -> List<u8> {
+  claim succeeds == every i in 0..stored.size / @sample_bytes() {
+    @sample_at(stored, i * @sample_bytes()) <= @max_sample
+  }
+
+  claim if succeeds { @has_levels(result, stored) }
+
   if not @is_gray and @max_sample == 255 { return stored }
 
   var levels = List.filled(stored.size / @sample_bytes(), u8(0))
@@ -87,12 +129,19 @@ pub fn Header.to_rgb(self, take stored: List<u8>) -> List<u8> {
 // For samples that use all 16 bits, which can't be too high.
 simd fn scale_full(stored: [u8], edit levels: [u8]) {
   require 2 * levels.size <= stored.size
+  claim every i in 0..levels.size { levels[i] == nearest_level(stored.load_be16(2 * i), 65_535) }
 
   for i in 0..levels.size { levels[i] = full_level(stored.load_be16(2 * i)) }
 }
 
 simd fn scale_deep(stored: [u8], max_sample: MaxSample, edit levels: [u8]) {
   require 2 * levels.size <= stored.size
+  claim succeeds == every i in 0..levels.size { stored.load_be16(2 * i) <= max_sample }
+  claim if succeeds {
+    every i in 0..levels.size {
+      levels[i] == nearest_level(stored.load_be16(2 * i), max_sample)
+    }
+  }
 
   var largest: u16 = 0
   for i in 0..levels.size {
@@ -106,6 +155,10 @@ simd fn scale_deep(stored: [u8], max_sample: MaxSample, edit levels: [u8]) {
 
 simd fn scale_shallow(stored: [u8], max_sample: MaxSample, edit levels: [u8]) {
   require levels.size == stored.size
+  claim succeeds == every sample in stored { sample <= max_sample }
+  claim if succeeds {
+    every i, sample in stored { levels[i] == nearest_level(sample, max_sample) }
+  }
 
   var largest: u8 = 0
   for i, sample in stored {
@@ -116,7 +169,7 @@ simd fn scale_shallow(stored: [u8], max_sample: MaxSample, edit levels: [u8]) {
   if largest > max_sample { fail BadPicture.bad_sample }
 }
 
-spec fn nearest_level(sample: Int, max_sample: MaxSample) -> Int {
+pub spec fn nearest_level(sample: Int, max_sample: MaxSample) -> Int {
   (255 * sample + max_sample / 2) / max_sample
 }
 
