@@ -18,7 +18,7 @@ pub type Canvas {
   pub readonly top: Line,
   pub readonly bottom: Line,
   pub readonly width: Width,
-  margins: Margins,
+  pub readonly margins: Margins,
   pub bytes: List<u8>,
 } where top < bottom
 
@@ -67,7 +67,10 @@ pub fn Canvas.white(
   margins: Margins = Margins {},
 ) -> Canvas {
   require top < bottom
-  claim result.top == top and result.bottom == bottom and result.width == width
+  claim result.top == top
+    and result.bottom == bottom
+    and result.width == width
+    and result.margins == margins
   claim result.bytes.size
     == margins.start + (bottom - top) * (margins.line + 3 * width) + margins.end
   claim every line in top..bottom {

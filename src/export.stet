@@ -1,16 +1,18 @@
 // Saves a sheet as a picture file. It's drawn in bands on all cores, so a hole of any depth takes
 // the same memory.
+part proofs/export
+
 import cores
 import io
 import ./adler { Sums }
-import ./canvas { Margins }
+import ./canvas { Canvas, Margins }
 import ./crew
 import ./depths { Line, Resolution }
 import ./drafts
 import ./hole { BadInput, Hole }
 import ./netpbm
 import ./png
-import ./sheet { Sheet }
+import ./sheet { Sheet, shows }
 
 const min_part_lines = 256
 const bands_at_once = 16
@@ -34,7 +36,33 @@ pub fn save(hole: Hole, sheet: Sheet, format: Format, out: Path, band_bytes: Int
 }
 
 // A file has a start, then bands of `band_lines` lines, of which the last may be short, and an end.
-type Layout { sheet: Sheet, format: Format, start: List<u8>, band_lines: Int }
+type Layout { sheet: Sheet, format: Format, start: List<u8>, band_lines: Size } where band_lines > 0
+
+// Returns where the bytes for a line start in the file, or for the sheet's bottom, where they all
+// end. In a PNG, each band is a chunk, with 8 bytes before its lines and 4 after.
+spec fn Layout.offset_of(self, line: Int) -> Int {
+  opaque
+  above = line - @sheet.top
+  if @format is :ppm { return @start.size + above * 3 * @sheet.width }
+  begun = (above + @band_lines - 1) / @band_lines
+  ended = if line == @sheet.bottom { begun } else { above / @band_lines }
+  @start.size + above * (png.line_margin(@sheet.width) + 3 * @sheet.width) + 8 * begun + 4 * ended
+}
+
+// So parts that have different lines are never written over each other.
+pub proof fn later_lines_are_later_in_the_file(layout: Layout, above: Line, below: Line) {
+  claim if layout.sheet.top <= above < below <= layout.sheet.bottom {
+    layout.offset_of(above) < layout.offset_of(below)
+  }
+}
+
+// The bands have each of the sheet's lines once.
+pub proof fn each_line_has_one_band(layout: Layout, line: Line, index: Size) {
+  claim if layout.sheet.top <= line < layout.sheet.bottom {
+    (index < layout.band_count() and layout.band(index).top <= line < layout.band(index).bottom)
+      == (index == (line - layout.sheet.top) / layout.band_lines)
+  }
+}
 
 fn Layout.new(sheet: Sheet, format: Format, resolution: Resolution, band_bytes: Int) -> Layout {
   start = match format {
@@ -66,10 +94,21 @@ fn Layout.band_size(self, index: Int) -> Size {
   }
 }
 
-fn Layout.band_offset(self, index: Int) -> Size { @start.size + index * @band_size(0) }
+fn Layout.band_offset(self, index: Size) -> Size {
+  claim if index < @band_count() { result == @offset_of(@sheet.top + index * @band_lines) }
+
+  proof {
+    if index < @band_count() { offset_in_band(self, index, 0) }
+  }
+
+  @start.size + index * @band_size(0)
+}
 
 fn Layout.end_offset(self) -> Size {
+  claim result == @offset_of(@sheet.bottom)
+
   last = @band_count() - 1
+  proof offset_in_band(self, last, @sheet.height() - last * @band_lines)
   @band_offset(last) + @band_size(last)
 }
 
@@ -85,11 +124,7 @@ fn Band.height(self) -> Int { @bottom - @top }
 fn write_in_place(hole: Hole, layout: Layout, file: io.File) {
   file.write_at(0, layout.start)
   sums = crew.write_bands(file, layout.band_count(), index => {
-    var at = layout.band_offset(index)
-    encode(hole, layout, layout.band(index), bytes => {
-      file.write_at(at, bytes)
-      at += bytes.size
-    })
+    encode(hole, layout, index, (at, bytes) => file.write_at(at, bytes))
   })
 
   file.write_at(layout.end_offset(), layout.end(sums))
@@ -100,9 +135,8 @@ fn write_in_order(hole: Hole, layout: Layout, add: fn([u8]) fails io.Error) {
   add(layout.start)
   var all_sums = Sums {}
   for first in 0..layout.band_count() by bands_at_once {
-    bands =
-      List.filled_by(min(layout.band_count() - first, bands_at_once), i => layout.band(first + i))
-    for (bytes, sums) in cores.map(bands, band => encoded(hole, layout, band)) {
+    bands = List.filled_by(min(layout.band_count() - first, bands_at_once), i => first + i)
+    for (bytes, sums) in cores.map(bands, index => encoded(hole, layout, index)) {
       add(bytes)
       all_sums = all_sums.join(sums)
     }
@@ -111,17 +145,50 @@ fn write_in_order(hole: Hole, layout: Layout, add: fn([u8]) fails io.Error) {
   add(layout.end(all_sums))
 }
 
-fn encoded(hole: Hole, layout: Layout, band: Band) -> (List<u8>, Sums) {
+fn encoded(hole: Hole, layout: Layout, index: Size) -> (List<u8>, Sums) {
   var out = List<u8>()
-  sums = encode(hole, layout, band, bytes => out.extend(bytes))
+  sums = encode(hole, layout, index, (_, bytes) => out.extend(bytes))
   (out, sums)
 }
 
-// Passes a band's bytes to `put`, a part at a time. Returns their share of a PNG's checksum.
-fn encode<E>(hole: Hole, layout: Layout, band: Band, put: fn([u8]) fails E) -> Sums {
-  var encoder = png.Band(layout.sheet.width, band.height())
+// Passes a band's bytes to `put`, a part at a time and in order, each with its offset in the file.
+// Returns their share of a PNG's checksum.
+fn encode<E>(hole: Hole, layout: Layout, index: Size, put: fn(Size, [u8]) fails E) -> Sums {
+  require index < layout.band_count()
+
+  // Each part has lines of this band, and fills just their place in the file.
+  claim before put_part(at, part, _) {
+    layout.band(index).top <= part.top
+      and part.bottom <= layout.band(index).bottom
+      and at == layout.offset_of(part.top)
+      and at + part.bytes.size == layout.offset_of(part.bottom)
+  }
+
+  // A PPM's part is nothing but the strip's pixels and the ruler's.
+  claim before put_part(_, part, _) {
+    if layout.format is :ppm {
+      part.margins == Margins {}
+        and part.width == layout.sheet.width
+        and shows(part, hole.strip, part.top, part.bottom)
+    }
+  }
+
+  claim if succeeds {
+    every line in layout.band(index).top..layout.band(index).bottom {
+      any put_part(_, part, _) returned _ { part.top <= line < part.bottom }
+    }
+  }
+
+  band = layout.band(index)
+  var encoder = png.Band(layout.sheet.width, band.height()), at = layout.band_offset(index)
   part_lines = layout.part_lines()
   for top in band.top..band.bottom by part_lines {
+    invariant at == layout.offset_of(min(top, band.bottom))
+    invariant if layout.format is :png { encoder.lines_done == min(top, band.bottom) - band.top }
+    invariant every line in band.top..min(top, band.bottom) {
+      any put_part(_, part, _) returned _ { part.top <= line < part.bottom }
+    }
+
     lines = min(part_lines, band.bottom - top)
     margins = if layout.format is :png { encoder.margins(lines) } else { Margins {} }
     var canvas = layout.sheet.draw(
@@ -131,11 +198,17 @@ fn encode<E>(hole: Hole, layout: Layout, band: Band, put: fn([u8]) fails E) -> S
       (tray, rect) => hole.crop(tray, [rect]),
       margins,
     )
-    if layout.format is :png { encoder.encode(lines, edit canvas.bytes) }
-    put(canvas.bytes)
+    if layout.format is :png { encoder.encode(lines, edit canvas.bytes[..]) }
+    proof offset_in_band(layout, index, top - band.top)
+    proof offset_in_band(layout, index, top + lines - band.top)
+    put_part(at, canvas, put)
+    at += canvas.bytes.size
   }
 
   encoder.sums
 }
+
+// A claim can name this function's calls, but not those of `put`.
+fn put_part<E>(at: Size, part: Canvas, put: fn(Size, [u8]) fails E) { put(at, part.bytes) }
 
 expect format_of("a.b.PNG") == :png and format_of("png") is none

@@ -31,9 +31,9 @@ pub fn start(width: u32, height: u32, resolution: Resolution) -> List<u8> {
 // A chunk of whole lines of pixels. They're encoded where they were drawn, some lines at a time.
 // `sums` is the share of the final checksum of those so far.
 pub type Band {
-  width: Width,
-  height: Size,
-  lines_done: Size = 0,
+  pub readonly width: Width,
+  pub readonly height: Size,
+  pub readonly lines_done: Size = 0,
   crc: u32 = 0,
   pub readonly sums: Sums = Sums {},
 }
@@ -46,7 +46,7 @@ pub fn Band.size(self) -> Size { 8 + @body_size() + 4 }
 fn Band.body_size(self) -> Size { @height * (line_margin(@width) + 3 * @width) }
 
 // A line has a filter type, and a header for each of its blocks.
-fn line_margin(width: Width) -> Size { 1 + 5 * (3 * width).ceil_div(max_part) }
+pub fn line_margin(width: Width) -> Size { 1 + 5 * (3 * width).ceil_div(max_part) }
 
 // Returns the room that the next `lines` lines have to be drawn with.
 pub fn Band.margins(self, lines: Size) -> Margins {
@@ -60,6 +60,7 @@ pub fn Band.margins(self, lines: Size) -> Margins {
 // Fills in those margins, which makes `bytes` the next part of the file.
 pub fn Band.encode(edit self, lines: Size, edit bytes: [u8]) {
   require 0 < lines <= @height - @lines_done
+  claim @lines_done == old @lines_done + lines
 
   margins = @margins(lines)
   if margins.start > 0 {

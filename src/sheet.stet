@@ -70,6 +70,12 @@ pub fn Sheet.draw<E>(
     result.top == top and result.bottom == bottom and result.width == @width
   }
 
+  claim if succeeds {
+    result.margins == margins
+      and result.bytes.size
+        == margins.start + (bottom - top) * (margins.line + 3 * @width) + margins.end
+  }
+
   claim if succeeds { shows(result, strip, top, bottom) }
 
   var canvas = Canvas.white(top, bottom, @width, margins)

@@ -1,0 +1,28 @@
+// The arithmetic of a file's layout.
+part of export
+
+// Gives the offset after the first `lines` of a band, without dividing.
+proof fn offset_in_band(layout: Layout, index: Int, lines: Int) {
+  require 0 <= index, index * layout.band_lines < layout.sheet.height()
+  require 0 <= lines <= min(layout.band_lines, layout.sheet.height() - index * layout.band_lines)
+  claim {
+    above = index * layout.band_lines + lines
+    is_ended = lines == layout.band_lines or above == layout.sheet.height()
+    layout.offset_of(layout.sheet.top + above)
+      == layout.start.size
+        + above * 3 * layout.sheet.width
+        + if layout.format is :png {
+          above * png.line_margin(layout.sheet.width)
+            + 12 * index
+            + (if lines > 0 { 8 } else { 0 })
+            + (if is_ended { 4 } else { 0 })
+        } else {
+          0
+        }
+  }
+
+  above = index * layout.band_lines + lines
+  prove above / layout.band_lines == if lines == layout.band_lines { index + 1 } else { index }
+  prove (above + layout.band_lines - 1) / layout.band_lines
+    == if lines > 0 { index + 1 } else { index }
+}
