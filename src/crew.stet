@@ -25,10 +25,7 @@ pub fn write_bands(
   writers = min(writer_count(cores.count()), count)
   with Bands = Progress { count } {
     cores.each(writers + 1, core => {
-      if core == writers { return keep_syncing(file) }
-      while not tasks.is_canceled() and Bands.begin() is some(index) {
-        Bands.end(index, Outcome.done(write(index)) catch BadInput(bad) { :failed(bad) })
-      }
+      if core == writers { keep_syncing(file) } else { keep_writing(write) }
     })
 
     match Bands.outcome() {
@@ -41,6 +38,25 @@ pub fn write_bands(
 // Syncing goes better with a core to itself, if there's one to spare.
 fn writer_count(core_count: Int) -> Int {
   if core_count <= 2 { core_count } else { min(core_count - 1, max_writers) }
+}
+
+fn keep_writing(write: concurrent fn(Int) -> Sums fails BadInput | io.Error) {
+  // A core only writes a band that it was given, and only calls it done once it's written.
+  claim before write_band(index, _) { last Bands.begin returned some(given) and given == index }
+  claim before Bands.end(index, outcome) {
+    if outcome is :done(sums) {
+      any write_band(written, _) returned got { written == index and got == sums }
+    }
+  }
+
+  while not tasks.is_canceled() and Bands.begin() is some(index) {
+    Bands.end(index, Outcome.done(write_band(index, write)) catch BadInput(bad) { :failed(bad) })
+  }
+}
+
+// A claim can name this function's calls, but not those of `write`.
+fn write_band(index: Int, write: concurrent fn(Int) -> Sums fails BadInput | io.Error) -> Sums {
+  write(index)
 }
 
 fn keep_syncing(file: io.File) {
@@ -62,19 +78,42 @@ type Progress {
   so_far: Outcome = :done(Sums {}),
   early: Map<Int, Outcome> = Map(),
   has_unsynced: Bool = false,
+  ended: ProofOnly<List<(Int, Outcome)>> = proof_only([]),
+  parts: ProofOnly<List<Sums>> = proof_only([]),
+}
+  claim @begun <= @count
+  claim every index, outcome in @early { @ended.has((index, outcome)) }
+  claim if @so_far is :done(sums) { @parts.size == @joined and @are_joined_in(sums) }
+
+// The sums are those of the first bands, joined in order, and each of those bands ended well.
+spec fn Progress.are_joined_in(self, sums: Sums) -> Bool {
+  sums == joined(@parts) and every index, part in @parts { @ended.has((index, :done(part))) }
+}
+
+spec fn joined(parts: [Sums]) -> Sums {
+  last = parts.last() else return Sums {}
+  joined(parts[..parts.size - 1]).join(last)
 }
 
 fn Progress.is_over(self) -> Bool { @joined == @count or @so_far is :failed(_) }
 
 fn Progress.begin(edit self) -> Int? {
+  // Each band is given out once, and none is skipped.
+  claim result == if old @begun < @count and not (old self).is_over() { old @begun } else { none }
+  claim @begun == old @begun + Int(result is not none)
+
   if @begun == @count or @is_over() { return none }
   @begun += 1
   @begun - 1
 }
 
 fn Progress.end(edit self, index: Int, take outcome: Outcome) {
+  claim @ended == old @ended + [(index, old outcome)]
+
+  @ended = proof_only(@ended + [(index, outcome)])
   @early[index] = outcome
   while @so_far is :done(sums) and @early.swap_remove(@joined) is some(next) {
+    @parts = proof_only(if next is :done(part) { @parts + [part] } else { @parts })
     @so_far = if next is :done(later) { :done(sums.join(later)) } else { next }
     @joined += 1
   }
@@ -91,6 +130,7 @@ fn Progress.next_step(edit self) -> Step? {
 
 fn Progress.outcome(self) -> Outcome {
   require @is_over()
+  claim if result is :done(sums) { @parts.size == @count and @are_joined_in(sums) }
 
   @so_far
 }
