@@ -27,7 +27,12 @@ fn is_among_devices(path: Str) -> Bool {
 }
 
 fn complete<E>(draft: io.File, size: Size, fill: fn(io.File) fails E | io.Error) {
-  claim before Disk.publish(_, _, _) { io.File.sync returned _ }
+  // A draft only takes the file's name once it has been filled, and synced after that.
+  claim before Disk.publish(_, _, _) {
+    fill_draft returned _ and after fill_draft returned _ { io.File.sync returned _ }
+  }
+
+  claim if succeeds { Disk.publish returned :done }
 
   // Writes are quicker where there's room set aside. If there's too little, they'll say so, while
   // a reserve that failed could hold all of the disk until then.
@@ -35,7 +40,7 @@ fn complete<E>(draft: io.File, size: Size, fill: fn(io.File) fails E | io.Error)
     _ = Disk.reserve(draft.handle, 0, size)
   }
 
-  fill(draft)
+  fill_draft(draft, fill)
   draft.sync()
   match Disk.publish(draft.handle, false, false) {
     :done => {}
@@ -43,3 +48,6 @@ fn complete<E>(draft: io.File, size: Size, fill: fn(io.File) fails E | io.Error)
     else => fail draft.error(:other)
   }
 }
+
+// A claim can name this function's calls, but not those of `fill`.
+fn fill_draft<E>(draft: io.File, fill: fn(io.File) fails E | io.Error) { fill(draft) }

@@ -25,6 +25,9 @@ pub fn format_of(file_name: Str) -> Format? {
 
 // Only tests need smaller bands.
 pub fn save(hole: Hole, sheet: Sheet, format: Format, out: Path, band_bytes: Int = 2 << 20) {
+  claim before drafts.save(path, _, _) { path == out }
+  claim before io.save_with(path, _, _) { path == out }
+
   if format is :png and sheet.height() > png.max_height {
     fail BadInput { message: "the range is too long for a PNG, so export it in parts" }
   }

@@ -105,6 +105,11 @@ fn header_within(file: io.File, max_bytes: Size) -> Header {
 
 // Reports whether saving to `path` would replace the log or a picture.
 pub fn Hole.has_file(self, path: Path) -> Bool {
+  claim if succeeds and not result {
+    io.is_same_file(path, @log_path) returned false
+      and every picture in @pictures { io.is_same_file(path, picture.path) returned false }
+  }
+
   io.is_same_file(path, @log_path) or @pictures.any(picture => io.is_same_file(path, picture.path))
 }
 

@@ -43,6 +43,10 @@ const exit_not_rock = 1
 const exit_bad_input = 2
 const exit_not_saved = 3
 
+// Nothing else changes a file.
+claim never uses files except [files.read, export.save, approval.record]
+claim never uses export.save except [export_range]
+
 fn check(folder: Path) -> u8 {
   // Suspecting a reversal changes nothing.
   claim never uses files except [files.read]
@@ -97,9 +101,15 @@ fn approve(folder: Path, row: Str, direction: Direction) -> u8 {
 }
 
 fn export_range(folder: Path, out: Path, from: Depth?, to: Depth?) -> u8 {
-  claim before export.save(_, _, _, saved, _) { hole.Hole.has_file(path: saved) returned false }
+  // It only saves a file that is none of this hole's own.
+  claim never uses files except [files.read, export.save]
+  claim before export.save(opened, _, _, saved, _) {
+    any hole.Hole.has_file(asked, path) returned false {
+      identical(asked, opened) and path == saved
+    }
+  }
 
-  // So is every such line of what was saved.
+  // Every saved line that two pieces claim is in an overlap that was printed.
   claim if succeeds {
     any export.save(opened, sheet, _, _, _) returned _ {
       every line in sheet.top..sheet.bottom {
@@ -146,6 +156,8 @@ fn sheet_between(strip: Strip, from: Depth?, to: Depth?) -> Sheet {
 }
 
 fn trace_pixel(folder: Path, x: Size, y: Size, from: Depth?) -> u8 {
+  claim never uses files except [files.read]
+
   strip = hole.open(folder).strip
   line = Line.of((strip.line_at(from) else strip.top()) + y)
     else fail BadInput { message: "no picture is that tall" }
@@ -157,6 +169,11 @@ fn trace_pixel(folder: Path, x: Size, y: Size, from: Depth?) -> u8 {
 }
 
 fn run(command: Command) -> u8 {
+  // Only the approve command records an approval, and it's the one that the user gave.
+  claim before approval.record(_, row, direction) {
+    command is :approve(_, named, given) and row == named and direction == given
+  }
+
   match command {
     :check(folder) => check(folder.path())
     :approve(folder, row, direction) => approve(folder.path(), row, direction)
