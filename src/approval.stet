@@ -21,6 +21,17 @@ fn with_approval(text: Str, row_name: Str, direction: Direction) -> Text {
   // All that staff wrote is kept.
   claim if succeeds { result.starts_with(text) }
 
+  // Nothing is added but the decision, on a line of its own.
+  claim if succeeds and result != text {
+    any ending in ["\n", "\r\n"] {
+      result.bytes
+        == text.bytes
+          + (if text.ends_with("\n") { [] } else { ending.bytes })
+          + "approve {row_name} {direction.name}".bytes
+          + ending.bytes
+    }
+  }
+
   log = core_log.parse(text)
   row = log.rows.first_where(row => row.name == row_name)
     else fail BadInput { message: "there's no row named {row_name}" }

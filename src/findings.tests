@@ -43,3 +43,9 @@ test "core that runs past the last marker is reported" {
 test "trays may be listed in any order" {
   expect report("{row_a}tray u\n{row_b}depth 0.9").is_empty()
 }
+
+test "depths are compared in whole lines of pixels" {
+  expect report("{row_a}{row_b}depth 1.995", 100).is_empty()
+  expect report("{row_a}{row_b}depth 1.994", 100)
+    == ["1.990-2.000 m  overlap: 0.010 m claimed by row A at 99..100 (shown) and row B at 0..1"]
+}
