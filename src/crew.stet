@@ -60,6 +60,11 @@ fn write_band(index: Int, write: concurrent fn(Int) -> Sums fails BadInput | io.
 }
 
 fn keep_syncing(file: io.File) {
+  // The system may report a lost write only once, so the last sync can't be left to find it.
+  claim if succeeds {
+    every Disk.sync(_, _) returned outcome { outcome is not :failed(_) }
+  }
+
   while band_ended.wait_for_item(() => Bands.next_step()) is :ok(:sync) {
     // This leaves out the file's times, which the sync that ends a save takes care of.
     if Disk.sync(file.handle, false) is :failed(reason) { fail file.error(reason) }

@@ -30,3 +30,14 @@ test "one band's failure is the whole crew's, wherever it comes" {
     }) fails BadInput { message: "band {bad}" }
   })
 }
+
+test "a sync that fails only once fails the crew" {
+  file = io.create_new("out", replacing: none)
+  Disk.sync.answer_next(:failed(:other))
+  simulate(only: [], () => {
+    expect write_bands(file, 20, index => {
+      _ = tasks.sleep(1s)  // Quick bands could all end before the first sync.
+      write_byte(file, index)
+    }) fails io.Error { reason: :other, .. }
+  })
+}

@@ -113,3 +113,12 @@ test "a full disk leaves the old file, and no draft" {
   expect save_in_bands(opened, :ppm, "out") fails io.Error { reason: :full, .. }
   expect io.read("out") == "old".bytes and io.list_names(".") == ["h", "out"]
 }
+
+test "a range that's too long for a PNG is refused before anything is written" {
+  opened = hole.open("h")
+  expect save(opened, Sheet(opened.strip, 0, 1 << 31), :png, "out") fails BadInput {
+    message: "the range is too long for a PNG, so export it in parts",
+  }
+
+  expect io.list_names(".") == ["h"]
+}

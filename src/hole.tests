@@ -68,3 +68,13 @@ test "two trays can't share a picture by giving it two names" {
     message: "h/log.txt:3: u.ppm is the same file as t.ppm on line 2",
   }
 }
+
+test "the hole's own files are known by any of their names" {
+  hole = open_with("t.ppm", "0 0 3 2")
+  file_details.make_symlink("h/t.ppm", "picture")
+  file_details.make_symlink("h/log.txt", "log")
+  file_details.make_hard_link("h/t.ppm", "hard")
+  io.copy_file("h/t.ppm", "copy")
+  expect hole.has_file("picture") and hole.has_file("log") and hole.has_file("hard")
+  expect not hole.has_file("copy") and not hole.has_file("missing")
+}

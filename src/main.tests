@@ -212,6 +212,22 @@ test "a refused approval leaves the log alone" with scenarios {
   })
 }
 
+test "an approval doesn't make a log, or change one that can't be read" with scenarios {
+  with_hole("{reversed_log}\nrubble", () => {
+    expect run_command("approve h B right")
+      == refused("h/log.txt:6: expected resolution, tray, row, depth, lost, skip or approve")
+    expect saved("h/log.txt") == "{reversed_log}\nrubble".bytes
+
+    write_file("h/log.txt", [0xff])
+    expect run_command("approve h B right").exit_code == 2
+    expect saved("h/log.txt") == [0xff]
+
+    write_file("empty/1.ppm", tray_picture(1))
+    expect run_command("approve empty B right") == refused("empty/log.txt: no such file or folder")
+    expect read_file_bytes("empty/log.txt") is none
+  })
+}
+
 test "whatever fails, an approval is whole or not there" with scenarios {
   with_hole(reversed_log, () => check_all_or_nothing("approve h B right"))
 }

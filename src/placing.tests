@@ -68,3 +68,8 @@ test "approving twice doesn't reverse twice, and the last decision stands" {
 test "correcting the row's own line after an approval doesn't reverse it again" {
   expect pieces("row A 0 0 100 9 left\ndepth 0\napprove A left") == ["0-100 left (0, 100)"]
 }
+
+test "reversing a row that has no rock changes nothing" {
+  row = "row A 0 0 100 9 right\ndepth 2\nlost 0.1 at 0..60\nlost 0.2 at 60..100\n"
+  expect pieces("{row}approve A left") == ["2000-2100 lost", "2100-2300 lost"]
+}
