@@ -93,8 +93,6 @@ pub fn Canvas.fill(edit self, left: Int, right: Int, top: Int, bottom: Int, colo
   claim @differs_within(old self, left, right, top, bottom)
 
   for line in max(top, @top)..min(bottom, @bottom) {
-    invariant @differs_within(old self, left, right, top, line)
-
     spec before = self
     fill_pixels(edit @bytes[@offset(left, line)..@offset(right, line)], color)
     proof other_pixels_are_kept(self, before, left, right, line)
@@ -129,16 +127,12 @@ pub fn Canvas.hatch(edit self, width: Int, top: Int, bottom: Int, paper: Color, 
   period = 8 * (1 + width / 100)
   var pattern = List<u8>()
   for x in 0..width + period {
-    invariant pattern.size == 3 * x
     invariant every k in 0..x { color_at(pattern, k) == paper or color_at(pattern, k) == ink }
 
     pattern.extend(if x % period < period / 8 { ink } else { paper })
   }
 
   for line in max(top, @top)..min(bottom, @bottom) {
-    invariant @differs_within(old self, 0, width, top, line)
-    invariant @is_hatched(width, top, line, paper, ink)
-
     spec before = self
     shift = line % period
     @bytes[@offset(0, line)..@offset(width, line)].copy_from(pattern[3 * shift..][..3 * width])

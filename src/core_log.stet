@@ -100,7 +100,6 @@ pub fn parse(text: Str) -> CoreLog {
   var parser = Parser {}
   lines = text.trim_prefix("\u{feff}").lines()
   for at, line in lines {
-    invariant are_marked_above(parser.rows, parser.log_line + 1)
     invariant every name: Text { parser.approval(name) == last_approval(lines[..at], name) }
 
     parser.log_line += 1

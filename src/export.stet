@@ -100,10 +100,6 @@ fn Layout.band_size(self, index: Int) -> Size {
 fn Layout.band_offset(self, index: Size) -> Size {
   claim if index < @band_count() { result == @offset_of(@sheet.top + index * @band_lines) }
 
-  proof {
-    if index < @band_count() { offset_in_band(self, index, 0) }
-  }
-
   @start.size + index * @band_size(0)
 }
 

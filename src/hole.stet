@@ -81,7 +81,6 @@ fn refuse_shared_pictures(trays: [Tray], pictures: [Picture]) {
     }
 
     if first_user.get(picture.identity) is some(earlier) {
-      prove pictures[earlier].identity == pictures[index].identity
       (tray, other) = (trays[index], trays[earlier])
       message = "{tray.picture} is the same file as {other.picture} on line {other.log_line}"
       fail Mistake { log_line: tray.log_line, message }
@@ -184,7 +183,6 @@ fn lines_of(header: Header, rects: [Rect]) -> (List<Span>, Size) {
 
     size = rect.width() * header.pixel_bytes()
     for y in rect.top..rect.bottom {
-      invariant every line in lines { line.to + line.size <= to }
       invariant if index == 0 {
         are_lines_of(lines, rect, header, y - rect.top) and to == (y - rect.top) * size
       }

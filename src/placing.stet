@@ -71,20 +71,16 @@ fn follow(legs: [Leg], log: CoreLog) -> Placed {
   var placed = Placed {}, cursor: Exact? = none, last_tray: Int? = none
   for at, leg in legs {
     invariant cursor == depth_after(legs[..at], log.resolution)
-    invariant every k in 0..at { can_be_placed(legs, k, log.resolution) }
     invariant placed.pieces.size == with_length(legs, at).size
     invariant every i, piece in placed.pieces {
       is_placed(piece, legs, with_length(legs, at)[i], log.resolution)
     }
 
-    invariant every piece in placed.pieces { has_its_length(piece, log.resolution) }
-    invariant are_joined(placed)
     invariant if placed.pieces.last() is some(last) {
       is_nearest(last.bottom, cursor)
         or any marker in placed.markers { is_nearest(marker.line, cursor) }
     }
 
-    prove legs[..at + 1][..at] == legs[..at]
     row = log.rows[leg.row]
     match leg.step {
       :mark(Mark { meaning: :skip, .. }) => continue

@@ -88,6 +88,8 @@ fn logged_steps(row: Row) -> List<Step> {
   claim has_all_of(result, row), is_in_logged_order(result, row)
 
   marks = row.marks.sorted_by(mark => mark.start)
+
+  // The sort is stable, so marks at the same place stay in the order that they were written.
   prove every j in 0..marks.size {
     every i in 0..j { is_logged_before(:mark(marks[i]), :mark(marks[j]), row) }
   }
@@ -95,7 +97,6 @@ fn logged_steps(row: Row) -> List<Step> {
   var steps = List<Step>(), done = 0
   for at, mark in marks {
     invariant every step in steps { is_logged_step(step, row) and span(step, row).1 <= done }
-    invariant is_in_logged_order(steps, row)
     invariant every step in steps {
       every k in at..marks.size { is_logged_before(step, :mark(marks[k]), row) }
     }

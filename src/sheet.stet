@@ -80,11 +80,9 @@ pub fn Sheet.draw<E>(
 
   var canvas = Canvas.white(top, bottom, @width, margins)
   sections = strip.sections(top, bottom)
-  spec var done = if sections.is_empty() { bottom } else { sections[0].top }
-  prove every line in top..done {
-    every x in 0..strip.width { strip.plain_origin(x, line) is :blank }
-  }
 
+  // The lines above `done` are finished, and the rest are still white.
+  spec var done = if sections.is_empty() { bottom } else { sections[0].top }
   for at, section in sections {
     invariant if sections.size > 0 {
       done == if at == 0 { sections[0].top } else { sections[at - 1].bottom }
@@ -152,7 +150,6 @@ fn draw_rock<E>(
   height = cut.rect.height()
   step = max((bytes_per_crop / (3 * cut.rect.width())).round_down(8), 8)
   for next in 0..height by step {
-    invariant canvas.differs_within(old canvas, left, left + cut.breadth(), top, top + cut.length())
     invariant has_rock(canvas, tray, cut, left, top, next)
 
     (start, end) = (min(next, max(height - 8, 0)), min(next + step, height))

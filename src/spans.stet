@@ -37,12 +37,6 @@ pub fn gather<E>(spans: [Span], edit out: [u8], read: fn(Size, edit [u8]) fails 
 
   var shared = List<u8>(), first = 0
   while first < spans.size {
-    invariant every contents: List<u8> {
-      if reads_agree(contents) {
-        every k in 0..first { has_span(out, spans[k], contents) }
-      }
-    }
-
     start = spans[first].at
     (count, end) = run_at_start(spans[first..])
     if count == 1 {

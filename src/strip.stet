@@ -89,7 +89,6 @@ pub proof fn overlap_is_claimed_twice(strip: Strip, stretch: Stretch) {
   claim every line in stretch.top..stretch.bottom {
     strip.is_claimed_twice(line) == (stretch.claimants.size > 1)
   } by {
-    prove every i, piece in strip.pieces { has_line(piece, line) == stretch.claimants.has(i) }
     if stretch.claimants.size > 1 {
       prove has_line(strip.pieces[stretch.claimants[0]], line)
       prove has_line(strip.pieces[stretch.claimants[1]], line)

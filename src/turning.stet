@@ -68,9 +68,6 @@ fn copy_lines(crop: [u8], cut: Cut, edit out: [u8], stride: Stride) {
     spec before = out
     out[line * stride..][..size].copy_from(crop.chunk(line, size))
     proof grid.lines_are_apart(out, before, stride, line, 0, size)
-    prove every column in 0..size {
-      byte_at(out, stride, line, column) == turned_byte(crop, cut, line, column)
-    }
   }
 }
 
@@ -84,7 +81,6 @@ fn turn_by_pixel(crop: [u8], cut: Cut, edit out: [u8], stride: Stride) {
 
     spec before = out
     for across in 0..cut.breadth() {
-      invariant is_same_outside(out, before, along * stride, along * stride + 3 * across)
       invariant every column in 0..3 * across {
         out[along * stride + column] == turned_byte(crop, cut, along, column)
       }
@@ -92,15 +88,9 @@ fn turn_by_pixel(crop: [u8], cut: Cut, edit out: [u8], stride: Stride) {
       source = cut.source(along, across)
       pixel = (source.y - cut.rect.top) * cut.rect.width() + source.x - cut.rect.left
       out[along * stride..].chunk(across, 3).copy_from(crop.chunk(pixel, 3))
-      prove every column in 3 * across..3 * across + 3 {
-        out[along * stride + column] == turned_byte(crop, cut, along, column)
-      }
     }
 
     proof grid.lines_are_apart(out, before, stride, along, 0, 3 * cut.breadth())
-    prove every column in 0..3 * cut.breadth() {
-      byte_at(out, stride, along, column) == turned_byte(crop, cut, along, column)
-    }
   }
 }
 
@@ -122,8 +112,6 @@ simd fn transpose(crop: [u8], cut: Cut, edit out: [u8], stride: Stride) {
   (out_start, out_step) = if is_clockwise { (0, stride) } else { ((length - 1) * stride, -stride) }
 
   for next_column in 0..length by 8 {
-    invariant has_tiles(out, old out, stride, crop, cut, next_column, 0)
-
     column = min(next_column, length - 8)
     for next_across in 0..breadth by 8 {
       invariant has_tiles(out, old out, stride, crop, cut, next_column, next_across)
@@ -175,10 +163,8 @@ simd fn reverse_lines(crop: [u8], cut: Cut, edit out: [u8], stride: Stride) {
   for line in 0..length {
     invariant has_lines(out, old out, stride, crop, cut, line)
 
-    spec before = out
     from = crop.chunk(length - 1 - line, 3 * breadth)
     reverse_line(from, breadth, edit out[line * stride..][..3 * breadth])
-    proof grid.lines_are_apart(out, before, stride, line, 0, 3 * breadth)
     prove every column in 0..3 * breadth {
       byte_at(out, stride, line, column) == turned_byte(crop, cut, line, column)
     }
@@ -198,10 +184,6 @@ inline fn reverse_line(from: [u8], breadth: Pixels, edit to: [u8]) {
     pixels = load_pixels(from, 3 * (breadth - 8 - across))
     var reversed = [u32(0); 8]
     for k in 0..8 { reversed[k] = pixels[7 - k] }
-    prove every i in 0..24 {
-      lane_byte(reversed, i) == lane_byte(pixels, 3 * (7 - i / 3) + i % 3)
-    }
-
     store_pixels(edit to, 3 * across, reversed)
   }
 }

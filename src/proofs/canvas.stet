@@ -26,14 +26,10 @@ proof fn other_pixels_are_kept(after: Canvas, before: Canvas, left: Int, right: 
   )
   claim after.differs_within(before, left, right, written, written + 1)
 
-  stride = after.margins.line + 3 * after.width
   prove every line in after.top..after.bottom {
     every x in 0..after.width {
       (left <= x < right and line == written) or after.pixel(x, line) == before.pixel(x, line)
     }
-  } by {
-    grid.lines_are_in_order(stride, line - after.top, written - after.top)
-    grid.lines_are_in_order(stride, written - after.top, line - after.top)
   }
 }
 
@@ -75,19 +71,8 @@ proof fn turned_pixels(
       (line - top - 1, stride + 3 * (x - left))
     }
 
-    prove after.start_of(x, line) == at + down * stride + column
-    if down < 0 {
-      grid.lines_are_in_order(stride, down, 0)
-    } else {
+    if down >= 0 {
       pixel_is_three_bytes(after, x, line, at, stride, down, column)
-      pixel_is_three_bytes(before, x, line, at, stride, down, column)
-      if down < cut.length() and column < 3 * cut.breadth() {
-        prove color_in(crop, cut.rect, cut.source(down, x - left)) == [
-          turning.turned_byte(crop, cut, down, column),
-          turning.turned_byte(crop, cut, down, column + 1),
-          turning.turned_byte(crop, cut, down, column + 2),
-        ]
-      }
     }
   }
 }

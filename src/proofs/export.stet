@@ -20,9 +20,4 @@ proof fn offset_in_band(layout: Layout, index: Int, lines: Int) {
           0
         }
   }
-
-  above = index * layout.band_lines + lines
-  prove above / layout.band_lines == if lines == layout.band_lines { index + 1 } else { index }
-  prove (above + layout.band_lines - 1) / layout.band_lines
-    == if lines > 0 { index + 1 } else { index }
 }

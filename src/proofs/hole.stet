@@ -31,34 +31,13 @@ proof fn lines_make_a_crop(
     line = lines[y - rect.top]
     pixel = (y - rect.top) * rect.width() + x - rect.left
     skipped = (x - rect.left) * header.pixel_bytes()
-    prove pixel * header.pixel_bytes() == line.to + skipped
-    prove header.start_of(x, y) == line.at + skipped
-    prove 0 <= skipped and skipped + header.pixel_bytes() <= line.size
-    prove spans.has_span(stored, line, contents)
-    prove 0 <= pixel < stored.size / header.pixel_bytes()
     prove every channel in 0..3 {
       color_in(crop, rect, Point { x, y })[channel]
         == header.level_at(contents, line.at + skipped, channel)
     } by {
-      same_pixel(stored, contents, line, skipped, header, channel)
-      prove color_in(crop, rect, Point { x, y })[channel] == (crop.get(3 * pixel + channel) else 0)
       converted_pixel(crop, stored, pixel, line.to + skipped, header, channel)
     }
   }
-}
-
-proof fn same_pixel(
-  stored: [u8],
-  contents: [u8],
-  line: Span,
-  skipped: Int,
-  header: Header,
-  channel: Int,
-) {
-  require spans.has_span(stored, line, contents), 0 <= channel < 3
-  require 0 <= skipped, skipped + header.pixel_bytes() <= line.size
-  claim header.level_at(stored, line.to + skipped, channel)
-    == header.level_at(contents, line.at + skipped, channel)
 }
 
 proof fn converted_pixel(

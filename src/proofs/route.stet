@@ -44,9 +44,4 @@ proof fn turns_from_first_rock_to_last(steps: [Step], row: Row, first: Int, last
   claim every i, step in steps { is_turned(step, row) == (first <= i <= last) }
 
   prove is_rock(row, span(steps[first], row).0) and is_rock(row, span(steps[last], row).0)
-  prove every along in 0..row.cut.length() {
-    if is_rock(row, along) {
-      span(steps[first], row).0 <= along < span(steps[last], row).1
-    }
-  }
 }

@@ -133,15 +133,14 @@ proof fn tile_is_turned(
     k = line_of(cut, line) - first
     i = column - 3 * across
     if 0 <= k < 8 and 0 <= i < 24 {
-      prove line * stride + column == to + k * out_step + i
       prove byte_at(after, stride, line, column) == tile_byte(after, to, out_step, k, i)
       prove turned_byte(crop, cut, line, column)
         == tile_byte(crop, from, crop_step, i / 3, 3 * k + i % 3)
     } else {
       prove every j in 0..8 { not 0 <= line * stride + column - (to + j * out_step) < 24 } by {
+        // The byte may be above the tile's line, or below it.
         grid.lines_are_in_order(stride, line, line_of(cut, first + j))
         grid.lines_are_in_order(stride, line_of(cut, first + j), line)
-        prove to + j * out_step == line_of(cut, first + j) * stride + 3 * across
       }
     }
   }
