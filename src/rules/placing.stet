@@ -1,4 +1,4 @@
-// What the claims of `place` mean. None of this shares any arithmetic with the code.
+// What the claims of `place` mean. The depths are worked out here without the code's helpers.
 part of placing
 
 // Returns the depth that some legs lead to, in thousandths of a line: that of the last marker, plus
