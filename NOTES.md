@@ -8,7 +8,7 @@
 - **What does the strip show where depth claims overlap?** A recorded loss if there is one, and
   otherwise the rock that comes first in the log. An overlap is reported, and doesn't stop an export.
 - **Does an overlap of less than a pixel count?** We compare depths in whole lines, since rock is only
-  measured to a pixel, so one may go unreported. It can only reach 1 mm below 1,000 pixels per meter.
+  measured to a pixel, so one may go unreported. At 1,000 pixels per meter or more, that's under 1 mm.
 - **Is "a scale" a ruler or a zoom?** We draw a depth ruler, and export at full resolution.
 
 ## Rules that must always hold
