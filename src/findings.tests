@@ -40,6 +40,13 @@ test "core that runs past the last marker is reported" {
     == ["1.080-1.100 m  overrun: the core before the marker on line 5 ends 0.020 m below it"]
 }
 
+test "a short overlap at a marker doesn't hide how far the core ran past it" {
+  expect report("{row_a}depth 1.02 at 95") == [
+    "1.020-1.025 m  overlap: 0.005 m claimed by row A at 20..25 (shown) and row A at 95..100",
+    "1.020-1.095 m  overrun: the core before the marker on line 5 ends 0.075 m below it",
+  ]
+}
+
 test "trays may be listed in any order" {
   expect report("{row_a}tray u\n{row_b}depth 0.9").is_empty()
 }
