@@ -20,11 +20,22 @@ pub spec fn is_overlap_at(finding: Finding, line: Int) -> Bool {
   finding.kind is :overlap and finding.top <= line < finding.bottom
 }
 
+pub spec fn is_conflict_at(finding: Finding, line: Int) -> Bool {
+  finding.kind is :overlap | :overrun and finding.top <= line < finding.bottom
+}
+
 // Returns the gaps and the conflicting depth claims, from the top down.
 pub fn of_depths(strip: Strip) -> List<Finding> {
   // Overlaps are reported on just the lines that two pieces claim.
   claim every line: Line {
     strip.is_claimed_twice(line) == any found in result { is_overlap_at(found, line) }
+  }
+
+  // No line where core ran past a marker goes unreported.
+  claim every line: Line {
+    if strip.is_overrun(line) {
+      any found in result { is_conflict_at(found, line) }
+    }
   }
 
   findings = strip.pieces.filter_map(piece => of_piece(piece))
@@ -56,6 +67,12 @@ fn of_stretches(strip: Strip) -> List<Finding> {
 pub fn problems_in(strip: Strip, top: Line, bottom: Line) -> List<Finding> {
   claim every line in top..bottom {
     strip.is_claimed_twice(line) == any found in result { is_overlap_at(found, line) }
+  }
+
+  claim every line in top..bottom {
+    if strip.is_overrun(line) {
+      any found in result { is_conflict_at(found, line) }
+    }
   }
 
   of_depths(strip)

@@ -56,3 +56,33 @@ test "depths are compared in whole lines of pixels" {
   expect report("{row_a}{row_b}depth 1.994", 100)
     == ["1.990-2.000 m  overlap: 0.010 m claimed by row A at 99..100 (shown) and row B at 0..1"]
 }
+
+// Few depths, so that rows often run past markers and into each other.
+type Near = Int where 0 <= it <= 30
+type Short = Int where 1 <= it <= 12
+
+test "the lines with a conflict are those that are claimed twice, or that ran past a marker" (
+  rows: List<(Short, Near?)>,
+) {
+  var text = "row first 0 0 1 1 right\ndepth 0\n"
+  var claimed: List<Int> = [0]
+  var overrun = Set<Int>()
+  var depth = 1
+  for index, (length, marker) in rows.first_items(6) {
+    text.add("row R{index} 0 {index + 1} {length} 1 right\n")
+    if marker is some(marked) {
+      text.add("depth 0.{marked.zero_pad(3)}\n")
+      for line in marked..depth { overrun.add(line) }
+      depth = marked
+    }
+
+    for line in depth..depth + length { claimed.push(line) }
+    depth += length
+  }
+
+  strip = Strip(core_log.parse("resolution 1000\ntray t\n{text}"))
+  for line in 0..110 {
+    is_conflict = overrun.has(line) or claimed.count(other => other == line) > 1
+    expect problems_in(strip, line, line + 1).is_empty() == not is_conflict
+  }
+}

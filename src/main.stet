@@ -64,6 +64,20 @@ fn check(folder: Path) -> u8 {
     }
   }
 
+  // So is every line where core ran past a marker, in an overlap or an overrun.
+  claim if succeeds {
+    any hole.open(from) returned opened {
+      from == folder and every line: Line {
+        if opened.strip.is_overrun(line) {
+          result == exit_problems and any print_findings(strip, found) returned _ {
+            strip == opened.strip
+              and any finding in found { findings.is_conflict_at(finding, line) }
+          }
+        }
+      }
+    }
+  }
+
   opened = hole.open(folder)
   strip = opened.strip
   seen = cores.map(reversals.ends_of(strip), ends => {
@@ -116,6 +130,20 @@ fn export_range(folder: Path, out: Path, from: Depth?, to: Depth?) -> u8 {
         if opened.strip.is_claimed_twice(line) {
           any warn_of(strip, found) returned _ {
             strip == opened.strip and any finding in found { findings.is_overlap_at(finding, line) }
+          }
+        }
+      }
+    }
+  }
+
+  // So is every saved line where core ran past a marker, in an overlap or an overrun.
+  claim if succeeds {
+    any export.save(opened, sheet, _, _, _) returned _ {
+      every line in sheet.top..sheet.bottom {
+        if opened.strip.is_overrun(line) {
+          any warn_of(strip, found) returned _ {
+            strip == opened.strip
+              and any finding in found { findings.is_conflict_at(finding, line) }
           }
         }
       }

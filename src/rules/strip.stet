@@ -9,6 +9,15 @@ pub spec fn Strip.is_claimed_twice(self, line: Int) -> Bool {
   }
 }
 
+// The strip has the line, and the core before some marker ran past that marker and over it.
+pub spec fn Strip.is_overrun(self, line: Int) -> Bool {
+  @top() <= line < @bottom() and any marker in @markers { runs_over(marker, line) }
+}
+
+pub spec fn runs_over(marker: Marker, line: Int) -> Bool {
+  marker.reached is some(reached) and marker.line <= line < reached
+}
+
 // Returns the index of a loss that has the line, or else of the first rock that does.
 pub spec fn Strip.shown_at(self, line: Int) -> Int? {
   @pieces.find_where(piece => has_line(piece, line) and piece.content is :lost(_, _))
