@@ -26,8 +26,8 @@
 - The last `approve` for a row stands. It names a direction, so it can't reverse a row twice.
 - Only `check` looks for reversals. It compares rows that are neighbors by depth and no more than
   20 mm apart, and says how many rows had no such neighbor.
-- Core that runs past a later marker in its tray is reported as an `overrun`, unless it's already an
-  overlap there. Trays that start with a marker may be listed in any order.
+- Core that runs past a later marker in its tray is reported as an `overrun`, unless all of that
+  length is already an overlap. Trays that start with a marker may be listed in any order.
 - Every row needs its own name and every tray its own picture, and two rows can't share pixels. Two
   names for one file, as by a link, count as one picture.
 - Pictures have to be in or below the hole's folder, and all of them have to be there for `check`,

@@ -4,7 +4,7 @@ import ./geometry
 import ./placing { Marker, Piece }
 import ./reversals { Ends }
 import ./stretches { Stretch }
-import ./strip { Origin, Strip, overlap_is_claimed_twice }
+import ./strip { Origin, Strip, each_line_has_a_section, overlap_is_claimed_twice, runs_over }
 
 pub table Kind | is_problem: Bool {
   lost         | false
@@ -109,11 +109,20 @@ fn of_stretch(strip: Strip, stretch: Stretch) -> Finding? {
 }
 
 // Core that runs past the marker after it usually overlaps the next core, and is reported as that.
-// This covers the rest, such as a marker at the end of a tray.
+// This is for when some of it doesn't, as at a marker near the end of a tray.
 fn of_marker(strip: Strip, marker: Marker) -> Finding? {
+  claim if result is some(found) { found.kind is :overrun }
+  claim every line in strip.top()..strip.bottom() {
+    if runs_over(marker, line) {
+      strip.is_claimed_twice(line) or (result is some(found) and is_conflict_at(found, line))
+    }
+  }
+
   reached = try marker.reached
   if reached <= marker.line { return none }
-  if strip.stretches_in(marker.line, marker.line + 1).any(Stretch.is_overlap) { return none }
+  sections = strip.sections(marker.line, reached)
+  proof each_line_has_a_section(sections)
+  if sections.all(section => section.is_overlap) { return none }
 
   length = length_text(strip, reached - marker.line)
   detail = "the core before the marker on line {marker.log_line} ends {length} below it"

@@ -27,6 +27,7 @@ test "an overlap names every claimant" {
       "1.095-1.100 m  lost: 0.005 m, recorded on line 9",
       "1.095-1.100 m  overlap: 0.005 m claimed by row A at 95..100 and row B at 5..10"
         + " and the loss on line 9 (shown)",
+      "1.095-1.190 m  overrun: the core before the marker on line 8 ends 0.095 m below it",
     ]
 }
 

@@ -76,6 +76,17 @@ pub fn Strip.sections(self, top: Int, bottom: Int) -> List<Section> {
   inside.map(stretch => @section(stretch, max(top, stretch.top), min(bottom, stretch.bottom)))
 }
 
+pub proof fn each_line_has_a_section(sections: [Section]) {
+  require every k in 1..sections.size { sections[k - 1].bottom == sections[k].top }
+  claim if sections.size > 0 {
+    every line in sections[0].top..sections[sections.size - 1].bottom {
+      any section in sections { section.top <= line < section.bottom }
+    }
+  }
+
+  if sections.size > 1 { each_line_has_a_section(sections[1..]) }
+}
+
 fn Strip.section(self, stretch: Stretch, top: Line, bottom: Line) -> Section {
   proved require @stretches.has(stretch), stretch.top <= top < bottom <= stretch.bottom
   claim result.top == top and result.bottom == bottom and @has_section(result)
