@@ -228,6 +228,12 @@ test "an approval doesn't make a log, or change one that can't be read" with sce
   })
 }
 
+test "approving in a hole that isn't there is bad input" with scenarios {
+  with_hole(reversed_log, () => {
+    expect run_command("approve x B right") == refused("x/log.txt: no such file or folder")
+  })
+}
+
 test "whatever fails, an approval is whole or not there" with scenarios {
   with_hole(reversed_log, () => check_all_or_nothing("approve h B right"))
 }
