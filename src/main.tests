@@ -71,6 +71,34 @@ test "bad input exits with 2" with scenarios {
   })
 }
 
+type LogFault = no_folder | folder_is_a_file | no_log | log_is_a_folder | denied | not_utf8
+
+fn spoil_log(fault: LogFault) {
+  match fault {
+    :no_folder => {}
+    :folder_is_a_file => write_file("x", "")
+    :no_log => write_file("x/1.ppm", "")
+    :log_is_a_folder => write_file("x/log.txt/1.ppm", "")
+    :denied => {
+      write_file("x/log.txt", sample_log)
+      scenarios.main_host().edit_disk((edit disk) => { disk.denied = ["x/log.txt"] })
+    }
+    :not_utf8 => write_file("x/log.txt", [0xff])
+  }
+}
+
+test "every command refuses a log that can't be read, in the same words" with scenarios {
+  fault = each(LogFault.all)
+  with_hole(sample_log, () => {
+    spoil_log(fault)
+    checked = run_command("check x")
+    expect checked.exit_code == 2 and checked.stderr.starts_with("corestrip: x/log.txt: ")
+    for command in ["approve x A left", "export x -o a.png", "trace x 0 0"] {
+      expect run_command(command) == checked
+    }
+  })
+}
+
 fn saved(path: Str) -> List<u8> { read_file_bytes(path) else panic("{path} wasn't saved") }
 
 fn pixel(file: [u8], x: Int, y: Int) -> List<u8> {
