@@ -6,6 +6,9 @@ import ./hole { BadInput }
 import ./strip { Strip }
 
 pub fn record(folder: Path, row_name: Str, direction: Direction) {
+  // A log that can't be read is bad input, but `io.update` would fail as it does for a failed save.
+  _ = hole.read_log(folder)
+
   path = hole.log_path(folder)
   io.update(path, before => {
     bytes = before else fail BadInput { message: io.error(path, :missing).unquoted() }

@@ -39,9 +39,13 @@ pub fn explain(folder: Path, mistake: Mistake) -> BadInput {
   BadInput { message: "{log_path(folder)}:{mistake.log_line}: {mistake.message}" }
 }
 
+pub fn read_log(folder: Path) -> Text {
+  io.read_text(log_path(folder)) catch e { fail BadInput { message: e.unquoted() } }
+}
+
 // Reads the log, and only the header of each picture.
 pub fn open(folder: Path) -> Hole {
-  text = io.read_text(log_path(folder)) catch e { fail BadInput { message: e.unquoted() } }
+  text = read_log(folder)
   open_logged(folder, core_log.parse(text)) catch Mistake(mistake) { fail explain(folder, mistake) }
 }
 
