@@ -41,6 +41,14 @@ test "a picture that shrinks after it's opened is noticed" {
   }
 }
 
+test "so is one that's replaced by a wider one" {
+  hole = open_with("t.ppm", "0 0 3 2")
+  io.save("h/t.ppm", "P6 4 2 255\naaabbbccc...dddeeefff...")
+  expect hole.crop(0, [hole.strip.log.rows[0].cut.rect]) fails BadInput {
+    message: "h/t.ppm changed while it was being read",
+  }
+}
+
 test "pictures that can't be used are named" {
   expect open_with("t.ppm", each("1 0 3 2", "0 1 3 2")) fails BadInput {
     message: "h/log.txt:3: row A is outside its picture, which is 3 by 2",
