@@ -1,5 +1,6 @@
 import file_details
 import system { FakeDisk }
+import tasks
 
 fn disk() -> FakeDisk {
   var disk = FakeDisk.new()
@@ -47,6 +48,23 @@ test "so is one that's replaced by a wider one" {
   expect hole.crop(0, [hole.strip.log.rows[0].cut.rect]) fails BadInput {
     message: "h/t.ppm changed while it was being read",
   }
+}
+
+type Side = Int where 1 <= it <= 4
+
+test "however a picture changes, it is no longer cropped" (
+  width: Side,
+  height: Side,
+  is_gray: Bool,
+  is_in_place: Bool,
+) {
+  hole = open_with("t.ppm", "0 0 3 2")
+  _ = tasks.sleep(1s)  // A change within one tick of the disk's clock may not show.
+  file = "P{if is_gray { 5 } else { 6 }} {width} {height} 255\n"
+    + "x".repeat(width * height * (if is_gray { 1 } else { 3 }))
+  if is_in_place { io.open_to_write("h/t.ppm").write_at(0, file) } else { io.save("h/t.ppm", file) }
+
+  expect hole.crop(0, [hole.strip.log.rows[0].cut.rect]) fails BadInput { .. }
 }
 
 test "pictures that can't be used are named" {
