@@ -32,6 +32,8 @@
   names for one file, as by a link, count as one picture.
 - Pictures have to be in or below the hole's folder, and all of them have to be there for `check`,
   `export` and `trace`. Gray and 16-bit pictures are converted to 8-bit color.
+- If a picture's size or modification time changes while `check` or `export` is using it, they stop with
+  exit code 2, and nothing is saved.
 - The strip is as wide as the widest row, and narrower rows are centered on white. Depths above or
   below all that's logged are white too.
 - A depth is drawn at its nearest line of pixels. A loss that's shorter than a pixel is refused.

@@ -100,7 +100,9 @@ test "of two bad pictures the first is named, and no draft is left" {
   io.save("h/1.ppm", Fs.files["h/1.ppm"][..2000])
   io.remove("h/2.ppm")
   simulate(only: [], () => {
-    expect save_in_bands(opened, :png, "out") fails BadInput { message: "h/1.ppm is cut short" }
+    expect save_in_bands(opened, :png, "out") fails BadInput {
+      message: "h/1.ppm changed while it was being read",
+    }
   })
 
   expect io.list_names(".") == ["h"]

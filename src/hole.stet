@@ -2,7 +2,7 @@
 part proofs/hole
 
 import io
-import system { Disk }
+import system { Disk, FileTime, Stat }
 import ./canvas { color_in }
 import ./core_log { CoreLog, Mistake, Row, Tray }
 import ./geometry { Point, Rect }
@@ -28,7 +28,12 @@ spec fn is_inside(row: Row, pictures: [Picture]) -> Bool {
 }
 
 // `identity` is the file's device and inode, which are the same for all of its names.
-type Picture { path: Path, header: Header, identity: (Int, Int) }
+type Picture { path: Path, header: Header, identity: (Int, Int), version: Version }
+
+// This leaves out the inode, which some disks don't keep from one opening of a file to the next.
+data Version { size: Int, modified: FileTime }
+
+fn version_of(stat: Stat) -> Version { Version { size: stat.size, modified: stat.modified } }
 
 // Input that can't be used, with the message for the user.
 pub data BadInput { message: Text }
@@ -69,8 +74,8 @@ fn open_picture(folder: Path, tray: Tray) -> Picture {
     message: "a picture has to be in the hole's folder",
   }
 
-  (header, stat) = reading(path, file => (header_of(file), file.stat()))
-  Picture { path, header, identity: (stat.device, stat.inode) }
+  (stat, header) = reading(path, file => (file.stat(), header_of(file)))
+  Picture { path, header, identity: (stat.device, stat.inode), version: version_of(stat) }
 }
 
 // A link, or a disk that ignores case, gives a picture a second name. Its rock could then be in the
@@ -131,7 +136,13 @@ pub fn Hole.crop(self, tray: Int, rects: [Rect]) -> List<u8> {
   }
 
   picture = @pictures[tray]
-  reading(picture.path, file => read_pixels(file, picture.header, rects))
+  reading(picture.path, file => {
+    pixels = read_pixels(file, picture.header, rects)
+
+    // Asking after the read also catches a change that came during it.
+    if version_of(file.stat()) != picture.version { fail netpbm.BadPicture.changed }
+    pixels
+  })
 }
 
 fn read_pixels(file: io.File, header: Header, rects: [Rect]) -> List<u8> {

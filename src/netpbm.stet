@@ -20,6 +20,7 @@ pub table BadPicture | message: Str {
   bad_header         | "has a damaged header"
   cut_short          | "is cut short"
   bad_sample         | "has a sample above its own maximum"
+  changed            | "changed while it was being read"
 }
 
 pub fn read_header(start: [u8], file_size: Size) -> Header {
