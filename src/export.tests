@@ -124,3 +124,14 @@ test "a range that's too long for a PNG is refused before anything is written" {
 
   expect io.list_names(".") == ["h"]
 }
+
+test "so is the longest range of the widest strip, as a PPM" {
+  Fs.files["h/1.ppm"] = concat(["P5 1000000 1 255\n", List.filled(1_000_000, u8(0))])
+  io.save("h/log.txt", "resolution 1000000\ntray 1.ppm\nrow A 0 0 1000000 1 down\ndepth 0")
+  opened = hole.open("h")
+  expect save(opened, Sheet(opened.strip, 0, 100_000_000_000), :ppm, "out") fails BadInput {
+    message: "the range is too long for a PPM, so export it in parts",
+  }
+
+  expect io.list_names(".") == ["h"]
+}
