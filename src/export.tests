@@ -135,3 +135,19 @@ test "so is the longest range of the widest strip, as a PPM" {
 
   expect io.list_names(".") == ["h"]
 }
+
+test "a sheet of any size is refused as too long, or gets as far as the disk" (
+  format: Format,
+  width: canvas.Width,
+  ends: (Line, Line),
+) {
+  if ends.0 == ends.1 { return }
+  opened = hole.open("h")
+  sheet = Sheet { ..Sheet(opened.strip, min(ends.0, ends.1), max(ends.0, ends.1)), width }
+  Fs.free_bytes = 0
+  if sheet.height() < 1 << 31 {
+    expect save(opened, sheet, format, "out") fails io.Error { reason: :full, .. }
+  } else {
+    expect save(opened, sheet, format, "out") fails BadInput { .. }
+  }
+}
