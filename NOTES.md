@@ -40,5 +40,5 @@
 - An export sets aside all of its disk space as it starts, if it fits. One that's killed leaves a hidden
   file of that size, until the next export to the same name.
 - Depths are whole millimeters from 0 to 100,000 m. Pictures are at most 1,000,000 pixels on a side,
-  at 1 to 1,000,000 pixels per meter.
+  at 1 to 1,000,000 pixels per meter. An export has at most 2,147,483,647 lines, in either format.
 - Only a whole line can be a comment, so a picture's name may have spaces or a `#`.

@@ -28,8 +28,10 @@ pub fn save(hole: Hole, sheet: Sheet, format: Format, out: Path, band_bytes: Int
   claim before drafts.save(path, _, _) { path == out }
   claim before io.save_with(path, _, _) { path == out }
 
-  if format is :png and sheet.height() > png.max_height {
-    fail BadInput { message: "the range is too long for a PNG, so export it in parts" }
+  // A PPM has no limit of its own, but its usual readers take no more lines than a PNG can have.
+  if sheet.height() > png.max_height {
+    name = format.name.upper_ascii()
+    fail BadInput { message: "the range is too long for a {name}, so export it in parts" }
   }
 
   layout = Layout(sheet, format, hole.strip.log.resolution, band_bytes)
