@@ -1,6 +1,7 @@
 import file_details
 import sim
 import system { FakeDisk }
+import tasks
 import ./plain_png
 
 // Two trays of 8-bit and 16-bit pixels, with every direction, a loss and an overlap: 101 lines.
@@ -93,6 +94,33 @@ test "in whatever order the cores run, and whatever fails, the file is the old o
 
   Disk.restart(Sim.below(9))
   expect Fs.files["out"] == expected or (not is_saved and Fs.files["out"] == "old".bytes)
+}
+
+test "whenever an export is canceled, the file is the old one or the new, and no draft is left" {
+  opened = hole.open("h")
+  expected = plain_file(opened, :png, 20)
+  io.save("real", "old")
+  file_details.make_symlink("real", "link")
+  out: Path = if each(false, true) { "link" } else { "real" }
+  stop_at = Fs.changes_tried + each(0..14)
+  var is_saved = false
+  simulate(only: [], () => {
+    is_saved = {
+      tasks.cancel_when(
+        () => save_in_bands(opened, :png, out, 20),
+        () => {
+          while Fs.changes_tried < stop_at and tasks.sleep(0s) is :woke {}
+        },
+      )
+
+      true
+    } catch _ {
+      false
+    }
+  })
+
+  expect Fs.files["real"] == expected or (not is_saved and Fs.files["real"] == "old".bytes)
+  expect io.list_names(".") == ["h", "link", "real"]
 }
 
 test "of two bad pictures the first is named, and no draft is left" {
