@@ -37,8 +37,9 @@
 - The strip is as wide as the widest row, and narrower rows are centered on white. Depths above or
   below all that's logged are white too.
 - A depth is drawn at its nearest line of pixels. A loss that's shorter than a pixel is refused.
-- An export sets aside all of its disk space as it starts, if it fits. One that's killed leaves a hidden
-  file of that size, until the next export to the same name.
+- An export sets aside all of its disk space as it starts, if it fits. Ctrl-C, SIGTERM and SIGHUP give it
+  back, if the disk answers within 30 s. SIGKILL, a second Ctrl-C or a power cut leaves a hidden file of
+  that size, until the next export to the same name.
 - Depths are whole millimeters from 0 to 100,000 m. Pictures are at most 1,000,000 pixels on a side,
   at 1 to 1,000,000 pixels per meter. An export has at most 2,147,483,647 lines, in either format.
 - Only a whole line can be a comment, so a picture's name may have spaces or a `#`.

@@ -28,6 +28,9 @@ pub fn write_bands(
       if core == writers { keep_syncing(file) } else { keep_writing(write) }
     })
 
+    // A cancel stops the writers between bands.
+    if tasks.is_canceled() { fail file.error(:canceled) }
+
     match Bands.outcome() {
       :done(sums) => sums
       :failed(bad) => fail bad
@@ -49,7 +52,8 @@ fn keep_writing(write: concurrent fn(Int) -> Sums fails BadInput | io.Error) {
     }
   }
 
-  while not tasks.is_canceled() and Bands.begin() is some(index) {
+  // Nothing else here waits, so without a yield the main core would never hear of a signal.
+  while tasks.yield_now() and Bands.begin() is some(index) {
     Bands.end(index, Outcome.done(write_band(index, write)) catch BadInput(bad) { :failed(bad) })
   }
 }

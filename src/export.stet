@@ -4,6 +4,7 @@ part proofs/export
 
 import cores
 import io
+import tasks
 import ./adler { Sums }
 import ./canvas { Canvas, Margins }
 import ./crew
@@ -36,7 +37,7 @@ pub fn save(hole: Hole, sheet: Sheet, format: Format, out: Path, band_bytes: Int
 
   layout = Layout(sheet, format, hole.strip.log.resolution, band_bytes)
   if not drafts.save(out, layout.end_offset(), file => write_in_place(hole, layout, file)) {
-    io.save_with(out, add => write_in_order(hole, layout, add))
+    io.save_with(out, add => write_in_order(hole, layout, out, add))
   }
 }
 
@@ -132,10 +133,12 @@ fn write_in_place(hole: Hole, layout: Layout, file: io.File) {
 }
 
 // For an output that is a link, which only `io.save_with` can follow.
-fn write_in_order(hole: Hole, layout: Layout, add: fn([u8]) fails io.Error) {
+fn write_in_order(hole: Hole, layout: Layout, out: Path, add: fn([u8]) fails io.Error) {
   add(layout.start)
   var all_sums = Sums {}
   for first in 0..layout.band_count() by bands_at_once {
+    if not tasks.yield_now() { fail io.error(out, :canceled) }
+
     bands = List.filled_by(min(layout.band_count() - first, bands_at_once), i => first + i)
     for (bytes, sums) in cores.map(bands, index => encoded(hole, layout, index)) {
       add(bytes)

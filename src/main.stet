@@ -2,6 +2,7 @@
 import cli
 import cores
 import io
+import sockets { Signals }
 import system
 import ./approval
 import ./depths { Depth, Line }
@@ -42,6 +43,8 @@ const exit_problems = 1
 const exit_not_rock = 1
 const exit_bad_input = 2
 const exit_not_saved = 3
+
+const max_time_to_stop = 30s  // A sync that has begun has to end first, and a disk may be slow.
 
 // Nothing else changes a file.
 claim never uses files except [files.read, export.save, approval.record]
@@ -205,10 +208,19 @@ fn run(command: Command) -> u8 {
   match command {
     :check(folder) => check(folder.path())
     :approve(folder, row, direction) => approve(folder.path(), row, direction)
-    :export(folder, options) =>
+    :export(folder, options) => until_stopped(() => {
       export_range(folder.path(), options.out.path(), options.from, options.to)
+    })
     :trace(folder, x, y, options) => trace_pixel(folder.path(), x, y, options.from)
   }
+}
+
+// Ctrl-C cancels the work, so that it can remove its draft, which is as large as the whole export.
+// The program still ends by that signal.
+fn until_stopped<E>(work: fn() -> u8 fails E) -> u8 {
+  (exit_code, received) = sockets.until_signal([:int, :term, :hup], max_time_to_stop, work)
+  if received is some(signal) { Signals.exit_with_signal(signal) }
+  exit_code
 }
 
 fn report(exit_code: u8, message: Str) -> u8 {
