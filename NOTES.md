@@ -9,7 +9,15 @@
   otherwise the rock that comes first in the log. An overlap is reported, and doesn't stop an export.
 - **Does an overlap of less than a pixel count?** We compare depths in whole lines, since rock is only
   measured to a pixel, so one may go unreported. At 1,000 pixels per meter or more, that's under 1 mm.
-- **Is "a scale" a ruler or a zoom?** We draw a depth ruler, and export at full resolution.
+- **Do two trays conflict if only their markers overlap?** Say that one's rock ends at 1.100 m and its
+  last marker says 1.200, and another starts at 1.150. We report only a gap, since trays may be listed in
+  any order and no two pieces share a depth. We could instead report any tray that starts inside another.
+- **Is "a scale" a ruler or a zoom?** We draw a depth ruler, and export at full resolution. A range that's
+  shorter than a label, which is about a sixteenth of the strip's width, cuts its one label off.
+- **Should ends that match neither way round be flagged?** We flag whichever way is better, so rubble gets
+  false flags, and `check` exits with 1 until each is dismissed. A stricter test would miss more reversals.
+- **Should an export that's larger than the free space be refused at once?** We try it, since a disk may
+  compress. So it can fill the disk for a moment before it fails and removes its draft.
 
 ## Rules that must always hold
 1. Every rock pixel in the strip is a copy of one tray pixel, and I can ask which one.
