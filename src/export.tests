@@ -102,14 +102,14 @@ test "whenever an export is canceled, the file is the old one or the new, and no
   io.save("real", "old")
   file_details.make_symlink("real", "link")
   out: Path = if each(false, true) { "link" } else { "real" }
-  stop_at = Fs.changes_tried + each(0..14)
+  (turns, pause) = (each(0..8), each(0s, 1ms, 1s))
   var is_saved = false
   simulate(only: [], () => {
     is_saved = {
       tasks.cancel_when(
         () => save_in_bands(opened, :png, out, 20),
         () => {
-          while Fs.changes_tried < stop_at and tasks.sleep(0s) is :woke {}
+          for _ in 0..turns { _ = tasks.sleep(pause) }
         },
       )
 
