@@ -8,7 +8,8 @@ pub type Depth = Meters where 0 <= it <= 100_000  // eight times the deepest hol
 pub type Resolution = Int where 1 <= it <= 1_000_000
 
 // A line of the strip, counted from depth 0.
-pub type Line = Int where 0 <= it <= 100_000_000_000
+pub type Line = Int where 0 <= it <= max_line
+pub const max_line = 100_000_000_000
 
 // A depth in thousandths of a line. Both millimeters and pixels are a whole number of these, so
 // they add up with no rounding.

@@ -1,4 +1,5 @@
 // What staff should know about a strip, in words.
+import ./clashes { Clash }
 import ./depths { Line }
 import ./geometry
 import ./placing { Marker, Piece }
@@ -11,6 +12,7 @@ pub table Kind | is_problem: Bool {
   gap          | false
   overlap      | true
   overrun      | true
+  clash        | true
   reversal     | true
 }
 
@@ -41,6 +43,7 @@ pub fn of_depths(strip: Strip) -> List<Finding> {
   findings = strip.pieces.filter_map(piece => of_piece(piece))
     + of_stretches(strip)
     + strip.markers.filter_map(marker => of_marker(strip, marker))
+    + clashes.find(strip).map(clash => of_clash(strip, clash))
   findings.sorted_by(finding => finding.top)
 }
 
@@ -127,6 +130,13 @@ fn of_marker(strip: Strip, marker: Marker) -> Finding? {
   length = length_text(strip, reached - marker.line)
   detail = "the core before the marker on line {marker.log_line} ends {length} below it"
   Finding { top: marker.line, bottom: reached, kind: :overrun, detail }
+}
+
+fn of_clash(strip: Strip, clash: Clash) -> Finding {
+  (first, second) = (strip.log.trays[clash.first].picture, strip.log.trays[clash.second].picture)
+  length = length_text(strip, clash.bottom - clash.top)
+  detail = "{length} claimed by tray {first} and tray {second}"
+  Finding { top: clash.top, bottom: clash.bottom, kind: :clash, detail }
 }
 
 pub fn of_suspect(strip: Strip, ends: Ends) -> Finding {

@@ -52,6 +52,50 @@ test "trays may be listed in any order" {
   expect report("{row_a}tray u\n{row_b}depth 0.9").is_empty()
 }
 
+fn clash_lines(rows: Str, resolution: Int = 1000) -> List<Text> {
+  report(rows, resolution).filter(line => line.contains("clash"))
+}
+
+test "a tray's span has its losses, and a marker above its rock" {
+  expect clash_lines("{row_a}lost 0.1 at 100\ntray u\n{row_b}depth 1.15\ndepth 1.3")
+    == ["1.150-1.200 m  clash: 0.050 m claimed by tray t and tray u"]
+}
+
+test "a tray that carries on from the last one starts where that one ended" {
+  expect clash_lines("{row_a}depth 1.2 at 100\ntray u\n{row_b}").is_empty()
+  expect clash_lines("{row_a}tray u\n{row_b}depth 0.5 at 50")
+    == ["1.000-1.100 m  clash: 0.100 m claimed by tray t and tray u"]
+}
+
+test "an approved reversal changes a tray's span" {
+  rows = "{row_a}depth 1.2 at 90\ntray u\n{row_b}depth 1.25\ndepth 1.3\n"
+  expect clash_lines(rows).is_empty()
+  expect clash_lines("{rows}approve A left")
+    == ["1.250-1.290 m  clash: 0.040 m claimed by tray t and tray u"]
+}
+
+test "a tray with no rows, or with one marker and no core, claims nothing" {
+  expect report("{row_a}tray u\ntray v\n{row_b}skip 0..100\ndepth 1.05").is_empty()
+}
+
+test "spans are compared in whole lines of pixels" {
+  rows = "{row_a}depth 3 at 100\ntray u\n{row_b}"
+  expect clash_lines("{rows}depth 2.995\ndepth 4", 100).is_empty()
+  expect clash_lines("{rows}depth 2.994\ndepth 4", 100)
+    == ["2.990-3.000 m  clash: 0.010 m claimed by tray t and tray u"]
+}
+
+test "clashes come after the other findings at their depth, in the log's order" {
+  later = "tray b\n{row_b}depth 1.05\nlost 0.01\ntray a\nrow C 0 0 90 9 right\ndepth 1.05\ndepth 2"
+  expect report("{row_a}depth 1.2 at 100\n{later}").filter(line => line.starts_with("1.050")) == [
+    "1.050-1.060 m  lost: 0.010 m, recorded on line 9",
+    "1.050-1.060 m  overlap: 0.010 m claimed by row A at 50..60 and the loss on line 9 (shown)",
+    "1.050-1.160 m  clash: 0.110 m claimed by tray t and tray b",
+    "1.050-1.200 m  clash: 0.150 m claimed by tray t and tray a",
+    "1.050-1.160 m  clash: 0.110 m claimed by tray b and tray a",
+  ]
+}
+
 test "depths are compared in whole lines of pixels" {
   expect report("{row_a}{row_b}depth 1.995", 100).is_empty()
   expect report("{row_a}{row_b}depth 1.994", 100)
@@ -87,3 +131,40 @@ test "the lines with a conflict are those that are claimed twice, or that ran pa
     expect problems_in(strip, line, line + 1).is_empty() == not is_conflict
   }
 }
+
+// A tray of one row, which may have a loss at its start and a marker at its end.
+data DrawnTray { top: Near, loss: Short?, length: Short, end: Near? }
+
+test "clashes are those of a plain model, for trays in any order" (drawn: List<DrawnTray>) {
+  trays = drawn.first_items(5)
+  if trays.is_empty() { return }
+  var text = "resolution 1000\n", claimed = List<Int>(), spans = List<List<Int>>()
+  for index, tray in trays {
+    text.add("tray {index}\nrow R{index} 0 0 {tray.length} 1 right\n")
+    text.add("depth 0.{tray.top.zero_pad(3)}\n")
+    if tray.loss is some(loss) { text.add("lost 0.{loss.zero_pad(3)}\n") }
+    if tray.end is some(end) { text.add("depth 0.{end.zero_pad(3)} at {tray.length}\n") }
+
+    bottom = tray.top + (tray.loss else 0) + tray.length
+    claimed.append(lines_from(tray.top, bottom))
+    last_marker = tray.end else tray.top
+    spans.push(lines_from(min(tray.top, last_marker), max(bottom, last_marker)))
+  }
+
+  var expected = List<(Int, Text)>()
+  for first in 0..trays.size {
+    for second in first + 1..trays.size {
+      both = spans[first].filter(line => spans[second].has(line))
+      if both.all(line => claimed.count(other => other == line) > 1) { continue }
+      range = "0.{both[0].zero_pad(3)}-0.{(both[0] + both.size).zero_pad(3)} m"
+      detail = "0.{both.size.zero_pad(3)} m claimed by tray {first} and tray {second}"
+      expected.push((both[0], "{range}  clash: {detail}"))
+    }
+  }
+
+  strip = Strip(core_log.parse(text))
+  expect of_depths(strip).filter(found => found.kind is :clash).map(found => found.text(strip))
+    == expected.sorted_by(clash => clash.0).map(clash => clash.1)
+}
+
+fn lines_from(top: Int, bottom: Int) -> List<Int> { List.filled_by(bottom - top, i => top + i) }

@@ -17,7 +17,7 @@ import ./strip { Strip }
 // Turns pictures of core trays into a strip by depth. HOLE is a folder with the pictures and
 // log.txt.
 type Command =
-  | check(hole: cli.File)  // list gaps, overlaps and likely reversals
+  | check(hole: cli.File)  // list gaps, overlaps, clashes and likely reversals
   | approve(hole: cli.File, row: Text, direction: Direction)  // settle which way a row runs
   | export(hole: cli.File, Export)  // save a range of depths as a picture
   | trace(hole: cli.File, x: Size, y: Size, Trace)  // say where an exported pixel came from

@@ -63,6 +63,84 @@ test "gaps alone aren't a problem" with scenarios {
   })
 }
 
+// Each tray has one row, named for it, of 100 mm. `trays` has their names and their marks.
+fn with_trays(trays: [(Str, Str)], scene: fn()) {
+  entries = trays.map(((name, marks)) => {
+    "tray {name}.pgm\nrow {name.upper_ascii()} 0 0 10 2 right\n{marks}\n"
+  })
+
+  with_hole("resolution 100\n{entries.join("")}", () => {
+    for (name, _) in trays { write_file("h/{name}.pgm", "P5 10 2 255\n{"a".repeat(20)}") }
+    scene()
+  })
+}
+
+// Returns what `check` prints for such trays, when no two of their rows meet.
+fn listing(exit_code: u8, range: Str, count: Int, found: [Str]) -> CommandResult {
+  stdout = "{range}  {count} trays, {count} rows, 2 pixels wide\n{found.join("\n")}\n"
+    + "Not checked for reversal: {count} rows with no neighbor to meet.\n"
+  CommandResult { exit_code, stdout }
+}
+
+const marked_to_1200 = "depth 1.000\ndepth 1.200 at 10"
+
+test "a tray that starts inside another is a clash" with scenarios {
+  clash = "1.150-1.200 m  clash: 0.050 m claimed by tray a.pgm and tray b.pgm"
+  with_trays([("a", marked_to_1200), ("b", "depth 1.150")], () => {
+    expect run_command("check h") == listing(1, "1.000-1.250 m", 2, [
+      "1.100-1.150 m  gap: 0.050 m with no core, going by the markers",
+      clash,
+    ])
+
+    expect run_command("export h -o s.png --from 1.18 --to 1.25")
+      == CommandResult { stdout: "1.180-1.250 m  saved, 58 by 7 pixels\n", stderr: "{clash}\n" }
+    for range in ["--to 1.15", "--from 1.2"] {
+      expect run_command("export h -o s.png {range}").stderr == ""
+    }
+  })
+}
+
+test "each pair of trays has its own clash, named in the log's order" with scenarios {
+  with_trays(
+    [("c", "depth 1.500"), ("a", "depth 1.000\ndepth 2.000 at 5"), ("b", "depth 1.150")],
+    () => {
+      expect run_command("check h") == listing(1, "1.000-2.050 m", 3, [
+        "1.050-1.150 m  gap: 0.100 m with no core, going by the markers",
+        "1.150-1.250 m  clash: 0.100 m claimed by tray a.pgm and tray b.pgm",
+        "1.250-1.500 m  gap: 0.250 m with no core, going by the markers",
+        "1.500-1.600 m  clash: 0.100 m claimed by tray c.pgm and tray a.pgm",
+        "1.600-2.000 m  gap: 0.400 m with no core, going by the markers",
+      ])
+    },
+  )
+}
+
+test "trays that only touch don't clash" with scenarios {
+  with_trays([("b", "depth 1.200"), ("a", marked_to_1200)], () => {
+    expect run_command("check h") == listing(0, "1.000-1.300 m", 2, [
+      "1.100-1.200 m  gap: 0.100 m with no core, going by the markers",
+    ])
+  })
+}
+
+test "a clash that's wholly an overlap is only listed as that" with scenarios {
+  with_trays([("a", "depth 1.000"), ("b", "depth 1.070")], () => {
+    expect run_command("check h") == listing(1, "1.000-1.170 m", 2, [
+      "1.070-1.100 m  overlap: 0.030 m claimed by row A at 7..10 (shown) and row B at 0..3",
+    ])
+  })
+}
+
+test "a clash that's partly an overlap is listed whole" with scenarios {
+  with_trays([("a", marked_to_1200), ("b", "depth 1.050")], () => {
+    expect run_command("check h") == listing(1, "1.000-1.200 m", 2, [
+      "1.050-1.100 m  overlap: 0.050 m claimed by row A at 5..10 (shown) and row B at 0..5",
+      "1.050-1.150 m  clash: 0.100 m claimed by tray a.pgm and tray b.pgm",
+      "1.150-1.200 m  gap: 0.050 m with no core, going by the markers",
+    ])
+  })
+}
+
 test "bad input exits with 2" with scenarios {
   with_hole(sample_log.replace("depth 5\n", "\n"), () => {
     expect run_command("check h") == refused("h/log.txt:3: no depth is given before this core")
@@ -202,6 +280,14 @@ test "check flags a likely reversal, and leaves it as it is" with scenarios {
     _ = run_command("export h -o a.ppm")
     expect pixel(saved("a.ppm"), 0, 10) == [39, 0, 1]
     expect saved("h/log.txt") == reversed_log.bytes
+  })
+}
+
+test "a clash comes after an overrun at its depth, and before a reversal" with scenarios {
+  other_tray = "tray 2.ppm\nrow C 0 0 10 8 right\ndepth 2\ndepth 1.010 at 10"
+  with_hole("{reversed_log}\n{other_tray}", () => {
+    lines = run_command("check h").stdout.lines().filter(line => line.starts_with("1.010-"))
+    expect lines.map(line => line.words().get(2)) == ["overrun:", "clash:", "reversal:"]
   })
 }
 

@@ -14,7 +14,7 @@ pub data Piece { top: Line, bottom: Line, content: Content, row: Int }
 pub type Content = rock(Cut) | lost(length: Depth, log_line: Int)
 
 // A depth mark. `reached` is where the core before it ended, unless it's the first in its tray.
-pub data Marker { line: Line, reached: Line?, log_line: Int }
+pub data Marker { line: Line, reached: Line?, row: Int, log_line: Int }
 
 // Both lists are in the order that the core was followed.
 pub data Placed { pieces: List<Piece> = [], markers: List<Marker> = [] }
@@ -88,7 +88,7 @@ fn follow(legs: [Leg], log: CoreLog) -> Placed {
         // Trays may be listed in any order, so one can start above the end of the last.
         reached = if last_tray == row.tray { cursor.map(depths.nearest_line) } else { none }
         line = depths.line_of(depth, log.resolution)
-        placed.markers.push(Marker { line, reached, log_line })
+        placed.markers.push(Marker { line, reached, row: leg.row, log_line })
         cursor = depths.exact(depth, log.resolution)
       }
       :mark(Mark { meaning: :lost(length), log_line, .. }) => {
