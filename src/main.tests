@@ -177,6 +177,27 @@ test "every command refuses a log that can't be read, in the same words" with sc
   })
 }
 
+test "every command refuses a comment that hides a loss behind a carriage return" with scenarios {
+  with_trays([("a", "  depth 1.000\n# washed away\r  lost 0.050 at 5")], () => {
+    for command in ["check h", "approve h A left", "export h -o a.png", "trace h 0 0"] {
+      expect run_command(command)
+        == refused("h/log.txt:5: there's a control character in this line")
+    }
+  })
+}
+
+test "a log with Windows line ends keeps the loss after a comment" with scenarios {
+  log = "resolution 100\r\ntray 1.ppm\r\nrow A 0 0 10 2 right\r\n  depth 1.000\r\n"
+    + "# washed away\r\n  lost 0.050 at 5\r\n"
+  stdout = """
+    1.000-1.150 m  1 tray, 1 row, 2 pixels wide
+    1.050-1.100 m  lost: 0.050 m, recorded on line 6
+    Not checked for reversal: 1 row with no neighbor to meet.
+
+    """
+  with_hole(log, () => { expect run_command("check h") == CommandResult { stdout } })
+}
+
 fn saved(path: Str) -> List<u8> { read_file_bytes(path) else panic("{path} wasn't saved") }
 
 fn pixel(file: [u8], x: Int, y: Int) -> List<u8> {
