@@ -55,3 +55,51 @@ test "each mistake is named, with its line" {
 test "rows in different trays may have the same rectangle" {
   expect refusal("{start}tray two.ppm\nrow B 10 20 100 30 right") == "accepted"
 }
+
+table Entry | text: Str {
+  blank     | ""
+  spaces    | " \t"
+  hash      | "#"
+  comment   | "  # washed\taway \u{1b}"
+  loss      | "  lost 0.05 at 50"
+  marker    | "depth 2"
+  block     | "skip 20..30"
+  approval  | "approve A left"
+}
+
+table LineEnd | text: Str {
+  lf          | "\n"
+  crlf        | "\r\n"
+  cr          | "\r"
+}
+
+fn meaning_of(text: Str) -> (List<Meaning>, Direction?) {
+  row = parse(text).rows[0]
+  (row.marks.map(mark => mark.meaning), row.approved)
+}
+
+test "whatever its line ends, a log means what an editor shows, or is refused where it wouldn't" (
+  entries: List<(Entry, LineEnd)>,
+) {
+  var text: Text = start, shown: Text = start
+  var log_line = 4, has_text = false, joined_line: Int? = none
+  for (entry, end) in entries.first_items(8) {
+    text.add("{entry.text}{end.text}")
+    shown.add("{entry.text}\n")
+    if not entry.text.is_blank() {
+      if has_text { joined_line = joined_line else log_line }
+      has_text = true
+    }
+
+    if end is not :cr {
+      log_line += 1
+      has_text = false
+    }
+  }
+
+  if joined_line is some(line) {
+    expect refusal(text) == "{line}: there's a control character in this line"
+  } else {
+    expect meaning_of(text) == meaning_of(shown)
+  }
+}
