@@ -1,7 +1,9 @@
 # Notes
 
 ## Open questions about the spec
-None.
+- **Should a comment be refused for other characters that an editor may show as a line's end?** We only
+  refuse a carriage return, so that other logs still open. Text after a form feed, a vertical tab,
+  U+0085, U+2028 or U+2029 is still part of the comment.
 
 ## Rules that must always hold
 1. Every rock pixel in the strip is a copy of one tray pixel, and I can ask which one.
@@ -50,3 +52,5 @@ None.
 - Depths are whole millimeters from 0 to 100,000 m. Pictures are at most 1,000,000 pixels on a side,
   at 1 to 1,000,000 pixels per meter. An export has at most 2,147,483,647 lines, in either format.
 - Only a whole line can be a comment, so a picture's name may have spaces or a `#`.
+- Lines end with LF or CR LF. Every command refuses a line that has text on both sides of a carriage
+  return, even a comment, with exit code 2 and its number, which goes by line feeds.

@@ -124,7 +124,8 @@ fn Parser.add(edit self, line: Str) {
     }
   }
 
-  if line.is_empty() or line.starts_with("#") { return }
+  // An editor may show what follows a carriage return as a new line, so no comment can hide it.
+  if line.is_empty() or (line.starts_with("#") and not line.has('\r')) { return }
   if line.chars.any(c => c != '\t' and c.is_unsafe_to_print()) {
     fail @mistake("there's a control character in this line")
   }
