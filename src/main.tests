@@ -250,6 +250,19 @@ test "an export never replaces an input" with scenarios {
   })
 }
 
+test "an export that can't fit is refused with both sizes, and the old file stays" with scenarios {
+  with_hole(sample_log, () => {
+    write_file("a.ppm", "old".repeat(10_000))
+    scenarios.main_host().edit_disk((edit disk) => { disk.free_bytes = 20_000 })
+    expect run_command("export h -o a.ppm") == CommandResult {
+      exit_code: 3,
+      stderr: "corestrip: a.ppm would take 26,534 bytes, but its disk has only 20,000 free\n",
+    }
+
+    expect saved("a.ppm") == "old".repeat(10_000).bytes
+  })
+}
+
 test "whatever fails, an export is whole or not there" with scenarios {
   with_hole(sample_log, () => check_all_or_nothing("export h -o a.ppm --to 5.01"))
 }
