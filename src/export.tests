@@ -144,6 +144,49 @@ test "a full disk leaves the old file, and no draft" {
   expect io.read("out") == "old".bytes and io.list_names(".") == ["h", "out"]
 }
 
+table Output   | is_link: Bool | has_old_file: Bool {
+  new_file     | false         | false
+  old_file     | false         | true
+  link         | true          | true
+  link_to_none | true          | false
+}
+
+const old_size = 100_000  // more than any of these exports
+
+// Returns the path to export to. The file itself is always far/real.
+fn prepare(output: Output) -> Path {
+  io.make_folders("far")
+  if output.has_old_file { Fs.files["far/real"] = List.filled(old_size, u8(7)) }
+  if not output.is_link { return "far/real" }
+  file_details.make_symlink("far/real", "next")
+  file_details.make_symlink("next", "out")
+  "out"
+}
+
+type Spare = Int where -10_000 <= it <= 10_000
+
+test "an export is saved if it fits, to the byte, and otherwise writes nothing" (
+  spare: Spare,
+  blank: u8,
+) {
+  opened = hole.open("h")
+  (format, output) = (each(Format.all), each(Output.all))
+  out = prepare(output)
+  expected = plain_file(opened, format, 50, blank / 8)
+  free = expected.size + each(spare, -1, 0)
+  Fs.free_bytes = free
+  if free >= expected.size {
+    save_in_bands(opened, format, out, 50, blank / 8)
+    expect Fs.files["far/real"] == expected
+    return
+  }
+
+  expect save_in_bands(opened, format, out, 50, blank / 8) fails _
+  expect Disk.write_at never called and Disk.reserve never called
+  expect io.list("far").map(entry => entry.stat.size)
+    == if output.has_old_file { [old_size] } else { [] }
+}
+
 test "a range that's too long for a PNG is refused before anything is written" {
   opened = hole.open("h")
   expect save(opened, Sheet(opened.strip, 0, 1 << 31), :png, "out") fails BadInput {
