@@ -13,6 +13,7 @@
    they're listed in.
 5. No row is reversed unless I approved it.
 6. An export never damages my pictures or my log, and is either whole or not there.
+7. An export that's known not to fit writes nothing.
 
 ## Other rules that a user would notice
 - Marks at the same place apply in the order that they're written. Blocks may overlap each other.
@@ -46,9 +47,12 @@
 - The scale is a depth ruler, and an export is at full resolution. A range that's shorter than a label,
   which is about a sixteenth of the strip's width, cuts its one label off.
 - A depth is drawn at its nearest line of pixels. A loss that's shorter than a pixel is refused.
-- An export sets aside all of its disk space as it starts, if it fits. Ctrl-C, SIGTERM and SIGHUP give it
-  back, if the disk answers within 30 s. SIGKILL, a second Ctrl-C or a power cut leaves a hidden file of
-  that size, until the next export to the same name.
+- An export that's larger than the free space where it's going is refused with exit code 3, and both
+  sizes in bytes. For a link, that's the disk that it leads to. An old file of that name stays, and its
+  size doesn't count as free. Where the system can't say how much is free, the export is tried.
+- An export sets aside all of its disk space as it starts. Ctrl-C, SIGTERM and SIGHUP give it back, if
+  the disk answers within 30 s. SIGKILL, a second Ctrl-C or a power cut leaves a hidden file of that size.
+  The next export to the same name removes it, before it asks how much is free.
 - Depths are whole millimeters from 0 to 100,000 m. Pictures are at most 1,000,000 pixels on a side,
   at 1 to 1,000,000 pixels per meter. An export has at most 2,147,483,647 lines, in either format.
 - Only a whole line can be a comment, so a picture's name may have spaces or a `#`.

@@ -1,10 +1,18 @@
 // Saves a file that several cores write at once, with the same steps and promises as `io.save`: a
 // hidden draft is written and synced, takes the file's name, and the folder is synced.
 // `io.save_with` won't do, since it takes its bytes in order and on one core.
+import file_details
 import io
-import system { Disk }
+import system { Disk, OpenFile }
 
-// `fill` may write in any order, about `size` bytes in all. Returns false, and does nothing, if
+// A file of `size` bytes was refused, since its disk had only `free`.
+pub data NoRoom { path: Text, size: Size, free: Int }
+
+pub fn NoRoom.message(self) -> Text {
+  "{@path} would take {@size.with_commas()} bytes, but its disk has only {@free.with_commas()} free"
+}
+
+// `fill` may write in any order, `size` bytes in all. Returns false, and does nothing, if
 // `path` is a link or can't have a draft. `io.save_with` then knows what to do, or what to say.
 pub fn save<E>(path: Path, size: Size, fill: fn(io.File) fails E | io.Error) -> Bool {
   if is_among_devices("{path}") or Disk.save_target(path) is not :same { return false }
@@ -34,11 +42,9 @@ fn complete<E>(draft: io.File, size: Size, fill: fn(io.File) fails E | io.Error)
 
   claim if succeeds { Disk.publish returned :done }
 
-  // Writes are quicker where there's room set aside. If there's too little, they'll say so, while
-  // a reserve that failed could hold all of the disk until then.
-  if Disk.free_space(draft.handle) is :ok(free) and size < free {
-    _ = Disk.reserve(draft.handle, 0, size)
-  }
+  // Starting a draft removes one that a kill left, so only now is that one's room counted as free.
+  // Writes are quicker where there's room set aside.
+  if check_room(draft.handle, draft.name, size) { _ = Disk.reserve(draft.handle, 0, size) }
 
   fill_draft(draft, fill)
   draft.sync()
@@ -47,6 +53,21 @@ fn complete<E>(draft: io.File, size: Size, fill: fn(io.File) fails E | io.Error)
     :failed(reason) => fail draft.error(reason)
     else => fail draft.error(:other)
   }
+}
+
+// Fails if `size` bytes won't fit where a save to `path` goes, which for a link may be another
+// disk.
+pub fn check_room_at(path: Path, size: Size) {
+  target = file_details.resolve_link(path) catch _ { return }
+  :ok(folder) = Disk.open_to_change(:path(target)) else return
+  _ = check_room(folder, "{path}", size)
+}
+
+// Fails if `size` bytes won't fit on the disk that has `place`. Returns false if it doesn't say.
+fn check_room(place: OpenFile, path: Str, size: Size) -> Bool {
+  :ok(free) = Disk.free_space(place) else return false
+  if size > free { fail NoRoom { path, size, free } }
+  true
 }
 
 // A claim can name this function's calls, but not those of `fill`.

@@ -36,8 +36,16 @@ pub fn save(hole: Hole, sheet: Sheet, format: Format, out: Path, band_bytes: Int
   }
 
   layout = Layout(sheet, format, hole.strip.log.resolution, band_bytes)
-  if not drafts.save(out, layout.end_offset(), file => write_in_place(hole, layout, file)) {
-    io.save_with(out, add => write_in_order(hole, layout, out, add))
+  size = layout.file_size()
+  if drafts.save(out, size, file => write_in_place(hole, layout, file)) { return }
+
+  io.save_with(out, add => {
+    drafts.check_room_at(out, size)  // By now, a draft that a kill left has been removed.
+    write_in_order(hole, layout, out, add)
+  }) catch io.Error(error) {
+    // A disk may be too full even for an empty draft.
+    if error.reason is :full { drafts.check_room_at(out, size) }
+    fail error
   }
 }
 
@@ -117,6 +125,8 @@ fn Layout.end_offset(self) -> Size {
 fn Layout.end(self, sums: Sums) -> List<u8> {
   if @format is :png { png.end(sums) } else { [] }
 }
+
+fn Layout.file_size(self) -> Size { @end_offset() + @end(Sums {}).size }
 
 data Band { top: Line, bottom: Line }
 

@@ -136,10 +136,11 @@ test "of two bad pictures the first is named, and no draft is left" {
   expect io.list_names(".") == ["h"]
 }
 
-test "a full disk leaves the old file, and no draft" {
+test "a disk that fills up with no warning leaves the old file, and no draft" {
   opened = hole.open("h")
   io.save("out", "old")
   Fs.free_bytes = each(0, 5000, 20_000)
+  Disk.free_space.answer_next(each(:failed(:unsupported), :ok(1_000_000)))
   expect save_in_bands(opened, :ppm, "out") fails io.Error { reason: :full, .. }
   expect io.read("out") == "old".bytes and io.list_names(".") == ["h", "out"]
 }
@@ -181,10 +182,44 @@ test "an export is saved if it fits, to the byte, and otherwise writes nothing" 
     return
   }
 
-  expect save_in_bands(opened, format, out, 50, blank / 8) fails _
+  expect save_in_bands(opened, format, out, 50, blank / 8) fails drafts.NoRoom {
+    path: "{out}",
+    size: expected.size,
+    free,
+  }
+
   expect Disk.write_at never called and Disk.reserve never called
   expect io.list("far").map(entry => entry.stat.size)
     == if output.has_old_file { [old_size] } else { [] }
+}
+
+test "where the system can't say how much is free, an export is tried" {
+  opened = hole.open("h")
+  out = prepare(each(Output.all))
+  Disk.free_space.answer_next(:failed(each(:unsupported, :other)))
+  save_in_bands(opened, :png, out)
+  expect Fs.files["far/real"] == plain_file(opened, :png)
+}
+
+test "a draft that a kill left doesn't keep the next export from fitting" {
+  opened = hole.open("h")
+  out = prepare(each(Output.all))
+  :ok(folder) = Disk.open_to_change(:path("far/real")) else panic("no folder")
+  :ok(draft) = Disk.draft(folder, "real", :writable, none) else panic("no draft")
+  expect Disk.reserve(draft, 0, old_size) is :done
+  Disk.kill_process()
+
+  Fs.free_bytes = 0
+  save_in_bands(opened, :png, out)
+  expect Fs.files["far/real"] == plain_file(opened, :png)
+}
+
+test "a disk that's too full for an empty draft gets the same refusal" {
+  opened = hole.open("h")
+  out = prepare(each(Output.all))
+  Fs.free_bytes = 0
+  for _ in 0..2 { Disk.draft.answer_next(:failed(:full)) }
+  expect save_in_bands(opened, :png, out) fails drafts.NoRoom { free: 0, .. }
 }
 
 test "a range that's too long for a PNG is refused before anything is written" {
@@ -217,7 +252,7 @@ test "a sheet of any size is refused as too long, or gets as far as the disk" (
   sheet = Sheet { ..Sheet(opened.strip, min(ends.0, ends.1), max(ends.0, ends.1)), width }
   Fs.free_bytes = 0
   if sheet.height() < 1 << 31 {
-    expect save(opened, sheet, format, "out") fails io.Error { reason: :full, .. }
+    expect save(opened, sheet, format, "out") fails drafts.NoRoom { free: 0, .. }
   } else {
     expect save(opened, sheet, format, "out") fails BadInput { .. }
   }

@@ -6,6 +6,7 @@ import sockets { Signals }
 import system
 import ./approval
 import ./depths { Depth, Line }
+import ./drafts { NoRoom }
 import ./export
 import ./findings { Finding }
 import ./geometry { Direction }
@@ -232,6 +233,7 @@ fn main() -> u8 {
   run(command) catch e {
     match e {
       BadInput(bad) => report(exit_bad_input, bad.message)
+      NoRoom(refusal) => report(exit_not_saved, refusal.message())
       io.Error(error) => report(exit_not_saved, error.unquoted())
     }
   }

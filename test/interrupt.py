@@ -1,6 +1,7 @@
 #!/usr/bin/env python3
-"""Stops an export that would take minutes, and checks that it leaves its folder as it was."""
+"""Stops an export that would take seconds, and checks that it leaves its folder as it was."""
 import os
+import shutil
 import signal
 import subprocess
 import time
@@ -17,10 +18,14 @@ with open("out/strip.ppm", "w") as file:
 os.symlink("strip.ppm", "out/link.ppm")
 NAMES = ["link.ppm", "strip.ppm"]
 
+# It has to fit, or it would be refused at once, and it has to leave room for the other scripts.
+BYTES_PER_METER = 4_000_000  # a little more than it takes
+METERS = min(shutil.disk_usage("out").free // 4, 8 << 30) // BYTES_PER_METER
+
 for name in NAMES:
     for stop in [signal.SIGINT, signal.SIGTERM, signal.SIGHUP]:
         export = subprocess.Popen(
-            [os.environ["PROGRAM"], "export", "hole", "-o", f"out/{name}", "--to", "100000"],
+            [os.environ["PROGRAM"], "export", "hole", "-o", f"out/{name}", "--to", str(METERS)],
             preexec_fn=lambda: signal.signal(stop, signal.SIG_DFL),  # Our own caller may ignore it.
         )
         try:
