@@ -26,6 +26,10 @@ pub spec fn is_conflict_at(finding: Finding, line: Int) -> Bool {
   finding.kind is :overlap | :overrun and finding.top <= line < finding.bottom
 }
 
+pub spec fn is_overlap_or_clash_at(finding: Finding, line: Int) -> Bool {
+  finding.kind is :overlap | :clash and finding.top <= line < finding.bottom
+}
+
 // Returns the gaps and the conflicting depth claims, from the top down.
 pub fn of_depths(strip: Strip) -> List<Finding> {
   // Overlaps are reported on just the lines that two pieces claim.
@@ -37,6 +41,13 @@ pub fn of_depths(strip: Strip) -> List<Finding> {
   claim every line: Line {
     if strip.is_overrun(line) {
       any found in result { is_conflict_at(found, line) }
+    }
+  }
+
+  // Nor does a line that two trays claim.
+  claim every line: Line {
+    if strip.is_in_two_trays(line) {
+      any found in result { is_overlap_or_clash_at(found, line) }
     }
   }
 
@@ -75,6 +86,12 @@ pub fn problems_in(strip: Strip, top: Line, bottom: Line) -> List<Finding> {
   claim every line in top..bottom {
     if strip.is_overrun(line) {
       any found in result { is_conflict_at(found, line) }
+    }
+  }
+
+  claim every line in top..bottom {
+    if strip.is_in_two_trays(line) {
+      any found in result { is_overlap_or_clash_at(found, line) }
     }
   }
 

@@ -82,6 +82,20 @@ fn check(folder: Path) -> u8 {
     }
   }
 
+  // And every line that two trays claim, in an overlap or a clash.
+  claim if succeeds {
+    any hole.open(from) returned opened {
+      from == folder and every line: Line {
+        if opened.strip.is_in_two_trays(line) {
+          result == exit_problems and any print_findings(strip, found) returned _ {
+            strip == opened.strip
+              and any finding in found { findings.is_overlap_or_clash_at(finding, line) }
+          }
+        }
+      }
+    }
+  }
+
   opened = hole.open(folder)
   strip = opened.strip
   seen = cores.map(reversals.ends_of(strip), ends => {
@@ -148,6 +162,20 @@ fn export_range(folder: Path, out: Path, from: Depth?, to: Depth?) -> u8 {
           any warn_of(strip, found) returned _ {
             strip == opened.strip
               and any finding in found { findings.is_conflict_at(finding, line) }
+          }
+        }
+      }
+    }
+  }
+
+  // And every saved line that two trays claim, in an overlap or a clash.
+  claim if succeeds {
+    any export.save(opened, sheet, _, _, _) returned _ {
+      every line in sheet.top..sheet.bottom {
+        if opened.strip.is_in_two_trays(line) {
+          any warn_of(strip, found) returned _ {
+            strip == opened.strip
+              and any finding in found { findings.is_overlap_or_clash_at(finding, line) }
           }
         }
       }

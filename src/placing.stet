@@ -33,6 +33,7 @@ pub fn place(log: CoreLog) -> Placed {
 
   claim if succeeds { has_all_of(result.pieces, log) }
   claim if succeeds { share_no_pixel(result.pieces, log) }
+  claim if succeeds { are_the_markers_of(result.markers, log) }
 
   // Rounding never makes a gap or an overlap. Only a marker can.
   claim if succeeds { are_joined(result) }
@@ -68,9 +69,12 @@ fn follow(legs: [Leg], log: CoreLog) -> Placed {
     every piece in result.pieces { has_its_length(piece, log.resolution) }
   }
 
+  claim if succeeds { are_markers_on(result.markers, legs, log.resolution) }
+
   var placed = Placed {}, cursor: Exact? = none, last_tray: Int? = none
   for at, leg in legs {
     invariant cursor == depth_after(legs[..at], log.resolution)
+    invariant are_markers_on(placed.markers, legs[..at], log.resolution)
     invariant placed.pieces.size == with_length(legs, at).size
     invariant every i, piece in placed.pieces {
       is_placed(piece, legs, with_length(legs, at)[i], log.resolution)

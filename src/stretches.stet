@@ -41,6 +41,10 @@ pub spec fn are_rising_below(indexes: [Int], end: Int) -> Bool {
 // Divides the hole wherever a piece starts or ends, and at each marker.
 pub fn divide(pieces: [Piece], markers: [Line]) -> List<Stretch> {
   claim span(result, pieces)
+  claim if result.size > 0 {
+    every line in markers { result[0].top <= line <= result[result.size - 1].bottom }
+  }
+
   claim every stretch in result { lists_its_claimants(stretch, pieces) }
 
   edges = edges_of(pieces, markers)
@@ -63,11 +67,11 @@ spec fn has_ends(edges: [Line], pieces: [Piece]) -> Bool {
 }
 
 fn edges_of(pieces: [Piece], markers: [Line]) -> List<Line> {
-  claim is_rising(result), has_ends(result, pieces)
+  claim is_rising(result), has_ends(result, pieces), every line in markers { result.has(line) }
 
   var edges = copy markers
   for at, piece in pieces {
-    invariant has_ends(edges, pieces[..at])
+    invariant has_ends(edges, pieces[..at]), every line in markers { edges.has(line) }
 
     edges.push(piece.top)
     edges.push(piece.bottom)

@@ -17,6 +17,9 @@ pub type Strip {
   claim every piece in @pieces { placing.is_logged(piece, @log) }
   claim placing.share_no_pixel(@pieces, @log)
   claim @stretches.size > 0, stretches.span(@stretches, @pieces)
+  claim every marker in @markers {
+    @stretches[0].top <= marker.line <= @stretches[@stretches.size - 1].bottom
+  }
   claim every stretch in @stretches { stretches.lists_its_claimants(stretch, @pieces) }
   claim every row in @log.rows { row.cut.breadth() <= @width }
 
@@ -28,7 +31,9 @@ pub type Fill = rock(cut: Cut, row: Int, left: Pixels) | lost(log_line: Int) | g
 
 pub fn Strip.new(take log: CoreLog) -> Strip {
   claim if succeeds {
-    result.log == log and result.pieces == placing.place(log).pieces
+    result.log == log
+      and result.pieces == placing.place(log).pieces
+      and result.markers == placing.place(log).markers
   }
 
   placed = placing.place(log)

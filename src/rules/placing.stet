@@ -87,6 +87,42 @@ pub spec fn has_all_of(pieces: [Piece], log: CoreLog) -> Bool {
   }
 }
 
+pub spec fn is_marker_for(marker: Marker, row: Int, mark: Mark, resolution: Resolution) -> Bool {
+  mark.meaning is :depth(depth)
+    and marker.row == row
+    and is_nearest(marker.line, depth.units * resolution)
+}
+
+// Each depth mark has a marker in its row, at the nearest line, and there are no other markers.
+pub spec fn are_the_markers_of(markers: [Marker], log: CoreLog) -> Bool {
+  (every index, row in log.rows {
+    every mark in row.marks {
+      if mark.meaning is :depth(_) {
+        any marker in markers { is_marker_for(marker, index, mark, log.resolution) }
+      }
+    }
+  })
+    and every marker in markers {
+      0 <= marker.row < log.rows.size and any mark in log.rows[marker.row].marks {
+        is_marker_for(marker, marker.row, mark, log.resolution)
+      }
+    }
+}
+
+// The same, for the depth marks among some legs.
+spec fn are_markers_on(markers: [Marker], legs: [Leg], resolution: Resolution) -> Bool {
+  (every leg in legs {
+    if leg.step is :mark(mark) and mark.meaning is :depth(_) {
+      any marker in markers { is_marker_for(marker, leg.row, mark, resolution) }
+    }
+  })
+    and every marker in markers {
+      any leg in legs {
+        leg.step is :mark(mark) and is_marker_for(marker, leg.row, mark, resolution)
+      }
+    }
+}
+
 // No two pieces have the same pixel of the same tray.
 pub spec fn share_no_pixel(pieces: [Piece], log: CoreLog) -> Bool {
   every j in 0..pieces.size {

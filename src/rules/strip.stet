@@ -18,6 +18,49 @@ pub spec fn runs_over(marker: Marker, line: Int) -> Bool {
   marker.reached is some(reached) and marker.line <= line < reached
 }
 
+// The line is between the shallowest and the deepest depth of the tray's rock, losses and markers.
+pub spec fn Strip.is_in_span(self, tray: Int, line: Int) -> Bool {
+  starts_by(@log, tray, @pieces, @markers, line) and ends_below(@log, tray, @pieces, @markers, line)
+}
+
+pub spec fn starts_by(
+  log: CoreLog,
+  tray: Int,
+  pieces: [Piece],
+  markers: [Marker],
+  line: Int,
+) -> Bool {
+  (any piece in pieces { log.rows.get(piece.row)?.tray == tray and piece.top <= line })
+    or any marker in markers {
+      log.rows.get(marker.row)?.tray == tray and marker.line <= line
+    }
+}
+
+pub spec fn ends_below(
+  log: CoreLog,
+  tray: Int,
+  pieces: [Piece],
+  markers: [Marker],
+  line: Int,
+) -> Bool {
+  (any piece in pieces {
+    log.rows.get(piece.row)?.tray == tray and line < piece.bottom
+  })
+    or any marker in markers {
+      log.rows.get(marker.row)?.tray == tray and line < marker.line
+    }
+}
+
+pub spec fn Strip.is_shared_by(self, first: Int, second: Int, line: Int) -> Bool {
+  0 <= first < second < @log.trays.size and @is_in_span(first, line) and @is_in_span(second, line)
+}
+
+pub spec fn Strip.is_in_two_trays(self, line: Int) -> Bool {
+  any second in 0..@log.trays.size {
+    any first in 0..second { @is_shared_by(first, second, line) }
+  }
+}
+
 // Returns the index of a loss that has the line, or else of the first rock that does.
 pub spec fn Strip.shown_at(self, line: Int) -> Int? {
   @pieces.find_where(piece => has_line(piece, line) and piece.content is :lost(_, _))
