@@ -42,6 +42,10 @@ fn complete<E>(draft: io.File, size: Size, fill: fn(io.File) fails E | io.Error)
 
   claim if succeeds { Disk.publish returned :done }
 
+  // Nothing is written or set aside until the disk has been asked, nor if it has too little room.
+  claim before fill_draft(_, _) { Disk.free_space called and may_fit(size) }
+  claim before Disk.reserve(_, _, _) { Disk.free_space called and may_fit(size) }
+
   // Starting a draft removes one that a kill left, so only now is that one's room counted as free.
   // Writes are quicker where there's room set aside.
   if check_room(draft.handle, draft.name, size) { _ = Disk.reserve(draft.handle, 0, size) }
@@ -58,6 +62,8 @@ fn complete<E>(draft: io.File, size: Size, fill: fn(io.File) fails E | io.Error)
 // Fails if `size` bytes won't fit where a save to `path` goes, which for a link may be another
 // disk.
 pub fn check_room_at(path: Path, size: Size) {
+  claim succeeds == may_fit(size)
+
   target = file_details.resolve_link(path) catch _ { return }
   :ok(folder) = Disk.open_to_change(:path(target)) else return
   _ = check_room(folder, "{path}", size)
@@ -68,6 +74,11 @@ fn check_room(place: OpenFile, path: Str, size: Size) -> Bool {
   :ok(free) = Disk.free_space(place) else return false
   if size > free { fail NoRoom { path, size, free } }
   true
+}
+
+// The system hasn't said that there's less than `size` free.
+spec fn may_fit(size: Int) -> Bool {
+  every Disk.free_space(_) returned answer { answer is not :ok(free) or size <= free }
 }
 
 // A claim can name this function's calls, but not those of `fill`.

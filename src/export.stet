@@ -29,6 +29,11 @@ pub fn save(hole: Hole, sheet: Sheet, format: Format, out: Path, band_bytes: Int
   claim before drafts.save(path, _, _) { path == out }
   claim before io.save_with(path, _, _) { path == out }
 
+  // Through a link too, nothing is written until the room for all of it has been checked.
+  claim before write_in_order(_, written, _, _) {
+    any drafts.check_room_at(path, size) returned _ { path == out and size == written.file_size() }
+  }
+
   // A PPM has no limit of its own, but its usual readers take no more lines than a PNG can have.
   if sheet.height() > png.max_height {
     name = format.name.upper_ascii()
