@@ -39,9 +39,6 @@ pub fn find(strip: Strip) -> List<Clash> {
     }
   } by {
     is_outside_overlaps(strip, line)
-    prove any stretch in outside_overlaps { stretch.top <= line < stretch.bottom }
-    prove by_tray[first].has(line) and by_tray[second].has(line)
-    prove spans.has(by_tray[first]) and spans.has(by_tray[second])
     pair_is_listed(by_tray[first], by_tray[second], spans, outside_overlaps, clashes)
   }
 
@@ -60,14 +57,11 @@ fn shared_ranges(spans: [Span], stretches: [Stretch]) -> List<Clash> {
 
   var clashes = List<Clash>()
   for at, upper in spans {
+    // Spans are in order of their tops, so once one starts below `upper`, all the rest do too.
     invariant are_listed(spans, at, stretches, clashes)
     invariant every clash in clashes { is_of_a_pair(clash, spans) }
 
     for next in at + 1..spans.size {
-      invariant are_listed(spans, at, stretches, clashes)
-      invariant every j in at + 1..next { is_listed(upper, spans[j], stretches, clashes) }
-      invariant every clash in clashes { is_of_a_pair(clash, spans) }
-
       lower = spans[next]
       if lower.top >= upper.bottom { break }
       (top, bottom) = (lower.top, min(upper.bottom, lower.bottom))

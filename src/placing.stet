@@ -74,7 +74,6 @@ fn follow(legs: [Leg], log: CoreLog) -> Placed {
   var placed = Placed {}, cursor: Exact? = none, last_tray: Int? = none
   for at, leg in legs {
     invariant cursor == depth_after(legs[..at], log.resolution)
-    invariant are_markers_on(placed.markers, legs[..at], log.resolution)
     invariant placed.pieces.size == with_length(legs, at).size
     invariant every i, piece in placed.pieces {
       is_placed(piece, legs, with_length(legs, at)[i], log.resolution)

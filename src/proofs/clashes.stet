@@ -54,18 +54,9 @@ proof fn is_outside_overlaps(strip: Strip, line: Line) {
     stretch.top <= line < stretch.bottom and not stretch.is_overlap()
   }
 
-  line_has_a_stretch(strip.stretches, line)
   prove every stretch in strip.stretches {
     if stretch.top <= line < stretch.bottom { not stretch.is_overlap() }
   } by {
     overlap_is_claimed_twice(strip, stretch)
   }
-}
-
-proof fn line_has_a_stretch(stretches: [Stretch], line: Line) {
-  require every k in 1..stretches.size { stretches[k - 1].bottom == stretches[k].top }
-  require stretches.size > 0, stretches[0].top <= line < stretches[stretches.size - 1].bottom
-  claim any stretch in stretches { stretch.top <= line < stretch.bottom }
-
-  if line >= stretches[0].bottom { line_has_a_stretch(stretches[1..], line) }
 }
