@@ -1,19 +1,24 @@
 # Notes
 
 ## Open questions about the spec
-- **Should a comment be refused for other characters that an editor may show as a line's end?** We only
-  refuse a carriage return, so that other logs still open. Text after a form feed, a vertical tab,
-  U+0085, U+2028 or U+2029 is still part of the comment.
+- **What scale should a shrunk PNG state?** A PNG states its pixels per meter of core, so that other
+  programs can measure it. We keep that true, by dividing it by the shrink. So a plate that's printed at
+  its "actual size" is as large as the core, and has to be fitted to the page.
 
 ## Rules that must always hold
 1. Every rock pixel in the strip is a copy of one tray pixel, and I can ask which one.
 2. Rock is only turned. It's never mirrored, stretched or blended, and no tray pixel is used twice.
-3. Missing core is a gap of the length that I recorded, and no rock is drawn in it.
+3. Missing core is a gap of the length that I recorded, and no rock is drawn in it. Shrunk, it may look
+   up to a line longer at each end, but never shorter.
 4. Whenever two things claim the same depth, I'm told. That goes for two trays too, whatever order
    they're listed in.
 5. No row is reversed unless I approved it.
 6. An export never damages my pictures or my log, and is either whole or not there.
 7. An export that's known not to fit writes nothing.
+8. However much I shrink, missing core and overlaps never vanish: a group with any loss or gap shows no
+   rock, and one with any overlap has the red bar.
+9. Every rock pixel of a plate is a copy of the tray pixel that `trace` names, and none is used twice.
+10. Each line of the range is in exactly one group of one column.
 
 ## Other rules that a user would notice
 - Marks at the same place apply in the order that they're written. Blocks may overlap each other.
@@ -44,8 +49,23 @@
   exit code 2, and nothing is saved.
 - The strip is as wide as the widest row, and narrower rows are centered on white. Depths above or
   below all that's logged are white too.
-- The scale is a depth ruler, and an export is at full resolution. A range that's shorter than a label,
-  which is about a sixteenth of the strip's width, cuts its one label off.
+- The scale is a depth ruler. A range or a column that's shorter than a label, which is about a sixteenth
+  of the strip's width and at least 9 pixels, cuts its one label off.
+- `--shrink N` groups each column's lines by N from its top, and the last group may be short. A group
+  shows its first line in a recorded loss, or else in a gap, or else with rock, or else its first.
+  Across, it keeps the strip's pixels 0, N, 2N and so on, so a narrow row may fall between them.
+- A shrunk strip has the hatching and the size of ruler that go with its shrunk width. A tick is on the
+  group that has its depth, and ticks are as many pixels apart as they have to be at full size.
+- A PNG states its pixels per meter of core, to the nearest whole number, or nothing if that's 0.
+- With `--column METERS`, column k starts k times METERS below the range's top line, at the nearest line,
+  and none is empty. METERS is written as a depth is, in whole millimeters. Each column is the picture
+  that its lines would make alone, so one with longer labels is wider. They're level at the top, with
+  10 white pixels between them, and white below the shorter ones.
+- `trace` counts a ruler, and the white to its right, as outside the core of that column. Below a
+  column's end it says so if it has `--to` or `--column`. With neither, the depths go on below the core.
+- `export` and `trace` exit with 2 for a shrink outside 1 to 1,000, a column that's shorter than one
+  full-size line, or a picture over 2,000,000 pixels wide. `trace` only refuses an empty range if it has
+  `--to` or `--column`.
 - A depth is drawn at its nearest line of pixels. A loss that's shorter than a pixel is refused.
 - An export that's larger than the free space where it's going is refused with exit code 3, and both
   sizes in bytes. For a link, that's the disk that it leads to. An old file of that name stays, and its
@@ -54,7 +74,8 @@
   the disk answers within 30 s. SIGKILL, a second Ctrl-C or a power cut leaves a hidden file of that size.
   The next export to the same name removes it, before it asks how much is free.
 - Depths are whole millimeters from 0 to 100,000 m. Pictures are at most 1,000,000 pixels on a side,
-  at 1 to 1,000,000 pixels per meter. An export has at most 2,147,483,647 lines, in either format.
+  at 1 to 1,000,000 pixels per meter. A saved picture has at most 2,147,483,647 lines, in either format.
 - Only a whole line can be a comment, so a picture's name may have spaces or a `#`.
 - Lines end with LF or CR LF. Every command refuses a line that has text on both sides of a carriage
-  return, even a comment, with exit code 2 and its number, which goes by line feeds.
+  return, even a comment, with exit code 2 and its number, which goes by line feeds. A comment may have
+  text after a form feed, a vertical tab, U+0085, U+2028 or U+2029.
