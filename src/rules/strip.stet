@@ -67,6 +67,25 @@ pub spec fn Strip.shown_at(self, line: Int) -> Int? {
     else @pieces.find_where(piece => has_line(piece, line))
 }
 
+pub type Matter = lost | gap | rock | nothing
+
+pub spec fn Strip.matter_at(self, line: Int) -> Matter {
+  opaque
+  if not @top() <= line < @bottom() { return :nothing }
+  index = @shown_at(line) else return :gap
+  if @pieces[index].content is :lost(_, _) { :lost } else { :rock }
+}
+
+// Returns the first line from `top` up to `bottom` that has this matter.
+pub spec fn Strip.first_with(self, matter: Matter, top: Int, bottom: Int) -> Int? {
+  claim if result is some(line) { top <= line < bottom and @matter_at(line) == matter }
+  claim every line in top..(result else bottom) { @matter_at(line) != matter }
+  decreases bottom - top
+
+  if top >= bottom { return none }
+  if @matter_at(top) == matter { top } else { @first_with(matter, top + 1, bottom) }
+}
+
 pub spec fn Strip.plain_origin(self, x: Int, line: Int) -> Origin {
   opaque
   if not (0 <= x < @width and @top() <= line < @bottom()) { return :blank }

@@ -1,0 +1,48 @@
+// Shrinks a range of the strip. Its lines are taken in groups, and each group becomes one line of
+// the picture, by showing one of its own. `y` counts the groups from 0.
+part rules/groups
+
+import ./depths { Line }
+import ./geometry { Pixels }
+import ./strip { Origin, Strip }
+
+pub type Shrink = Int where 1 <= it <= 1000
+
+// Each group has `shrink` lines, but the last may be short.
+pub data Groups { top: Line, bottom: Line, shrink: Shrink = 1 } where top < bottom
+
+pub fn Groups.count(self) -> Line { (@bottom - @top).ceil_div(@shrink) }
+
+// A group has the lines from its start up to its end.
+pub fn Groups.start(self, y: Line) -> Line { @top + y * @shrink }
+pub fn Groups.end(self, y: Line) -> Line { min(@top + (y + 1) * @shrink, @bottom) }
+
+// Returns the group that has a line. It's negative for a line above the range.
+pub fn Groups.y_of(self, line: Line) -> Int { (line - @top).floor_div(@shrink) }
+
+// Returns how many of a line's first `width` pixels are kept.
+pub fn kept(width: Pixels, shrink: Shrink) -> Pixels { width.ceil_div(shrink) }
+
+// Missing core comes before rock, so that it can't be shrunk away.
+fn Groups.shown_line(self, strip: Strip, y: Line) -> Line {
+  require y < @count()
+  claim result == @plain_line(strip, y)
+
+  sections = strip.sections(@start(y), @end(y))
+  shown = sections.first_where(section => section.fill is :lost(_))
+    else sections.first_where(section => section.fill is :gap)
+    else sections.first()
+  shown?.top else @start(y)
+}
+
+// The full-size pixel that a picture shows at some place: its line, and where it comes from.
+pub data Traced { line: Line, origin: Origin }
+
+pub fn Groups.trace(self, strip: Strip, x: Size, y: Line) -> Traced {
+  require y < @count()
+  claim result.line == @plain_line(strip, y) and result.origin == @plain_origin(strip, x, y)
+
+  line = @shown_line(strip, y)
+  is_in_strip = x < kept(strip.width, @shrink)
+  Traced { line, origin: if is_in_strip { strip.origin(x * @shrink, line) } else { :blank } }
+}

@@ -1,0 +1,39 @@
+import ./core_log
+
+// It has rock on lines 10 to 20, a gap to 22, rock to 25, a loss to 26 and rock to 33, whose last
+// line also starts the rock that runs to 42.
+fn sample() -> Strip {
+  Strip(core_log.parse("""
+    resolution 1000
+    tray t
+    row A 0 0 10 5 right
+      depth 0.010
+    row B 0 5 10 5 right
+      depth 0.022
+      lost 0.001 at 3
+    row C 0 10 10 5 right
+      depth 0.032
+    """))
+}
+
+fn shown_lines(top: Line, bottom: Line, shrink: Shrink) -> List<Line> {
+  (strip, groups) = (sample(), Groups { top, bottom, shrink })
+  List.filled_by(groups.count(), y => groups.shown_line(strip, y))
+}
+
+test "a group shows its first line of a loss, or else of a gap, or else of rock, or else its first" {
+  expect shown_lines(3, 48, 4) == [3, 10, 11, 15, 20, 25, 27, 31, 35, 39, 43, 47]
+  expect shown_lines(0, 50, 1000) == [25]
+}
+
+test "a short last group shows nothing from below the range" {
+  expect shown_lines(0, 25, 1000) == [20]
+  expect shown_lines(0, 20, 1000) == [10]
+  expect shown_lines(0, 10, 1000) == [0]
+}
+
+test "across, the pixels at multiples of the shrink are kept" {
+  groups = Groups { top: 10, bottom: 42, shrink: 4 }
+  expect groups.trace(sample(), 1, 1) == Traced { line: 14, origin: sample().origin(4, 14) }
+  expect groups.trace(sample(), each(2, 1 << 56), 3) == Traced { line: 25, origin: :blank }
+}
