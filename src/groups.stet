@@ -4,7 +4,7 @@ part rules/groups
 
 import ./depths { Line }
 import ./geometry { Pixels }
-import ./strip { Origin, Strip }
+import ./strip { Origin, Section, Strip, fill_lines, origin_in }
 
 pub type Shrink = Int where 1 <= it <= 1000
 
@@ -33,6 +33,47 @@ fn Groups.shown_line(self, strip: Strip, y: Line) -> Line {
     else sections.first_where(section => section.fill is :gap)
     else sections.first()
   shown?.top else @start(y)
+}
+
+// Returns what to draw for the groups from `top` up to `bottom`. These sections count in groups,
+// but their rock is still at full size. Groups above or below all that's logged have none.
+pub fn Groups.sections(self, strip: Strip, top: Line, bottom: Line) -> List<Section> {
+  require bottom <= @count()
+  claim fill_lines(result, max(top, @logged(strip).0), min(bottom, @logged(strip).1))
+  claim every section in result { @has_section(strip, section) }
+
+  (first, end) = @logged(strip)
+  var sections = List<Section>(), y = max(top, first)
+  while y < min(bottom, end) {
+    section = @section_from(strip, y, min(bottom, end))
+    y = section.bottom
+    sections.push(section)
+  }
+
+  sections
+}
+
+// Returns the first group that has a line of the strip, and the one after the last.
+pub fn Groups.logged(self, strip: Strip) -> (Int, Int) {
+  (top, bottom) = (max(@top, strip.top()), min(@bottom, strip.bottom()))
+  if top < bottom { (@y_of(top), @y_of(bottom - 1) + 1) } else { (0, 0) }
+}
+
+// Whole groups that lie in one of the strip's sections each show their first line, so they can be
+// drawn together. Any other group is drawn alone.
+fn Groups.section_from(self, strip: Strip, y: Line, limit: Line) -> Section {
+  require y < limit <= @count()
+
+  start = @start(y)
+  if strip.first_section(start, @end(limit - 1)) is some(first)
+      and first.top == start
+      and first.bottom - start >= @shrink {
+    return Section { ..first, top: y, bottom: y + (first.bottom - start) / @shrink }
+  }
+
+  line = @shown_line(strip, y)
+  is_overlap = strip.sections(start, @end(y)).any(section => section.is_overlap)
+  Section { top: y, bottom: y + 1, fill: strip.sections(line, line + 1)[0].fill, is_overlap }
 }
 
 // The full-size pixel that a picture shows at some place: its line, and where it comes from.

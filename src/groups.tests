@@ -37,3 +37,30 @@ test "across, the pixels at multiples of the shrink are kept" {
   expect groups.trace(sample(), 1, 1) == Traced { line: 14, origin: sample().origin(4, 14) }
   expect groups.trace(sample(), each(2, 1 << 56), 3) == Traced { line: 25, origin: :blank }
 }
+
+fn describe(section: Section) -> Text {
+  fill: Text = match section.fill {
+    :rock(cut, row, _) => "row {row} from {cut.extent().0}"
+    :lost(_) => "lost"
+    :gap => "gap"
+  }
+
+  "{section.top}-{section.bottom} {fill}{if section.is_overlap { " overlap" } else { "" }}"
+}
+
+test "groups in one length of rock share a section, and a group with any overlap has its own" {
+  expect Groups { top: 4, bottom: 60, shrink: 3 }.sections(sample(), 0, 19).map(describe) == [
+    "2-5 row 0 from 0",
+    "5-6 gap",
+    "6-7 row 1 from 0",
+    "7-8 lost",
+    "8-9 row 1 from 5",
+    "9-10 row 1 from 8 overlap",
+    "10-12 row 2 from 2",
+    "12-13 row 2 from 8",
+  ]
+}
+
+test "a range that ends above the core has no section" {
+  expect Groups { top: 4, bottom: 9, shrink: 100 }.sections(sample(), 0, 1).is_empty()
+}

@@ -81,6 +81,14 @@ pub fn Strip.sections(self, top: Int, bottom: Int) -> List<Section> {
   inside.map(stretch => @section(stretch, max(top, stretch.top), min(bottom, stretch.bottom)))
 }
 
+// Returns the first of those sections, without working out the rest.
+pub fn Strip.first_section(self, top: Line, bottom: Line) -> Section? {
+  claim if result is some(section) { section.bottom <= bottom and @has_section(section) }
+
+  stretch = try @stretches_in(top, bottom).first()
+  @section(stretch, max(top, stretch.top), min(bottom, stretch.bottom))
+}
+
 pub proof fn each_line_has_a_section(sections: [Section]) {
   require every k in 1..sections.size { sections[k - 1].bottom == sections[k].top }
   claim if sections.size > 0 {
