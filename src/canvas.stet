@@ -1,10 +1,11 @@
-// A band of an exported picture. Its lines have the strip's numbers, and drawing is clipped to
+// A band of an exported picture. Its lines count from the picture's top, and drawing is clipped to
 // them, so a shape comes out the same however the picture is divided into bands.
 part proofs/canvas
 
 import ./depths { Line }
 import ./geometry { Cut, Pixels, Point, Rect }
 import ./grid { byte_at, is_same_outside }
+import ./groups { Shrink, kept }
 import ./turning
 
 pub type Color = [u8; 3]
@@ -118,8 +119,30 @@ pub fn Canvas.turn(edit self, crop: [u8], cut: Cut, left: Pixels, top: Line) {
   proof turned_pixels(self, old self, crop, cut, left, top)
 }
 
-// Paints diagonal stripes from the left side.
-pub fn Canvas.hatch(edit self, width: Int, top: Int, bottom: Int, paper: Color, ink: Color) {
+// The same, keeping only the first of every `shrink` pixels each way.
+pub fn Canvas.pick(edit self, crop: [u8], cut: Cut, shrink: Shrink, left: Pixels, top: Line) {
+  require left + kept(cut.breadth(), shrink) <= @width
+  require @top <= top, top + kept(cut.length(), shrink) <= @bottom
+
+  for y in 0..kept(cut.length(), shrink) {
+    for x in 0..kept(cut.breadth(), shrink) {
+      source = cut.source(y * shrink, x * shrink)
+      pixel = (source.y - cut.rect.top) * cut.rect.width() + source.x - cut.rect.left
+      @bytes[@offset(left + x, top + y)..][..3].copy_from(crop.chunk(pixel, 3))
+    }
+  }
+}
+
+// Paints diagonal stripes from the left side, as if there were `phase` lines above the picture.
+pub fn Canvas.hatch(
+  edit self,
+  width: Int,
+  top: Int,
+  bottom: Int,
+  phase: Line,
+  paper: Color,
+  ink: Color,
+) {
   require 0 <= width <= @width
   claim @differs_within(old self, 0, width, top, bottom)
   claim @is_hatched(width, top, bottom, paper, ink)
@@ -134,7 +157,7 @@ pub fn Canvas.hatch(edit self, width: Int, top: Int, bottom: Int, paper: Color, 
 
   for line in max(top, @top)..min(bottom, @bottom) {
     spec before = self
-    shift = line % period
+    shift = (phase + line) % period
     @bytes[@offset(0, line)..@offset(width, line)].copy_from(pattern[3 * shift..][..3 * width])
     proof other_pixels_are_kept(self, before, 0, width, line)
     prove every x in 0..width { @pixel(x, line) == color_at(pattern, shift + x) }

@@ -61,25 +61,24 @@ type Layout { sheet: Sheet, format: Format, start: List<u8>, band_lines: Size } 
 // end. In a PNG, each band is a chunk, with 8 bytes before its lines and 4 after.
 spec fn Layout.offset_of(self, line: Int) -> Int {
   opaque
-  above = line - @sheet.top
-  if @format is :ppm { return @start.size + above * 3 * @sheet.width }
-  begun = (above + @band_lines - 1) / @band_lines
-  ended = if line == @sheet.bottom { begun } else { above / @band_lines }
-  @start.size + above * (png.line_margin(@sheet.width) + 3 * @sheet.width) + 8 * begun + 4 * ended
+  if @format is :ppm { return @start.size + line * 3 * @sheet.width }
+  begun = (line + @band_lines - 1) / @band_lines
+  ended = if line == @sheet.height() { begun } else { line / @band_lines }
+  @start.size + line * (png.line_margin(@sheet.width) + 3 * @sheet.width) + 8 * begun + 4 * ended
 }
 
 // So parts that have different lines are never written over each other.
 pub proof fn later_lines_are_later_in_the_file(layout: Layout, above: Line, below: Line) {
-  claim if layout.sheet.top <= above < below <= layout.sheet.bottom {
+  claim if above < below <= layout.sheet.height() {
     layout.offset_of(above) < layout.offset_of(below)
   }
 }
 
 // The bands have each of the sheet's lines once.
 pub proof fn each_line_has_one_band(layout: Layout, line: Line, index: Size) {
-  claim if layout.sheet.top <= line < layout.sheet.bottom {
+  claim if line < layout.sheet.height() {
     (index < layout.band_count() and layout.band(index).top <= line < layout.band(index).bottom)
-      == (index == (line - layout.sheet.top) / layout.band_lines)
+      == (index == line / layout.band_lines)
   }
 }
 
@@ -101,8 +100,8 @@ fn Layout.part_lines(self) -> Int {
 fn Layout.band_count(self) -> Int { @sheet.height().ceil_div(@band_lines) }
 
 fn Layout.band(self, index: Int) -> Band {
-  top = @sheet.top + index * @band_lines
-  Band { top, bottom: min(top + @band_lines, @sheet.bottom) }
+  top = index * @band_lines
+  Band { top, bottom: min(top + @band_lines, @sheet.height()) }
 }
 
 fn Layout.band_size(self, index: Int) -> Size {
@@ -114,13 +113,13 @@ fn Layout.band_size(self, index: Int) -> Size {
 }
 
 fn Layout.band_offset(self, index: Size) -> Size {
-  claim if index < @band_count() { result == @offset_of(@sheet.top + index * @band_lines) }
+  claim if index < @band_count() { result == @offset_of(index * @band_lines) }
 
   @start.size + index * @band_size(0)
 }
 
 fn Layout.end_offset(self) -> Size {
-  claim result == @offset_of(@sheet.bottom)
+  claim result == @offset_of(@sheet.height())
 
   last = @band_count() - 1
   proof offset_in_band(self, last, @sheet.height() - last * @band_lines)
@@ -188,7 +187,7 @@ fn encode<E>(hole: Hole, layout: Layout, index: Size, put: fn(Size, [u8]) fails 
     if layout.format is :ppm {
       part.margins == Margins {}
         and part.width == layout.sheet.width
-        and shows(part, hole.strip, part.top, part.bottom)
+        and shows(part, layout.sheet.groups, hole.strip, part.top, part.bottom)
     }
   }
 

@@ -40,9 +40,8 @@ fn save_in_bands(opened: Hole, format: Format, out: Path, band_lines: Int = 8, b
 fn plain_file(opened: Hole, format: Format, band_lines: Int = 8, blank: Int = 0) -> List<u8> {
   sheet = whole_sheet(opened, blank)
   stride = 3 * sheet.width
-  pixels = sheet.draw(opened.strip, sheet.top, sheet.bottom, (tray, rect) => opened.crop(tray, [
-    rect,
-  ])).bytes
+  pixels =
+    sheet.draw(opened.strip, 0, sheet.height(), (tray, rect) => opened.crop(tray, [rect])).bytes
   if format is :ppm {
     return concat([netpbm.header_text(sheet.width, sheet.height()), pixels])
   }

@@ -144,7 +144,7 @@ fn export_range(folder: Path, out: Path, from: Depth?, to: Depth?) -> u8 {
   // Every saved line that two pieces claim is in an overlap that was printed.
   claim if succeeds {
     any export.save(opened, sheet, _, _, _) returned _ {
-      every line in sheet.top..sheet.bottom {
+      every line in sheet.groups.top..sheet.groups.bottom {
         if opened.strip.is_claimed_twice(line) {
           any warn_of(strip, found) returned _ {
             strip == opened.strip and any finding in found { findings.is_overlap_at(finding, line) }
@@ -157,7 +157,7 @@ fn export_range(folder: Path, out: Path, from: Depth?, to: Depth?) -> u8 {
   // So is every saved line where core ran past a marker, in an overlap or an overrun.
   claim if succeeds {
     any export.save(opened, sheet, _, _, _) returned _ {
-      every line in sheet.top..sheet.bottom {
+      every line in sheet.groups.top..sheet.groups.bottom {
         if opened.strip.is_overrun(line) {
           any warn_of(strip, found) returned _ {
             strip == opened.strip
@@ -171,7 +171,7 @@ fn export_range(folder: Path, out: Path, from: Depth?, to: Depth?) -> u8 {
   // And every saved line that two trays claim, in an overlap or a clash.
   claim if succeeds {
     any export.save(opened, sheet, _, _, _) returned _ {
-      every line in sheet.top..sheet.bottom {
+      every line in sheet.groups.top..sheet.groups.bottom {
         if opened.strip.is_in_two_trays(line) {
           any warn_of(strip, found) returned _ {
             strip == opened.strip
@@ -193,8 +193,8 @@ fn export_range(folder: Path, out: Path, from: Depth?, to: Depth?) -> u8 {
     else fail BadInput { message: "--out has to end in .png or .ppm" }
   export.save(opened, sheet, format, out)
 
-  warn_of(strip, findings.problems_in(strip, sheet.top, sheet.bottom))
-  range = findings.range_text(strip, sheet.top, sheet.bottom)
+  warn_of(strip, findings.problems_in(strip, sheet.groups.top, sheet.groups.bottom))
+  range = findings.range_text(strip, sheet.groups.top, sheet.groups.bottom)
   Console.print("{range}  saved, {sheet.width} by {sheet.height()} pixels")
   0
 }

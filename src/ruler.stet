@@ -4,6 +4,7 @@ import decimal
 import ./canvas { Canvas, Color }
 import ./depths { Line, Resolution }
 import ./geometry { Pixels }
+import ./groups { Groups }
 
 const ink: Color = [0, 0, 0]
 const overlap_color: Color = [220, 38, 38]
@@ -16,20 +17,20 @@ const label_height = 10
 const glyph_width = 6
 const min_label_spacing = 40
 
-// It runs from `top` up to `bottom`. `tick` is the millimeters between ticks, and every tenth tick
-// has a label.
+// It has a line of pixels for each group. `tick` is the millimeters between ticks, and every tenth
+// tick has a label.
 pub type Ruler {
   pub readonly left: Pixels,
-  top: Line,
-  bottom: Line,
+  groups: Groups,
   resolution: Resolution,
   dot: Size,
   tick: Int,
 }
 
-pub fn Ruler.new(left: Pixels, top: Line, bottom: Line, resolution: Resolution) -> Ruler {
+pub fn Ruler.new(left: Pixels, groups: Groups, resolution: Resolution) -> Ruler {
   dot = 1 + left / 160
-  Ruler { left, top, bottom, resolution, dot, tick: tick_for(min_label_spacing * dot, resolution) }
+  tick = tick_for(min_label_spacing * dot * groups.shrink, resolution)
+  Ruler { left, groups, resolution, dot, tick }
 }
 
 // Returns the first of 1, 2, 5, 10, 20 and so on that leaves this many lines between labels.
@@ -45,7 +46,7 @@ fn tick_for(lines: Int, resolution: Resolution) -> Int {
 }
 
 pub fn Ruler.width(self) -> Int {
-  longest = label(depths.millimeters(@bottom, @resolution))
+  longest = label(depths.millimeters(@groups.bottom, @resolution))
   (label_x + glyph_width * longest.size + 1) * @dot
 }
 
@@ -60,18 +61,23 @@ pub spec fn Ruler.spares_the_strip(self, after: Canvas, before: Canvas) -> Bool 
 pub fn Ruler.draw(self, edit canvas: Canvas) {
   claim @spares_the_strip(canvas, old canvas)
 
-  @paint(edit canvas, spine_x, 1, @top, @bottom, ink)
-  @draw_label(edit canvas, @top, depths.millimeters(@top, @resolution))
+  height = @groups.count()
+  @paint(edit canvas, spine_x, 1, 0, height, ink)
+  @draw_label(edit canvas, 0, depths.millimeters(@groups.top, @resolution))
 
   label_lines = label_height * @dot
-  first = depths.millimeters(max(canvas.top - label_lines - 1, 0), @resolution) / @tick
-  last = depths.millimeters(canvas.bottom, @resolution) / @tick
+  highest = max(@groups.start(canvas.top) - (label_lines + 1) * @groups.shrink, 0)
+  first = depths.millimeters(highest, @resolution) / @tick
+  last = depths.millimeters(@groups.end(canvas.bottom - 1), @resolution) / @tick
   for count in first..=last {
     // A tick past the deepest line can't be on any canvas.
     line = depths.nearest_line(depths.Exact.of(count * @tick * @resolution) else break)
-    @paint(edit canvas, spine_x, if count % 5 == 0 { 5 } else { 3 }, line, line + @dot, ink)
-    if count % 10 == 0 and @top + label_lines <= line <= @bottom - label_lines {
-      @draw_label(edit canvas, line, count * @tick)
+    if line >= @groups.bottom { break }  // A short last group doesn't reach this depth.
+
+    y = @groups.y_of(line)
+    @paint(edit canvas, spine_x, if count % 5 == 0 { 5 } else { 3 }, y, y + @dot, ink)
+    if count % 10 == 0 and label_lines <= y <= height - label_lines {
+      @draw_label(edit canvas, y, count * @tick)
     }
   }
 }

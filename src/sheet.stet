@@ -1,7 +1,8 @@
-// The picture of a range of depths: the strip, with its ruler on the right.
+// The picture of a range of depths: the strip, which may be shrunk, with its ruler on the right.
 import ./canvas { Canvas, Color, Margins, Width, color_in }
 import ./depths { Line }
 import ./geometry { Cut, Pixels, Point, Rect }
+import ./groups { Groups, Shrink, kept }
 import ./ruler { Ruler }
 import ./strip { Origin, Section, Strip }
 
@@ -13,16 +14,17 @@ const gap_ink: Color = [156, 163, 175]
 
 const crop_bytes = 64 * 1024
 
-pub data Sheet { top: Line, bottom: Line, width: Width, ruler: Ruler } where top < bottom
+pub data Sheet { groups: Groups, width: Width, ruler: Ruler }
 
-pub fn Sheet.new(strip: Strip, top: Line, bottom: Line) -> Sheet {
+pub fn Sheet.new(strip: Strip, top: Line, bottom: Line, shrink: Shrink = 1) -> Sheet {
   require top < bottom
 
-  ruler = Ruler(strip.width, top, bottom, strip.log.resolution)
-  Sheet { top, bottom, width: strip.width + ruler.width(), ruler }
+  groups = Groups { top, bottom, shrink }
+  ruler = Ruler(kept(strip.width, shrink), groups, strip.log.resolution)
+  Sheet { groups, width: ruler.left + ruler.width(), ruler }
 }
 
-pub fn Sheet.height(self) -> Int { @bottom - @top }
+pub fn Sheet.height(self) -> Line { @groups.count() }
 
 // A crop of the tray gave this color for the point.
 pub spec fn was_read(tray: Int, point: Point, color: Color) -> Bool {
@@ -32,10 +34,10 @@ pub spec fn was_read(tray: Int, point: Point, color: Color) -> Bool {
 }
 
 // Each pixel of the strip on these lines is what `trace` says that it is.
-pub spec fn shows(canvas: Canvas, strip: Strip, top: Int, bottom: Int) -> Bool {
-  every line in top..bottom {
-    every x in 0..strip.width {
-      is_color_of(canvas.pixel(x, line), strip.plain_origin(x, line), strip)
+pub spec fn shows(canvas: Canvas, groups: Groups, strip: Strip, top: Int, bottom: Int) -> Bool {
+  every y in top..bottom {
+    every x in 0..kept(strip.width, groups.shrink) {
+      is_color_of(canvas.pixel(x, y), groups.plain_origin(strip, x, y), strip)
     }
   }
 }
@@ -56,7 +58,7 @@ spec fn is_white(canvas: Canvas, width: Int, top: Int, bottom: Int) -> Bool {
   }
 }
 
-// Draws the lines from `top` up to `bottom`. `crop` returns the pixels of part of a tray.
+// Draws the picture's lines from `top` up to `bottom`. `crop` returns the pixels of part of a tray.
 pub fn Sheet.draw<E>(
   self,
   strip: Strip,
@@ -65,7 +67,7 @@ pub fn Sheet.draw<E>(
   crop: fn(Int, Rect) -> List<u8> fails E,
   margins: Margins = Margins {},
 ) -> Canvas {
-  require @top <= top < bottom <= @bottom, strip.width == @ruler.left <= @width
+  require top < bottom <= @height(), kept(strip.width, @groups.shrink) == @ruler.left <= @width
   claim if succeeds {
     result.top == top and result.bottom == bottom and result.width == @width
   }
@@ -76,10 +78,10 @@ pub fn Sheet.draw<E>(
         == margins.start + (bottom - top) * (margins.line + 3 * @width) + margins.end
   }
 
-  claim if succeeds { shows(result, strip, top, bottom) }
+  claim if succeeds { shows(result, @groups, strip, top, bottom) }
 
   var canvas = Canvas.white(top, bottom, @width, margins)
-  sections = strip.sections(top, bottom)
+  sections = @groups.sections(strip, top, bottom)
 
   // The lines above `done` are finished, and the rest are still white.
   spec var done = if sections.is_empty() { bottom } else { sections[0].top }
@@ -89,9 +91,9 @@ pub fn Sheet.draw<E>(
     }
 
     invariant if sections.size == 0 { done == bottom }
-    invariant shows(canvas, strip, top, done), is_white(canvas, strip.width, done, bottom)
+    invariant shows(canvas, @groups, strip, top, done), is_white(canvas, @ruler.left, done, bottom)
 
-    draw_section(edit canvas, strip, section, crop)
+    draw_section(edit canvas, @groups, strip, section, crop)
     if section.is_overlap {
       @ruler.flag_overlap(edit canvas, section.top, section.bottom)
     }
@@ -99,8 +101,8 @@ pub fn Sheet.draw<E>(
     spec done = section.bottom
   }
 
-  prove every line in done..bottom {
-    every x in 0..strip.width { strip.plain_origin(x, line) is :blank }
+  prove every y in done..bottom {
+    every x in 0..@ruler.left { @groups.plain_origin(strip, x, y) is :blank }
   }
 
   @ruler.draw(edit canvas)
@@ -109,23 +111,38 @@ pub fn Sheet.draw<E>(
 
 fn draw_section<E>(
   edit canvas: Canvas,
+  groups: Groups,
   strip: Strip,
   section: Section,
   crop: fn(Int, Rect) -> List<u8> fails E,
 ) {
-  proved require strip.has_section(section),
+  proved require groups.has_section(strip, section),
     canvas.top <= section.top,
     section.bottom <= canvas.bottom
-  proved require strip.width <= canvas.width,
-    is_white(canvas, strip.width, section.top, section.bottom)
-  claim canvas.differs_within(old canvas, 0, strip.width, section.top, section.bottom)
-  claim if succeeds { shows(canvas, strip, section.top, section.bottom) }
+  proved require kept(strip.width, groups.shrink) <= canvas.width,
+    is_white(canvas, kept(strip.width, groups.shrink), section.top, section.bottom)
+  claim canvas.differs_within(
+    old canvas,
+    0,
+    kept(strip.width, groups.shrink),
+    section.top,
+    section.bottom,
+  )
+  claim if succeeds { shows(canvas, groups, strip, section.top, section.bottom) }
 
+  (width, top, bottom) = (kept(strip.width, groups.shrink), section.top, section.bottom)
   match section.fill {
-    :rock(cut, row, left) =>
-      draw_rock(edit canvas, strip.log.rows[row].tray, cut, left, section.top, crop_bytes, crop)
-    :lost(_) => canvas.hatch(strip.width, section.top, section.bottom, lost_paper, lost_ink)
-    :gap => canvas.hatch(strip.width, section.top, section.bottom, gap_paper, gap_ink)
+    :rock(cut, row, left) => {
+      tray = strip.log.rows[row].tray
+      shown = cut.part(0, (bottom - top - 1) * groups.shrink + 1)
+      if groups.shrink == 1 {
+        draw_rock(edit canvas, tray, shown, left, top, crop_bytes, crop)
+      } else {
+        draw_shrunk_rock(edit canvas, tray, shown, groups.shrink, left, top, crop)
+      }
+    }
+    :lost(_) => canvas.hatch(width, top, bottom, groups.top, lost_paper, lost_ink)
+    :gap => canvas.hatch(width, top, bottom, groups.top, gap_paper, gap_ink)
   }
 }
 
@@ -171,6 +188,33 @@ spec fn has_rock(canvas: Canvas, tray: Int, cut: Cut, left: Int, top: Int, count
         was_read(tray, cut.source(line - top, x - left), canvas.pixel(x, line))
       }
     }
+  }
+}
+
+// Crops only the tray's lines that have a pixel to keep. `left` is where the cut starts in the
+// full-size strip, so its own first pixels may not be kept.
+fn draw_shrunk_rock<E>(
+  edit canvas: Canvas,
+  tray: Int,
+  cut: Cut,
+  shrink: Shrink,
+  left: Pixels,
+  top: Line,
+  crop: fn(Int, Rect) -> List<u8> fails E,
+) {
+  (first, end) = (kept(left, shrink), kept(left + cut.breadth(), shrink))
+  if first == end { return }
+
+  aligned = cut.strand(first * shrink - left, cut.breadth())
+  for index in 0..kept(aligned.rect.height(), shrink) {
+    at = index * shrink
+    (piece, x, y) = if cut.direction.is_horizontal {
+      (aligned.strand(at, at + 1), first + index, top)
+    } else {
+      (aligned.part(at, at + 1), first, top + index)
+    }
+
+    canvas.pick(read_crop(tray, piece.rect, crop), piece, shrink, x, y)
   }
 }
 

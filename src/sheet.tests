@@ -12,6 +12,8 @@ fn crop(_tray: Int, rect: Rect) -> List<u8> {
   bytes
 }
 
+const red: Color = [220, 38, 38]
+
 type Side = Int where 1 <= it <= 20
 type Small = Int where 0 <= it <= 20
 
@@ -104,14 +106,15 @@ test "any range of any log is drawn and traced as the plain version says" (
 ) {
   strip = Strip(core_log.parse(log_text(rows)))
   sheet = Sheet(strip, skipped, skipped + height + 1)
-  canvas = sheet.draw(strip, sheet.top, sheet.bottom, crop)
+  canvas = sheet.draw(strip, 0, sheet.height(), crop)
   lines = plain_lines(rows)
-  for line in sheet.top..sheet.bottom {
+  for y in 0..sheet.height() {
+    line = skipped + y
     claimants = lines[line]
     is_lost = claimants.any(claimant => claimant is none)
     rock: List<Point> = if is_lost or claimants.is_empty() { [] } else { claimants[0] else [] }
     for x in 0..strip.width {
-      drawn = canvas.bytes[canvas.offset(x, line)..][..3]
+      drawn = canvas.bytes[canvas.offset(x, y)..][..3]
       match rock.get(x - (strip.width - rock.size) / 2) {
         some(point) => expect drawn == [u8(point.x), u8(point.y), 1]
         none => expect drawn[2] != 1
@@ -127,8 +130,52 @@ test "any range of any log is drawn and traced as the plain version says" (
       expect is_lost == (drawn == lost_paper or drawn == lost_ink)
     }
 
-    is_flagged = canvas.bytes[canvas.offset(strip.width + 1, line)..][..3] == [220, 38, 38]
+    is_flagged = canvas.bytes[canvas.offset(strip.width + 1, y)..][..3] == red
     expect is_flagged == (claimants.size > 1)
+  }
+}
+
+fn pixel(canvas: Canvas, x: Int, y: Int) -> [u8] { canvas.bytes[canvas.offset(x, y)..][..3] }
+
+// Goes by the full-size picture alone.
+fn plain_shown_line(full: Canvas, width: Int, lines: [Int]) -> Int {
+  lines.first_where(y => pixel(full, 0, y) == lost_paper or pixel(full, 0, y) == lost_ink)
+    else lines.first_where(y => pixel(full, 0, y) == gap_paper or pixel(full, 0, y) == gap_ink)
+    else lines.first_where(y => List.filled_by(width, x => pixel(full, x, y)[2]).has(1))
+    else lines[0]
+}
+
+test "a shrunk sheet has the full-size pixels that the plain version picks, and traces to them" (
+  rows: TestRows,
+  skipped: Small,
+  height: u8,
+  small_shrink: Side,
+) {
+  (strip, shrink) = (Strip(core_log.parse(log_text(rows))), each(2, small_shrink, 1000))
+  (bottom, width) = (skipped + height + 1, (strip.width + shrink - 1) / shrink)
+  full = Sheet(strip, skipped, bottom).draw(strip, 0, bottom - skipped, crop)
+  sheet = Sheet(strip, skipped, bottom, shrink)
+  canvas = sheet.draw(strip, 0, sheet.height(), crop)
+  all_lines = List.filled_by(bottom - skipped, y => y)
+  groups = all_lines.chunks(shrink).list()
+  expect (sheet.width, sheet.height()) == (width + 56, groups.size)
+  for y, lines in groups {
+    shown = plain_shown_line(full, strip.width, lines)
+    for x in 0..width {
+      traced = sheet.groups.trace(strip, x, y)
+      expect traced.line == skipped + shown
+      expect traced.origin == strip.origin(x * shrink, traced.line)
+
+      is_stripe = (skipped + x + y) % 8 == 0
+      match traced.origin {
+        :lost(_) => expect pixel(canvas, x, y) == if is_stripe { lost_ink } else { lost_paper }
+        :gap => expect pixel(canvas, x, y) == if is_stripe { gap_ink } else { gap_paper }
+        else => expect pixel(canvas, x, y) == pixel(full, x * shrink, shown)
+      }
+    }
+
+    expect (pixel(canvas, width + 1, y) == red)
+      == lines.any(line => pixel(full, strip.width + 1, line) == red)
   }
 }
 
@@ -149,12 +196,12 @@ test "rock is the same however many crops it takes" (
 }
 
 test "the picture is the same however it's divided into bands" (rows: TestRows, band: Side) {
-  strip = Strip(core_log.parse(log_text(rows)))
-  sheet = Sheet(strip, 3, 103)
+  (strip, shrink) = (Strip(core_log.parse(log_text(rows))), each(1, 2, 7))
+  sheet = Sheet(strip, 3, 3 + 100 * shrink, shrink)
   var bytes = List<u8>()
-  for top in 3..103 by band {
-    bytes.extend(sheet.draw(strip, top, min(top + band, 103), crop).bytes)
+  for top in 0..100 by band {
+    bytes.extend(sheet.draw(strip, top, min(top + band, 100), crop).bytes)
   }
 
-  expect bytes == sheet.draw(strip, 3, 103, crop).bytes
+  expect bytes == sheet.draw(strip, 0, 100, crop).bytes
 }

@@ -8,7 +8,7 @@ proof fn offset_in_band(layout: Layout, index: Int, lines: Int) {
   claim {
     above = index * layout.band_lines + lines
     is_ended = lines == layout.band_lines or above == layout.sheet.height()
-    layout.offset_of(layout.sheet.top + above)
+    layout.offset_of(above)
       == layout.start.size
         + above * 3 * layout.sheet.width
         + if layout.format is :png {
