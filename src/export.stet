@@ -83,8 +83,9 @@ pub proof fn each_line_has_one_band(layout: Layout, line: Line, index: Size) {
 }
 
 fn Layout.new(sheet: Sheet, format: Format, resolution: Resolution, band_bytes: Int) -> Layout {
+  pixels_per_meter = (resolution + sheet.groups.shrink / 2) / sheet.groups.shrink
   start = match format {
-    :png => png.start(u32(sheet.width), u32(sheet.height()), resolution)
+    :png => png.start(u32(sheet.width), u32(sheet.height()), u32(pixels_per_meter))
     :ppm => netpbm.header_text(sheet.width, sheet.height()).into_bytes()
   }
 

@@ -79,10 +79,14 @@ fn Groups.section_from(self, strip: Strip, y: Line, limit: Line) -> Section {
 // The full-size pixel that a picture shows at some place: its line, and where it comes from.
 pub data Traced { line: Line, origin: Origin }
 
-pub fn Groups.trace(self, strip: Strip, x: Size, y: Line) -> Traced {
-  require y < @count()
-  claim result.line == @plain_line(strip, y) and result.origin == @plain_origin(strip, x, y)
+// Returns none below the last group.
+pub fn Groups.trace(self, strip: Strip, x: Size, y: Size) -> Traced? {
+  claim (result is none) == (y >= @count())
+  claim if result is some(traced) {
+    traced.line == @plain_line(strip, y) and traced.origin == @plain_origin(strip, x, y)
+  }
 
+  if y >= @count() { return none }
   line = @shown_line(strip, y)
   is_in_strip = x < kept(strip.width, @shrink)
   Traced { line, origin: if is_in_strip { strip.origin(x * @shrink, line) } else { :blank } }

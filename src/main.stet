@@ -10,6 +10,7 @@ import ./drafts { NoRoom }
 import ./export
 import ./findings { Finding }
 import ./geometry { Direction }
+import ./groups { Shrink, Traced }
 import ./hole { BadInput }
 import ./reversals
 import ./sheet { Sheet }
@@ -21,23 +22,32 @@ type Command =
   | check(hole: cli.File)  // list gaps, overlaps, clashes and likely reversals
   | approve(hole: cli.File, row: Text, direction: Direction)  // settle which way a row runs
   | export(hole: cli.File, Export)  // save a range of depths as a picture
-  | trace(hole: cli.File, x: Size, y: Size, Trace)  // say where an exported pixel came from
+  | trace(hole: cli.File, x: Size, y: Size, View)  // say where an exported pixel came from
 
 data Export {
-  out: cli.File,  // the .png or .ppm file to write
-  from: Depth?,   // the depth to start at, if not the top of the core
-  to: Depth?,     // the depth to end at, if not the bottom of the core
+  out: cli.File,       // the .png or .ppm file to write
+  from: Depth?,        // the depth to start at, if not the top of the core
+  to: Depth?,          // the depth to end at, if not the bottom of the core
+  shrink: Shrink = 1,  // keep one pixel in N each way, from 1 to 1,000
 }
 
-data Trace {
-  from: Depth?,  // the depth that the export started at, if not the top of the core
+// The options that decide what an export's picture is.
+data View {
+  from: Depth?,        // the depth that the export started at, if not the top of the core
+  to: Depth?,          // the depth that it ended at, if not the bottom of the core
+  shrink: Shrink = 1,  // how much it was shrunk
 }
+
+fn Export.view(self) -> View { View { from: @from, to: @to, shrink: @shrink } }
 
 Command is cli.Cli
-Trace is cli.Cli { from as "--from METERS" }
+
+View is cli.Cli {
+  from as "--from METERS", to as "--to METERS", shrink as "--shrink N"
+}
 
 Export is cli.Cli {
-  out as "-o --out FILE", from as "--from METERS", to as "--to METERS"
+  out as "-o --out FILE", from as "--from METERS", to as "--to METERS", shrink as "--shrink N"
 }
 
 const exit_problems = 1
@@ -132,7 +142,7 @@ fn approve(folder: Path, row: Str, direction: Direction) -> u8 {
   0
 }
 
-fn export_range(folder: Path, out: Path, from: Depth?, to: Depth?) -> u8 {
+fn export_range(folder: Path, out: Path, view: View) -> u8 {
   // It only saves a file that is none of this hole's own.
   claim never uses files except [files.read, export.save]
   claim before export.save(opened, _, _, saved, _) {
@@ -184,7 +194,7 @@ fn export_range(folder: Path, out: Path, from: Depth?, to: Depth?) -> u8 {
 
   opened = hole.open(folder)
   strip = opened.strip
-  sheet = sheet_between(strip, from, to)
+  sheet = sheet_of(strip, view)
   if opened.has_file(out) {
     fail BadInput { message: "{out} is one of the hole's own files" }
   }
@@ -205,27 +215,38 @@ fn warn_of(strip: Strip, problems: [Finding]) {
   for problem in problems { io.print_error(problem.text(strip)) }
 }
 
-fn sheet_between(strip: Strip, from: Depth?, to: Depth?) -> Sheet {
-  top = strip.line_at(from) else strip.top()
-  bottom = strip.line_at(to) else strip.bottom()
+fn sheet_of(strip: Strip, view: View) -> Sheet {
+  top = strip.line_at(view.from) else strip.top()
+  bottom = strip.line_at(view.to) else strip.bottom()
   if top >= bottom {
     fail BadInput { message: "the range {findings.range_text(strip, top, bottom)} is empty" }
   }
 
-  Sheet(strip, top, bottom)
+  Sheet(strip, top, bottom, view.shrink)
 }
 
-fn trace_pixel(folder: Path, x: Size, y: Size, from: Depth?) -> u8 {
+fn trace_pixel(folder: Path, x: Size, y: Size, view: View) -> u8 {
   claim never uses files except [files.read]
 
   strip = hole.open(folder).strip
-  line = Line.of((strip.line_at(from) else strip.top()) + y)
+  traced = below_the_core(strip, y, view)
+    else sheet_of(strip, view).groups.trace(strip, x, y) else {
+      Console.print("not rock: past the end of the column")
+      return exit_not_rock
+    }
+
+  depth = depths.text(traced.line, strip.log.resolution)
+  Console.print("{depth} m  {findings.origin_text(strip, traced.origin)}")
+  if traced.origin is :rock(_, _) { 0 } else { exit_not_rock }
+}
+
+// If nothing says where the picture ends, its depths go on below the core.
+fn below_the_core(strip: Strip, y: Size, view: View) -> Traced? {
+  if view.to is not none { return none }
+  top = strip.line_at(view.from) else strip.top()
+  line = Line.of(top + i128(y) * view.shrink)
     else fail BadInput { message: "no picture is that tall" }
-  origin = strip.origin(x, line)
-  Console.print(
-    "{depths.text(line, strip.log.resolution)} m  {findings.origin_text(strip, origin)}"
-  )
-  if origin is :rock(_, _) { 0 } else { exit_not_rock }
+  if line >= strip.bottom() { Traced { line, origin: :blank } } else { none }
 }
 
 fn run(command: Command) -> u8 {
@@ -238,9 +259,9 @@ fn run(command: Command) -> u8 {
     :check(folder) => check(folder.path())
     :approve(folder, row, direction) => approve(folder.path(), row, direction)
     :export(folder, options) => until_stopped(() => {
-      export_range(folder.path(), options.out.path(), options.from, options.to)
+      export_range(folder.path(), options.out.path(), options.view())
     })
-    :trace(folder, x, y, options) => trace_pixel(folder.path(), x, y, options.from)
+    :trace(folder, x, y, view) => trace_pixel(folder.path(), x, y, view)
   }
 }
 

@@ -293,6 +293,81 @@ test "trace says when a pixel isn't rock" with scenarios {
   })
 }
 
+// One row of 24 by 5 pixels, at 100 to the meter.
+fn with_row(direction: Direction, marks: Str, scene: fn()) {
+  log = "resolution 100\ntray a.pgm\nrow A 0 0 24 5 {direction.name}\ndepth 1.000\n{marks}"
+  with_hole(log, () => {
+    write_file("h/a.pgm", "P5 24 5 255\n{"a".repeat(120)}")
+    scene()
+  })
+}
+
+fn printed(line: Str) -> CommandResult { CommandResult { stdout: "{line}\n" } }
+
+fn past_the_end() -> CommandResult {
+  CommandResult { exit_code: 1, stdout: "not rock: past the end of the column\n" }
+}
+
+test "a shrunk picture is saved and traced" with scenarios {
+  with_row(:right, "lost 0.010 at 10", () => {
+    expect run_command("export h -o p.png --shrink 4")
+      == printed("1.000-1.250 m  saved, 58 by 7 pixels")
+    expect run_command("trace h 1 3 --shrink 4") == printed("1.120 m  row A, at x 11, y 0 in a.pgm")
+    expect run_command("trace h 2 2 --shrink 4") == not_rock("1.100", "outside the core")
+    expect run_command("trace h 0 2 --shrink 4 --to 1.1")
+      == printed("1.080 m  row A, at x 8, y 4 in a.pgm")
+  })
+}
+
+test "a group shows its loss before its gap" with scenarios {
+  with_row(:right, "depth 1.090 at 8\nlost 0.010 at 9", () => {
+    expect run_command("trace h 0 2 --shrink 4") == not_rock("1.100", "the loss recorded on line 6")
+  })
+}
+
+test "trace goes on below the core, unless it's told where the picture ends" with scenarios {
+  with_row(:right, "lost 0.010 at 10", () => {
+    expect run_command("trace h 0 7 --shrink 4") == not_rock("1.280", "outside the core")
+    expect run_command("trace h 0 7 --shrink 4 --to 1.25") == past_the_end()
+    expect run_command("trace h 0 1 --shrink 4 --from 2") == not_rock("2.040", "outside the core")
+    expect run_command("trace h 0 1 --from 2 --to 2") == refused("the range 2.000-2.000 m is empty")
+    expect run_command("trace h 0 {1 << 56} --shrink 1000") == refused("no picture is that tall")
+    expect run_command("trace h {1 << 56} {1 << 56} --shrink 1000 --to 2") == past_the_end()
+  })
+}
+
+test "a shrink that's out of range is refused" with scenarios {
+  (command, shrink) = (each("export h -o p.png", "trace h 0 0"), each("0", "-1", "1001", "2.5"))
+  with_row(:right, "", () => {
+    result = run_command("{command} --shrink {shrink}")
+    expect result.exit_code == 2 and result.stdout == "" and result.stderr.contains("--shrink")
+    expect read_file_bytes("p.png") is none
+  })
+}
+
+test "the limit on height and the check of free space go by the shrunk picture" with scenarios {
+  with_hole(sample_log.replace("resolution 1000", "resolution 1000000"), () => {
+    scenarios.main_host().edit_disk((edit disk) => { disk.free_bytes = 20_000 })
+    expect run_command("export h -o a.ppm --to 4005")
+      == refused("the range is too long for a PPM, so export it in parts")
+    expect run_command("export h -o a.ppm --to 4005 --shrink 2").stderr
+      == "corestrip: a.ppm would take 480,000,000,021 bytes, but its disk has only 20,000 free\n"
+    expect run_command("export h -o a.ppm --shrink 1000").exit_code == 0
+  })
+}
+
+test "a PNG states its true scale to the nearest pixel per meter, unless that's 0" with scenarios {
+  with_row(:right, "", () => {
+    scales = [1, 4, 6, 200, 201].map(shrink => {
+      _ = run_command("export h -o p.png --shrink {shrink}")
+      file = saved("p.png")
+      file.be32((try file.find_bytes("pHYs")) + 4)
+    })
+
+    expect scales == [100, 25, 17, 1, none]
+  })
+}
+
 // One row cut in two, whose second half is logged the wrong way round.
 const reversed_log = """
   resolution 1000

@@ -3,14 +3,14 @@
 import crc
 import ./adler { Sums }
 import ./canvas { Margins, Width }
-import ./depths { Resolution }
 
 pub const max_height = (1 << 31) - 1
 
 // A stored block holds 65,535 bytes, and one of them may be a line's filter type.
 const max_part = 65_534
 
-pub fn start(width: u32, height: u32, resolution: Resolution) -> List<u8> {
+// With no pixels to the meter, the file states no scale.
+pub fn start(width: u32, height: u32, pixels_per_meter: u32) -> List<u8> {
   var out: List<u8> = [0x89, 'P', 'N', 'G', '\r', '\n', 0x1a, '\n']
   add_chunk(edit out, "IHDR", (edit body) => {
     body.put_be32(width)
@@ -18,11 +18,13 @@ pub fn start(width: u32, height: u32, resolution: Resolution) -> List<u8> {
     body.extend([8, 2, 0, 0, 0])  // 8-bit red, green and blue, not interlaced
   })
 
-  add_chunk(edit out, "pHYs", (edit body) => {
-    body.put_be32(u32(resolution))
-    body.put_be32(u32(resolution))
-    body.push(1)  // The unit is the meter.
-  })
+  if pixels_per_meter > 0 {
+    add_chunk(edit out, "pHYs", (edit body) => {
+      body.put_be32(pixels_per_meter)
+      body.put_be32(pixels_per_meter)
+      body.push(1)  // The unit is the meter.
+    })
+  }
 
   add_chunk(edit out, "IDAT", (edit body) => body.extend([0x78, 0x01]))  // the zlib header
   out

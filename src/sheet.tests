@@ -162,7 +162,7 @@ test "a shrunk sheet has the full-size pixels that the plain version picks, and 
   for y, lines in groups {
     shown = plain_shown_line(full, strip.width, lines)
     for x in 0..width {
-      traced = sheet.groups.trace(strip, x, y)
+      traced = sheet.groups.trace(strip, x, y) else panic("it's in the picture")
       expect traced.line == skipped + shown
       expect traced.origin == strip.origin(x * shrink, traced.line)
 
