@@ -133,6 +133,16 @@ pub fn Canvas.pick(edit self, crop: [u8], cut: Cut, shrink: Shrink, left: Pixels
   }
 }
 
+// Copies all of a narrower canvas onto the same lines of this one.
+pub fn Canvas.paste(edit self, other: Canvas, left: Size) {
+  require left + other.width <= @width, @top <= other.top, other.bottom <= @bottom
+
+  size = 3 * other.width
+  for line in other.top..other.bottom {
+    @bytes[@offset(left, line)..][..size].copy_from(other.bytes[other.offset(0, line)..][..size])
+  }
+}
+
 // Paints diagonal stripes from the left side, as if there were `phase` lines above the picture.
 pub fn Canvas.hatch(
   edit self,

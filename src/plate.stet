@@ -1,6 +1,7 @@
 // A whole exported picture: a range of depths in one or more columns, each of which is a sheet.
-import ./canvas { Width }
+import ./canvas { Canvas, Margins, Width }
 import ./depths { Exact, Line }
+import ./geometry { Rect }
 import ./groups { Shrink, Traced }
 import ./sheet { Sheet }
 import ./strip { Strip }
@@ -64,6 +65,31 @@ fn Plate.add_column(edit self, strip: Strip, bottom: Line) {
   @height = max(@height, column.sheet.height())
   @bottom = bottom
   @columns.push(column)
+}
+
+// Draws the picture's lines from `top` up to `bottom`. `crop` returns the pixels of part of a tray.
+pub fn Plate.draw<E>(
+  self,
+  strip: Strip,
+  top: Line,
+  bottom: Line,
+  crop: fn(Int, Rect) -> List<u8> fails E,
+  margins: Margins = Margins {},
+) -> Canvas {
+  require top < bottom <= @height
+
+  // A lone column is the whole picture, so it needn't be copied.
+  if @columns is [only] { return only.sheet.draw(strip, top, bottom, crop, margins) }
+
+  var canvas = Canvas.white(top, bottom, @width, margins)
+  for column in @columns {
+    end = min(bottom, column.sheet.height())
+    if top < end {
+      canvas.paste(column.sheet.draw(strip, top, end, crop), column.left)
+    }
+  }
+
+  canvas
 }
 
 // A column has all that's to its right, as far as the next one. Returns none below its end.

@@ -1,4 +1,5 @@
 import ./core_log
+import ./plain_tray { crop, pixel }
 
 // It has a loss, a gap, an overlap and a narrow row, and its labels get longer at 10 m.
 fn sample() -> Strip {
@@ -74,4 +75,71 @@ test "a pixel is traced in the column at or to the left of it" {
   expect plate.trace(strip, 79, 7) is none
   expect plate.trace(strip, 85, 7) == Traced { line: 10_004, origin: strip.origin(5, 10_004) }
   expect plate.trace(strip, 1 << 56, 4) == Traced { line: 10_009, origin: :blank }
+}
+
+test "in bands of any size, a plate is its columns' own pictures, level and 10 pixels apart" (
+  height: u8,
+  shrink: SmallShrink,
+  length: ColumnLength,
+) {
+  strip = sample()
+  plate = in_columns(strip, 9890, 9891 + Int(height), shrink, length)
+  alone = ranges(plate).map(((top, bottom)) => {
+    sheet = Sheet(strip, top, bottom, shrink)
+    sheet.draw(strip, 0, sheet.height(), crop)
+  })
+
+  var expected = List<u8>(), drawn = List<u8>()
+  for y in 0..(alone.map(picture => picture.bottom).max() else 0) {
+    for k, picture in alone {
+      if k > 0 { expected.grow_by(3 * 10, 255) }
+      if y < picture.bottom {
+        expected.extend(picture.bytes.chunk(y, 3 * picture.width))
+      } else {
+        expected.grow_by(3 * picture.width, 255)
+      }
+    }
+  }
+
+  band = each(1, 7, 100)
+  for top in 0..plate.height by band {
+    drawn.extend(plate.draw(strip, top, min(top + band, plate.height), crop).bytes)
+  }
+
+  expect drawn == expected
+}
+
+test "every rock pixel of a plate is the tray pixel that trace names, and none is used twice" (
+  shrink: SmallShrink,
+  length: ColumnLength,
+) {
+  strip = sample()
+  plate = in_columns(strip, 9890, 10_090, shrink, length)
+  canvas = plate.draw(strip, 0, plate.height, crop)
+  var used = Set<(Int, Int)>()
+  for y in 0..plate.height {
+    for x in 0..plate.width {
+      color = pixel(canvas, x, y)
+      match plate.trace(strip, x, y)?.origin {
+        some(:rock(_, point)) => {
+          expect color == [u8(point.x), u8(point.y), 1] and not used.has((point.x, point.y))
+          used.add((point.x, point.y))
+        }
+        some(_) => expect color[2] != 1
+        none => expect color == [255, 255, 255]
+      }
+    }
+  }
+}
+
+test "however much it's shrunk, a line of loss, of gap or of overlap never vanishes" {
+  strip = sample()
+  plate = in_columns(strip, 9900, 10_081, each(1..1001), 50_000)
+  canvas = plate.draw(strip, 0, plate.height, crop)
+  [first, second, third, _] = plate.columns.map(column => column.left) else panic("it has four")
+  loss = pixel(canvas, first, 31 / plate.shrink)
+  gap = pixel(canvas, second, 11 / plate.shrink)
+  expect loss == [219, 234, 254] or loss == [37, 99, 235]
+  expect gap == [243, 244, 246] or gap == [156, 163, 175]
+  expect pixel(canvas, third + 14.ceil_div(plate.shrink) + 1, 21 / plate.shrink) == [220, 38, 38]
 }

@@ -1,16 +1,7 @@
 import ./core_log
 import ./geometry { Direction, Point }
+import ./plain_tray { crop, pixel }
 import ./turning
-
-// A tray pixel's color is its x and y, with a blue of 1, which nothing else that's drawn has.
-fn crop(_tray: Int, rect: Rect) -> List<u8> {
-  var bytes = List<u8>()
-  for y in rect.top..rect.bottom {
-    for x in rect.left..rect.right { bytes.extend([u8(x), u8(y), 1]) }
-  }
-
-  bytes
-}
 
 const red: Color = [220, 38, 38]
 
@@ -134,8 +125,6 @@ test "any range of any log is drawn and traced as the plain version says" (
     expect is_flagged == (claimants.size > 1)
   }
 }
-
-fn pixel(canvas: Canvas, x: Int, y: Int) -> [u8] { canvas.bytes[canvas.offset(x, y)..][..3] }
 
 // Goes by the full-size picture alone.
 fn plain_shown_line(full: Canvas, width: Int, lines: [Int]) -> Int {
