@@ -1,4 +1,4 @@
-// Saves a sheet as a picture file. It's drawn in bands on all cores, so a hole of any depth takes
+// Saves a plate as a picture file. It's drawn in bands on all cores, so a hole of any depth takes
 // the same memory.
 part proofs/export
 
@@ -12,8 +12,8 @@ import ./depths { Line, Resolution }
 import ./drafts
 import ./hole { BadInput, Hole }
 import ./netpbm
+import ./plate { Plate }
 import ./png
-import ./sheet { Sheet, shows }
 
 const min_part_lines = 256
 const bands_at_once = 16
@@ -25,7 +25,7 @@ pub fn format_of(file_name: Str) -> Format? {
 }
 
 // Only tests need smaller bands.
-pub fn save(hole: Hole, sheet: Sheet, format: Format, out: Path, band_bytes: Int = 2 << 20) {
+pub fn save(hole: Hole, plate: Plate, format: Format, out: Path, band_bytes: Int = 2 << 20) {
   claim before drafts.save(path, _, _) { path == out }
   claim before io.save_with(path, _, _) { path == out }
 
@@ -35,12 +35,12 @@ pub fn save(hole: Hole, sheet: Sheet, format: Format, out: Path, band_bytes: Int
   }
 
   // A PPM has no limit of its own, but its usual readers take no more lines than a PNG can have.
-  if sheet.height() > png.max_height {
+  if plate.height > png.max_height {
     name = format.name.upper_ascii()
     fail BadInput { message: "the range is too long for a {name}, so export it in parts" }
   }
 
-  layout = Layout(sheet, format, hole.strip.log.resolution, band_bytes)
+  layout = Layout(plate, format, hole.strip.log.resolution, band_bytes)
   size = layout.file_size()
   if drafts.save(out, size, file => write_in_place(hole, layout, file)) { return }
 
@@ -55,41 +55,41 @@ pub fn save(hole: Hole, sheet: Sheet, format: Format, out: Path, band_bytes: Int
 }
 
 // A file has a start, then bands of `band_lines` lines, of which the last may be short, and an end.
-type Layout { sheet: Sheet, format: Format, start: List<u8>, band_lines: Size } where band_lines > 0
+type Layout { plate: Plate, format: Format, start: List<u8>, band_lines: Size } where band_lines > 0
 
-// Returns where the bytes for a line start in the file, or for the sheet's bottom, where they all
+// Returns where the bytes for a line start in the file, or for the plate's bottom, where they all
 // end. In a PNG, each band is a chunk, with 8 bytes before its lines and 4 after.
 spec fn Layout.offset_of(self, line: Int) -> Int {
   opaque
-  if @format is :ppm { return @start.size + line * 3 * @sheet.width }
+  if @format is :ppm { return @start.size + line * 3 * @plate.width }
   begun = (line + @band_lines - 1) / @band_lines
-  ended = if line == @sheet.height() { begun } else { line / @band_lines }
-  @start.size + line * (png.line_margin(@sheet.width) + 3 * @sheet.width) + 8 * begun + 4 * ended
+  ended = if line == @plate.height { begun } else { line / @band_lines }
+  @start.size + line * (png.line_margin(@plate.width) + 3 * @plate.width) + 8 * begun + 4 * ended
 }
 
 // So parts that have different lines are never written over each other.
 pub proof fn later_lines_are_later_in_the_file(layout: Layout, above: Line, below: Line) {
-  claim if above < below <= layout.sheet.height() {
+  claim if above < below <= layout.plate.height {
     layout.offset_of(above) < layout.offset_of(below)
   }
 }
 
-// The bands have each of the sheet's lines once.
+// The bands have each of the plate's lines once.
 pub proof fn each_line_has_one_band(layout: Layout, line: Line, index: Size) {
-  claim if line < layout.sheet.height() {
+  claim if line < layout.plate.height {
     (index < layout.band_count() and layout.band(index).top <= line < layout.band(index).bottom)
       == (index == line / layout.band_lines)
   }
 }
 
-fn Layout.new(sheet: Sheet, format: Format, resolution: Resolution, band_bytes: Int) -> Layout {
-  pixels_per_meter = (resolution + sheet.groups.shrink / 2) / sheet.groups.shrink
+fn Layout.new(plate: Plate, format: Format, resolution: Resolution, band_bytes: Int) -> Layout {
+  pixels_per_meter = (resolution + plate.shrink / 2) / plate.shrink
   start = match format {
-    :png => png.start(u32(sheet.width), u32(sheet.height()), u32(pixels_per_meter))
-    :ppm => netpbm.header_text(sheet.width, sheet.height()).into_bytes()
+    :png => png.start(u32(plate.width), u32(plate.height), u32(pixels_per_meter))
+    :ppm => netpbm.header_text(plate.width, plate.height).into_bytes()
   }
 
-  Layout { sheet, format, start, band_lines: max(band_bytes / (3 * sheet.width), 8) }
+  Layout { plate, format, start, band_lines: max(band_bytes / (3 * plate.width), 8) }
 }
 
 // Half a band stays in a core's cache. But each part takes a read for every pixel across a row that
@@ -98,18 +98,18 @@ fn Layout.part_lines(self) -> Int {
   if @band_lines < 2 * min_part_lines { @band_lines } else { @band_lines.ceil_div(2) }
 }
 
-fn Layout.band_count(self) -> Int { @sheet.height().ceil_div(@band_lines) }
+fn Layout.band_count(self) -> Int { @plate.height.ceil_div(@band_lines) }
 
 fn Layout.band(self, index: Int) -> Band {
   top = index * @band_lines
-  Band { top, bottom: min(top + @band_lines, @sheet.height()) }
+  Band { top, bottom: min(top + @band_lines, @plate.height) }
 }
 
 fn Layout.band_size(self, index: Int) -> Size {
   lines = @band(index).height()
   match @format {
-    :png => png.Band(@sheet.width, lines).size()
-    :ppm => 3 * @sheet.width * lines
+    :png => png.Band(@plate.width, lines).size()
+    :ppm => 3 * @plate.width * lines
   }
 }
 
@@ -120,10 +120,10 @@ fn Layout.band_offset(self, index: Size) -> Size {
 }
 
 fn Layout.end_offset(self) -> Size {
-  claim result == @offset_of(@sheet.height())
+  claim result == @offset_of(@plate.height)
 
   last = @band_count() - 1
-  proof offset_in_band(self, last, @sheet.height() - last * @band_lines)
+  proof offset_in_band(self, last, @plate.height - last * @band_lines)
   @band_offset(last) + @band_size(last)
 }
 
@@ -187,8 +187,8 @@ fn encode<E>(hole: Hole, layout: Layout, index: Size, put: fn(Size, [u8]) fails 
   claim before put_part(_, part, _) {
     if layout.format is :ppm {
       part.margins == Margins {}
-        and part.width == layout.sheet.width
-        and shows(part, layout.sheet.groups, hole.strip, part.top, part.bottom)
+        and part.width == layout.plate.width
+        and layout.plate.is_drawn_on(part, hole.strip)
     }
   }
 
@@ -199,7 +199,7 @@ fn encode<E>(hole: Hole, layout: Layout, index: Size, put: fn(Size, [u8]) fails 
   }
 
   band = layout.band(index)
-  var encoder = png.Band(layout.sheet.width, band.height()), at = layout.band_offset(index)
+  var encoder = png.Band(layout.plate.width, band.height()), at = layout.band_offset(index)
   part_lines = layout.part_lines()
   for top in band.top..band.bottom by part_lines {
     invariant at == layout.offset_of(min(top, band.bottom))
@@ -210,7 +210,7 @@ fn encode<E>(hole: Hole, layout: Layout, index: Size, put: fn(Size, [u8]) fails 
 
     lines = min(part_lines, band.bottom - top)
     margins = if layout.format is :png { encoder.margins(lines) } else { Margins {} }
-    var canvas = layout.sheet.draw(
+    var canvas = layout.plate.draw(
       hole.strip,
       top,
       top + lines,

@@ -3,6 +3,7 @@ import sim
 import system { FakeDisk }
 import tasks
 import ./plain_png
+import ./sheet { Sheet }
 
 // Two trays of 8-bit and 16-bit pixels, with every direction, a loss and an overlap: 101 lines.
 fn disk() -> FakeDisk {
@@ -27,26 +28,30 @@ fn disk() -> FakeDisk {
 with Fs, Disk, FileInfo, FileControl = disk()
 
 // `blank` is how many lines to add above the core, and below it.
-fn whole_sheet(opened: Hole, blank: Int) -> Sheet {
-  Sheet(opened.strip, opened.strip.top() - blank, opened.strip.bottom() + blank)
+fn whole_plate(opened: Hole, blank: Int) -> Plate {
+  Plate(Sheet(opened.strip, opened.strip.top() - blank, opened.strip.bottom() + blank))
 }
 
 fn save_in_bands(opened: Hole, format: Format, out: Path, band_lines: Int = 8, blank: Int = 0) {
-  sheet = whole_sheet(opened, blank)
-  save(opened, sheet, format, out, 3 * sheet.width * band_lines)
+  plate = whole_plate(opened, blank)
+  save(opened, plate, format, out, 3 * plate.width * band_lines)
+}
+
+fn plain_file(opened: Hole, format: Format, band_lines: Int = 8, blank: Int = 0) -> List<u8> {
+  plain_file_of(opened, whole_plate(opened, blank), format, band_lines)
 }
 
 // The plain version draws the whole picture at once, and copies its bands into the file in turn.
-fn plain_file(opened: Hole, format: Format, band_lines: Int = 8, blank: Int = 0) -> List<u8> {
-  sheet = whole_sheet(opened, blank)
-  stride = 3 * sheet.width
+fn plain_file_of(opened: Hole, plate: Plate, format: Format, band_lines: Int) -> List<u8> {
+  stride = 3 * plate.width
   pixels =
-    sheet.draw(opened.strip, 0, sheet.height(), (tray, rect) => opened.crop(tray, [rect])).bytes
+    plate.draw(opened.strip, 0, plate.height, (tray, rect) => opened.crop(tray, [rect])).bytes
   if format is :ppm {
-    return concat([netpbm.header_text(sheet.width, sheet.height()), pixels])
+    return concat([netpbm.header_text(plate.width, plate.height), pixels])
   }
 
-  var file = png.start(u32(sheet.width), u32(sheet.height()), 1000), all_sums = Sums {}
+  var file = png.start(u32(plate.width), u32(plate.height), u32(1000 / plate.shrink))
+  var all_sums = Sums {}
   for band in pixels.chunks(band_lines * stride) {
     (chunk, sums) = plain_png.band(band, stride)
     file.extend(chunk)
@@ -69,6 +74,15 @@ test "so do bands that are drawn in two parts" {
   (format, band_lines) = (each(Format.all), each(512, 555, 601, 700))
   save_in_bands(opened, format, "out", band_lines, blank: 250)
   expect io.read("out") == plain_file(opened, format, band_lines, blank: 250)
+}
+
+test "so does a plate in columns, shrunk or not" {
+  opened = hole.open("h")
+  (format, columns) =
+    (each(Format.all), plate.in_columns(opened.strip, 5000, 5101, each(1, 2, 4), 45_500))
+  if each(false, true) { file_details.make_symlink("real", "out") }
+  save(opened, columns, format, "out", band_bytes: 0)
+  expect io.read("out") == plain_file_of(opened, columns, format, 8)
 }
 
 test "a link stays a link" {
@@ -223,7 +237,7 @@ test "a disk that's too full for an empty draft gets the same refusal" {
 
 test "a range that's too long for a PNG is refused before anything is written" {
   opened = hole.open("h")
-  expect save(opened, Sheet(opened.strip, 0, 1 << 31), :png, "out") fails BadInput {
+  expect save(opened, Plate(Sheet(opened.strip, 0, 1 << 31)), :png, "out") fails BadInput {
     message: "the range is too long for a PNG, so export it in parts",
   }
 
@@ -234,7 +248,7 @@ test "so is the longest range of the widest strip, as a PPM" {
   Fs.files["h/1.ppm"] = concat(["P5 1000000 1 255\n", List.filled(1_000_000, u8(0))])
   io.save("h/log.txt", "resolution 1000000\ntray 1.ppm\nrow A 0 0 1000000 1 down\ndepth 0")
   opened = hole.open("h")
-  expect save(opened, Sheet(opened.strip, 0, 100_000_000_000), :ppm, "out") fails BadInput {
+  expect save(opened, Plate(Sheet(opened.strip, 0, 100_000_000_000)), :ppm, "out") fails BadInput {
     message: "the range is too long for a PPM, so export it in parts",
   }
 
@@ -251,8 +265,8 @@ test "a sheet of any size is refused as too long, or gets as far as the disk" (
   sheet = Sheet { ..Sheet(opened.strip, min(ends.0, ends.1), max(ends.0, ends.1)), width }
   Fs.free_bytes = 0
   if sheet.height() < 1 << 31 {
-    expect save(opened, sheet, format, "out") fails drafts.NoRoom { free: 0, .. }
+    expect save(opened, Plate(sheet), format, "out") fails drafts.NoRoom { free: 0, .. }
   } else {
-    expect save(opened, sheet, format, "out") fails BadInput { .. }
+    expect save(opened, Plate(sheet), format, "out") fails BadInput { .. }
   }
 }

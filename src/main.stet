@@ -12,6 +12,7 @@ import ./findings { Finding }
 import ./geometry { Direction }
 import ./groups { Shrink, Traced }
 import ./hole { BadInput }
+import ./plate { BadColumns, Plate }
 import ./reversals
 import ./sheet { Sheet }
 import ./strip { Strip }
@@ -29,6 +30,7 @@ data Export {
   from: Depth?,        // the depth to start at, if not the top of the core
   to: Depth?,          // the depth to end at, if not the bottom of the core
   shrink: Shrink = 1,  // keep one pixel in N each way, from 1 to 1,000
+  column: Depth?,      // cut the range into columns of this length, side by side
 }
 
 // The options that decide what an export's picture is.
@@ -36,18 +38,25 @@ data View {
   from: Depth?,        // the depth that the export started at, if not the top of the core
   to: Depth?,          // the depth that it ended at, if not the bottom of the core
   shrink: Shrink = 1,  // how much it was shrunk
+  column: Depth?,      // the length of its columns, if it had any
 }
 
-fn Export.view(self) -> View { View { from: @from, to: @to, shrink: @shrink } }
+fn Export.view(self) -> View {
+  View { from: @from, to: @to, shrink: @shrink, column: @column }
+}
 
 Command is cli.Cli
 
 View is cli.Cli {
-  from as "--from METERS", to as "--to METERS", shrink as "--shrink N"
+  from as "--from METERS", to as "--to METERS", shrink as "--shrink N", column as "--column METERS"
 }
 
 Export is cli.Cli {
-  out as "-o --out FILE", from as "--from METERS", to as "--to METERS", shrink as "--shrink N"
+  out as "-o --out FILE",
+  from as "--from METERS",
+  to as "--to METERS",
+  shrink as "--shrink N",
+  column as "--column METERS"
 }
 
 const exit_problems = 1
@@ -153,8 +162,8 @@ fn export_range(folder: Path, out: Path, view: View) -> u8 {
 
   // Every saved line that two pieces claim is in an overlap that was printed.
   claim if succeeds {
-    any export.save(opened, sheet, _, _, _) returned _ {
-      every line in sheet.groups.top..sheet.groups.bottom {
+    any export.save(opened, plate, _, _, _) returned _ {
+      every line in plate.top..plate.bottom {
         if opened.strip.is_claimed_twice(line) {
           any warn_of(strip, found) returned _ {
             strip == opened.strip and any finding in found { findings.is_overlap_at(finding, line) }
@@ -166,8 +175,8 @@ fn export_range(folder: Path, out: Path, view: View) -> u8 {
 
   // So is every saved line where core ran past a marker, in an overlap or an overrun.
   claim if succeeds {
-    any export.save(opened, sheet, _, _, _) returned _ {
-      every line in sheet.groups.top..sheet.groups.bottom {
+    any export.save(opened, plate, _, _, _) returned _ {
+      every line in plate.top..plate.bottom {
         if opened.strip.is_overrun(line) {
           any warn_of(strip, found) returned _ {
             strip == opened.strip
@@ -180,8 +189,8 @@ fn export_range(folder: Path, out: Path, view: View) -> u8 {
 
   // And every saved line that two trays claim, in an overlap or a clash.
   claim if succeeds {
-    any export.save(opened, sheet, _, _, _) returned _ {
-      every line in sheet.groups.top..sheet.groups.bottom {
+    any export.save(opened, plate, _, _, _) returned _ {
+      every line in plate.top..plate.bottom {
         if opened.strip.is_in_two_trays(line) {
           any warn_of(strip, found) returned _ {
             strip == opened.strip
@@ -194,19 +203,24 @@ fn export_range(folder: Path, out: Path, view: View) -> u8 {
 
   opened = hole.open(folder)
   strip = opened.strip
-  sheet = sheet_of(strip, view)
+  plate = plate_of(strip, view)
   if opened.has_file(out) {
     fail BadInput { message: "{out} is one of the hole's own files" }
   }
 
   format = export.format_of("{out}")
     else fail BadInput { message: "--out has to end in .png or .ppm" }
-  export.save(opened, sheet, format, out)
+  export.save(opened, plate, format, out)
 
-  warn_of(strip, findings.problems_in(strip, sheet.groups.top, sheet.groups.bottom))
-  range = findings.range_text(strip, sheet.groups.top, sheet.groups.bottom)
-  Console.print("{range}  saved, {sheet.width} by {sheet.height()} pixels")
+  warn_of(strip, findings.problems_in(strip, plate.top, plate.bottom))
+  range = findings.range_text(strip, plate.top, plate.bottom)
+  columns: Text = if view.column is none { "" } else { columns_text(plate.columns.size) }
+  Console.print("{range}  saved, {plate.width} by {plate.height} pixels{columns}")
   0
+}
+
+fn columns_text(count: Int) -> Text {
+  if count == 1 { " in 1 column" } else { " in {count} columns" }
 }
 
 fn warn_of(strip: Strip, problems: [Finding]) {
@@ -215,25 +229,25 @@ fn warn_of(strip: Strip, problems: [Finding]) {
   for problem in problems { io.print_error(problem.text(strip)) }
 }
 
-fn sheet_of(strip: Strip, view: View) -> Sheet {
+fn plate_of(strip: Strip, view: View) -> Plate {
   top = strip.line_at(view.from) else strip.top()
   bottom = strip.line_at(view.to) else strip.bottom()
   if top >= bottom {
     fail BadInput { message: "the range {findings.range_text(strip, top, bottom)} is empty" }
   }
 
-  Sheet(strip, top, bottom, view.shrink)
+  length = view.column else return Plate(Sheet(strip, top, bottom, view.shrink))
+  plate.in_columns(strip, top, bottom, view.shrink, depths.exact(length, strip.log.resolution))
 }
 
 fn trace_pixel(folder: Path, x: Size, y: Size, view: View) -> u8 {
   claim never uses files except [files.read]
 
   strip = hole.open(folder).strip
-  traced = below_the_core(strip, y, view)
-    else sheet_of(strip, view).groups.trace(strip, x, y) else {
-      Console.print("not rock: past the end of the column")
-      return exit_not_rock
-    }
+  traced = below_the_core(strip, y, view) else plate_of(strip, view).trace(strip, x, y) else {
+    Console.print("not rock: past the end of the column")
+    return exit_not_rock
+  }
 
   depth = depths.text(traced.line, strip.log.resolution)
   Console.print("{depth} m  {findings.origin_text(strip, traced.origin)}")
@@ -242,7 +256,7 @@ fn trace_pixel(folder: Path, x: Size, y: Size, view: View) -> u8 {
 
 // If nothing says where the picture ends, its depths go on below the core.
 fn below_the_core(strip: Strip, y: Size, view: View) -> Traced? {
-  if view.to is not none { return none }
+  if view.to is not none or view.column is not none { return none }
   top = strip.line_at(view.from) else strip.top()
   line = Line.of(top + i128(y) * view.shrink)
     else fail BadInput { message: "no picture is that tall" }
@@ -282,6 +296,7 @@ fn main() -> u8 {
   run(command) catch e {
     match e {
       BadInput(bad) => report(exit_bad_input, bad.message)
+      BadColumns(bad) => report(exit_bad_input, bad.message)
       NoRoom(refusal) => report(exit_not_saved, refusal.message())
       io.Error(error) => report(exit_not_saved, error.unquoted())
     }

@@ -368,6 +368,63 @@ test "a PNG states its true scale to the nearest pixel per meter, unless that's 
   })
 }
 
+test "a plate's summary counts its columns, and an overlap in two of them is listed once"
+    with scenarios {
+  with_row(:right, "depth 1.090 at 11\nlost 0.030 at 20", () => {
+    expect run_command("export h -o p.ppm --shrink 2 --column 0.1") == CommandResult {
+      stdout: "1.000-1.250 m  saved, 197 by 5 pixels in 3 columns\n",
+      stderr: "1.090-1.110 m  overlap: 0.020 m claimed by row A at 9..11 (shown) and row A at 11..13\n",
+    }
+
+    for (x, y) in [(4, 4), (73, 0)] { expect pixel(saved("p.ppm"), x, y) == [220, 38, 38] }
+  })
+}
+
+test "one column is the picture that there is with none" with scenarios {
+  with_row(:right, "lost 0.010 at 10", () => {
+    expect run_command("export h -o p.png --column 100000")
+      == printed("1.000-1.250 m  saved, 61 by 25 pixels in 1 column")
+    _ = run_command("export h -o q.png")
+    expect saved("p.png") == saved("q.png")
+  })
+}
+
+test "a count of over 999 columns is written as plainly as the picture's size" with scenarios {
+  with_row(:right, "", () => {
+    expect run_command("export h -o p.png --from 10 --to 20 --column 0.01")
+      == printed("10.000-20.000 m  saved, 76990 by 1 pixels in 1000 columns")
+  })
+}
+
+test "trace finds a pixel's column, and says when it's past that column's end" with scenarios {
+  with_row(:left, "lost 0.010 at 14", () => {
+    expect run_command("trace h 139 1 --shrink 2 --column 0.075")
+      == printed("1.170 m  row A, at x 7, y 2 in a.pgm")
+  })
+
+  with_row(:right, "lost 0.010 at 10", () => {
+    expect run_command("trace h 70 7 --column 0.075") == not_rock("1.070", "outside the core")
+    expect run_command("trace h 71 7 --column 0.075") == past_the_end()
+  })
+}
+
+test "both commands refuse columns that are too short, too many or of no range" with scenarios {
+  command = each("export h -o p.png", "trace h 0 0")
+  with_row(:right, "lost 0.010 at 10", () => {
+    for length in ["0.009", "0"] {
+      expect run_command("{command} --column {length}")
+        == refused("--column is shorter than one line of pixels at full size")
+    }
+
+    expect run_command("{command} --column -1").exit_code == 2
+    expect run_command("{command} --column 0.01 --to 100000")
+      == refused("the picture would be over 2,000,000 pixels wide, so give a longer --column")
+    expect run_command("{command} --column 1 --from 2")
+      == refused("the range 2.000-1.250 m is empty")
+    expect read_file_bytes("p.png") is none
+  })
+}
+
 // One row cut in two, whose second half is logged the wrong way round.
 const reversed_log = """
   resolution 1000

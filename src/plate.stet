@@ -1,9 +1,11 @@
 // A whole exported picture: a range of depths in one or more columns, each of which is a sheet.
+part rules/plate
+
 import ./canvas { Canvas, Margins, Width }
 import ./depths { Exact, Line }
 import ./geometry { Rect }
-import ./groups { Shrink, Traced }
-import ./sheet { Sheet }
+import ./groups { Shrink, Traced, kept }
+import ./sheet { Sheet, is_color_of }
 import ./strip { Strip }
 
 const gutter = 10  // the white pixels between columns
