@@ -16,6 +16,7 @@ import ./plate { Plate }
 import ./png
 
 const min_part_lines = 256
+const max_band_growth = 8
 const bands_at_once = 16
 
 pub type Format = png | ppm
@@ -89,7 +90,14 @@ fn Layout.new(plate: Plate, format: Format, resolution: Resolution, band_bytes: 
     :ppm => netpbm.header_text(plate.width, plate.height).into_bytes()
   }
 
-  Layout { plate, format, start, band_lines: max(band_bytes / (3 * plate.width), 8) }
+  Layout { plate, format, start, band_lines: band_lines_for(plate, band_bytes) }
+}
+
+// Short bands take many small reads, so a plate that's wide for its columns gets larger ones.
+fn band_lines_for(plate: Plate, band_bytes: Int) -> Int {
+  line_bytes = 3 * plate.width
+  most_bytes = band_bytes * min(plate.columns.size, max_band_growth)
+  max(max(band_bytes / line_bytes, 8), min(most_bytes / line_bytes, min_part_lines))
 }
 
 // Half a band stays in a core's cache. But each part takes a read for every pixel across a row that

@@ -13,6 +13,7 @@ const gap_paper: Color = [243, 244, 246]
 const gap_ink: Color = [156, 163, 175]
 
 const crop_bytes = 64 * 1024
+const read_cost = 3072  // Reading even a short line takes as long as copying this many bytes.
 
 pub data Sheet { groups: Groups, width: Width, ruler: Ruler }
 
@@ -138,7 +139,7 @@ fn draw_section<E>(
       if groups.shrink == 1 {
         draw_rock(edit canvas, tray, shown, left, top, crop_bytes, crop)
       } else {
-        draw_shrunk_rock(edit canvas, tray, shown, groups.shrink, left, top, crop)
+        draw_shrunk_rock(edit canvas, tray, shown, groups.shrink, left, top, crop_bytes, crop)
       }
     }
     :lost(_) => canvas.hatch(width, top, bottom, groups.top, lost_paper, lost_ink)
@@ -191,8 +192,9 @@ spec fn has_rock(canvas: Canvas, tray: Int, cut: Cut, left: Int, top: Int, count
   }
 }
 
-// Crops only the tray's lines that have a pixel to keep. `left` is where the cut starts in the
-// full-size strip, so its own first pixels may not be kept.
+// Crops each of the tray's lines that has a pixel to keep, or several at once if those between them
+// cost less to read than another crop does. `left` is where the cut starts in the full-size strip,
+// so its own first pixels may not be kept.
 fn draw_shrunk_rock<E>(
   edit canvas: Canvas,
   tray: Int,
@@ -200,18 +202,21 @@ fn draw_shrunk_rock<E>(
   shrink: Shrink,
   left: Pixels,
   top: Line,
+  bytes_per_crop: Int,
   crop: fn(Int, Rect) -> List<u8> fails E,
 ) {
-  (first, end) = (kept(left, shrink), kept(left + cut.breadth(), shrink))
-  if first == end { return }
+  first = kept(left, shrink)
+  if first * shrink >= left + cut.breadth() { return }
 
   aligned = cut.strand(first * shrink - left, cut.breadth())
-  for index in 0..kept(aligned.rect.height(), shrink) {
-    at = index * shrink
+  height = aligned.rect.height()
+  step = max(bytes_per_crop / (shrink * max(3 * aligned.rect.width(), read_cost)), 1)
+  for next in 0..kept(height, shrink) by step {
+    (start, end) = (next * shrink, min((next + step - 1) * shrink + 1, height))
     (piece, x, y) = if cut.direction.is_horizontal {
-      (aligned.strand(at, at + 1), first + index, top)
+      (aligned.strand(start, end), first + next, top)
     } else {
-      (aligned.part(at, at + 1), first, top + index)
+      (aligned.part(start, end), first, top + next)
     }
 
     canvas.pick(read_crop(tray, piece.rect, crop), piece, shrink, x, y)

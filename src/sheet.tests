@@ -184,6 +184,29 @@ test "rock is the same however many crops it takes" (
   expect canvas.bytes == expected.bytes
 }
 
+test "so is shrunk rock" (
+  width: LongSide,
+  height: LongSide,
+  direction: Direction,
+  shrink: Side,
+  lines_per_crop: Small,
+) {
+  cut = Cut { rect: Rect { left: 5, top: 9, right: 5 + width, bottom: 9 + height }, direction }
+  var canvas = Canvas.white(0, 45, 45), expected = Canvas.white(0, 45, 45)
+  draw_shrunk_rock(
+    edit canvas,
+    0,
+    cut,
+    shrink,
+    2 * shrink,
+    3,
+    lines_per_crop * shrink * read_cost,
+    crop,
+  )
+  expected.pick(crop(0, cut.rect), cut, shrink, 2, 3)
+  expect canvas.bytes == expected.bytes
+}
+
 test "the picture is the same however it's divided into bands" (rows: TestRows, band: Side) {
   (strip, shrink) = (Strip(core_log.parse(log_text(rows))), each(1, 2, 7))
   sheet = Sheet(strip, 3, 3 + 100 * shrink, shrink)
