@@ -29,7 +29,7 @@ data Export {
   out: cli.File,       // the .png or .ppm file to write
   from: Depth?,        // the depth to start at, if not the top of the core
   to: Depth?,          // the depth to end at, if not the bottom of the core
-  shrink: Shrink = 1,  // keep one pixel in N each way, from 1 to 1,000
+  shrink: Shrink = 1,  // keep one pixel in N each way
   column: Depth?,      // cut the range into columns of this length, side by side
 }
 

@@ -23,3 +23,8 @@ test "$("$PROGRAM" check hole | grep -c reversal)" = 0
 test "$("$PROGRAM" export hole -o strip.png --from 40.5 --to 41.5)" \
   = "40.500-41.500 m  saved, 182 by 2000 pixels"
 test "$("$PROGRAM" trace hole 60 100 --from 40.5)" = "40.550 m  row 1A, at x 1140, y 99 in tray1.ppm"
+
+test "$("$PROGRAM" export hole -o plate.png --shrink 4 --column 1.5)" \
+  = "40.000-48.100 m  saved, 602 by 750 pixels in 6 columns"
+test "$("$PROGRAM" trace hole 120 100 --shrink 4 --column 1.5)" \
+  = "41.700 m  row 1B, at x 879, y 272 in tray1.ppm"

@@ -1,5 +1,6 @@
 #!/usr/bin/env python3
 """Exports full-size rows in every direction, and compares each rock pixel with its tray's.
+Then compares some plates with that picture, and saves the widest plate that there can be.
 
 This is the only test of the vector instructions that turn pixels, and of full-size bands.
 It reads the PNG with Python's zlib, which verifies both checksums.
@@ -76,3 +77,23 @@ run("export", "hole", "-o", "part.png", "--from", "701", "--to", "703.6")
 assert [line[:3 * BREADTH] for line in read_png("part.png")[1]] == [
     line[:3 * BREADTH] for line in lines[10_000:36_000]
 ]
+
+# Columns of 1.234 m cut across rows and losses. Their labels all have the same length.
+LOST = {bytes([219, 234, 254]), bytes([37, 99, 235])}
+for shrink in (1, 2, 3, 20, 1000):
+    run("export", "hole", "-o", "plate.png", "--shrink", str(shrink), "--column", "1.234")
+    plate_width, plate = read_png("plate.png")
+    kept = len(range(0, BREADTH, shrink))
+    for column, top in enumerate(range(0, len(lines), 12_340)):
+        left, bottom = column * (plate_width + 10) // 4, min(top + 12_340, len(lines))
+        for y, start in enumerate(range(top, bottom, shrink)):
+            drawn = plate[y][3 * left:3 * (left + kept)]
+            if any(line % (LOSS + LENGTH) < LOSS for line in range(start, min(start + shrink, bottom))):
+                assert {drawn[3 * x:3 * x + 3] for x in range(kept)} <= LOST, (shrink, start)
+                continue
+            for color in range(3):
+                assert drawn[color::3] == lines[start][color:3 * BREADTH:3 * shrink], (shrink, start)
+
+# With their gutters, 56 columns take 67 pixels each, and the 27,346 that end at 10 m or below take 73.
+run("export", "hole", "-o", "widest.png", *"--from 9.943 --to 37.345 --shrink 1000 --column 0.001".split())
+assert read_png("widest.png")[0] == 2_000_000
