@@ -5,7 +5,7 @@ part proofs/canvas
 import ./depths { Line }
 import ./geometry { Cut, Pixels, Point, Rect }
 import ./grid { byte_at, is_same_outside }
-import ./groups { Shrink, kept }
+import ./groups { Shrink, kept, kept_point }
 import ./turning
 
 pub type Color = [u8; 3]
@@ -123,24 +123,101 @@ pub fn Canvas.turn(edit self, crop: [u8], cut: Cut, left: Pixels, top: Line) {
 pub fn Canvas.pick(edit self, crop: [u8], cut: Cut, shrink: Shrink, left: Pixels, top: Line) {
   require left + kept(cut.breadth(), shrink) <= @width
   require @top <= top, top + kept(cut.length(), shrink) <= @bottom
+  claim @differs_within(
+    old self,
+    left,
+    left + kept(cut.breadth(), shrink),
+    top,
+    top + kept(cut.length(), shrink),
+  )
+  claim @has_picked(crop, cut, shrink, left, top, kept(cut.length(), shrink))
 
-  for y in 0..kept(cut.length(), shrink) {
-    for x in 0..kept(cut.breadth(), shrink) {
-      source = cut.source(y * shrink, x * shrink)
-      pixel = (source.y - cut.rect.top) * cut.rect.width() + source.x - cut.rect.left
-      @bytes[@offset(left + x, top + y)..][..3].copy_from(crop.chunk(pixel, 3))
+  (width, height) = (kept(cut.breadth(), shrink), kept(cut.length(), shrink))
+  for y in 0..height {
+    invariant @differs_within(old self, left, left + width, top, top + y)
+    invariant @has_picked(crop, cut, shrink, left, top, y)
+
+    spec before = self
+    for x in 0..width {
+      invariant @differs_within(before, left, left + x, top + y, top + y + 1)
+      invariant every done in left..left + x {
+        @pixel(done, top + y) == picked(crop, cut, shrink, done - left, y)
+      }
+
+      @set(left + x, top + y, kept_color(crop, cut, shrink, x, y))
     }
   }
+}
+
+// The first `count` lines have been picked.
+pub spec fn Canvas.has_picked(
+  self,
+  crop: [u8],
+  cut: Cut,
+  shrink: Shrink,
+  left: Int,
+  top: Int,
+  count: Int,
+) -> Bool {
+  every line in top..top + count {
+    every x in left..left + kept(cut.breadth(), shrink) {
+      @pixel(x, line) == picked(crop, cut, shrink, x - left, line - top)
+    }
+  }
+}
+
+pub spec fn picked(crop: [u8], cut: Cut, shrink: Shrink, x: Int, y: Int) -> Color? {
+  opaque
+  color_in(crop, cut.rect, try kept_point(cut, shrink, x, y))
+}
+
+inline fn kept_color(crop: [u8], cut: Cut, shrink: Shrink, x: Pixels, y: Pixels) -> Color {
+  proved require x < kept(cut.breadth(), shrink), y < kept(cut.length(), shrink)
+  claim result == picked(crop, cut, shrink, x, y)
+
+  source = cut.source(y * shrink, x * shrink)
+  at = (source.y - cut.rect.top) * (3 * cut.rect.width()) + 3 * (source.x - cut.rect.left)
+  [crop[at], crop[at + 1], crop[at + 2]]
+}
+
+inline fn Canvas.set(edit self, x: Size, line: Int, color: Color) {
+  require x < @width
+  claim @differs_within(old self, x, x + 1, line, line + 1), @pixel(x, line) == color
+
+  at = @offset(x, line)
+  @bytes[at..at + 3].copy_from(color)
+  proof other_pixels_are_kept(self, old self, x, x + 1, line)
 }
 
 // Copies all of a narrower canvas onto the same lines of this one.
 pub fn Canvas.paste(edit self, other: Canvas, left: Size) {
   require left + other.width <= @width, @top <= other.top, other.bottom <= @bottom
+  claim @differs_within(old self, left, left + other.width, other.top, other.bottom)
+  claim @has_copy(other, left, other.bottom)
+
+  for line in other.top..other.bottom {
+    invariant @differs_within(old self, left, left + other.width, other.top, line)
+    invariant @has_copy(other, left, line)
+
+    @paste_line(other, left, line)
+  }
+}
+
+// The other canvas's lines above `bottom` have been pasted.
+pub spec fn Canvas.has_copy(self, other: Canvas, left: Int, bottom: Int) -> Bool {
+  every line in other.top..bottom {
+    every x in left..left + other.width { @pixel(x, line) == other.pixel(x - left, line) }
+  }
+}
+
+fn Canvas.paste_line(edit self, other: Canvas, left: Size, line: Line) {
+  require left + other.width <= @width
+  claim @differs_within(old self, left, left + other.width, line, line + 1)
+  claim every x in left..left + other.width { @pixel(x, line) == other.pixel(x - left, line) }
 
   size = 3 * other.width
-  for line in other.top..other.bottom {
-    @bytes[@offset(left, line)..][..size].copy_from(other.bytes[other.offset(0, line)..][..size])
-  }
+  @bytes[@offset(left, line)..][..size].copy_from(other.bytes[other.offset(0, line)..][..size])
+  proof other_pixels_are_kept(self, old self, left, left + other.width, line)
 }
 
 // Paints diagonal stripes from the left side, as if there were `phase` lines above the picture.

@@ -1,10 +1,12 @@
 // Shrinks a range of the strip. Its lines are taken in groups, and each group becomes one line of
 // the picture, by showing one of its own. `y` counts the groups from 0.
-part rules/groups
+part proofs/groups, rules/groups
 
 import ./depths { Line }
-import ./geometry { Pixels }
-import ./strip { Origin, Section, Strip, fill_lines, origin_in }
+import ./geometry { Cut, Pixels, Point }
+import ./strip {
+  Matter, Origin, Section, Strip, each_line_has_a_section, fill_lines, matter_in, origin_in,
+}
 
 pub type Shrink = Int where 1 <= it <= 1000
 
@@ -28,11 +30,37 @@ fn Groups.shown_line(self, strip: Strip, y: Line) -> Line {
   require y < @count()
   claim result == @plain_line(strip, y)
 
-  sections = strip.sections(@start(y), @end(y))
-  shown = sections.first_where(section => section.fill is :lost(_))
-    else sections.first_where(section => section.fill is :gap)
-    else sections.first()
-  shown?.top else @start(y)
+  (start, end) = (@start(y), @end(y))
+  first_line_with(strip, :lost, start, end)
+    else first_line_with(strip, :gap, start, end)
+    else first_line_with(strip, :rock, start, end)
+    else start
+}
+
+fn first_line_with(strip: Strip, matter: Matter, top: Line, bottom: Line) -> Line? {
+  proved require matter is not :nothing
+  claim result == strip.first_with(matter, top, bottom)
+
+  sections = strip.sections(top, bottom)
+  for at, section in sections {
+    invariant if at > 0 {
+      every line in top..sections[at - 1].bottom { strip.matter_at(line) != matter }
+    }
+
+    prove strip.matter_at(section.top) == matter_in(section.fill)
+    if matter_in(section.fill) == matter { return section.top }
+  }
+
+  none
+}
+
+fn has_any_overlap(strip: Strip, top: Line, bottom: Line) -> Bool {
+  claim result == any line in top..bottom { strip.is_claimed_twice(line) }
+
+  sections = strip.sections(top, bottom)
+  proof each_line_has_a_section(sections)
+  prove every section in sections { section.is_overlap == strip.is_claimed_twice(section.top) }
+  sections.any(section => section.is_overlap)
 }
 
 // Returns what to draw for the groups from `top` up to `bottom`. These sections count in groups,
@@ -45,6 +73,10 @@ pub fn Groups.sections(self, strip: Strip, top: Line, bottom: Line) -> List<Sect
   (first, end) = @logged(strip)
   var sections = List<Section>(), y = max(top, first)
   while y < min(bottom, end) {
+    invariant max(top, first) <= y <= max(max(top, first), min(bottom, end))
+    invariant fill_lines(sections, max(top, first), y)
+    invariant every done in sections { @has_section(strip, done) }
+
     section = @section_from(strip, y, min(bottom, end))
     y = section.bottom
     sections.push(section)
@@ -63,16 +95,25 @@ pub fn Groups.logged(self, strip: Strip) -> (Int, Int) {
 // drawn together. Any other group is drawn alone.
 fn Groups.section_from(self, strip: Strip, y: Line, limit: Line) -> Section {
   require y < limit <= @count()
+  claim result.top == y and result.bottom <= limit and @has_section(strip, result)
 
   start = @start(y)
   if strip.first_section(start, @end(limit - 1)) is some(first)
       and first.top == start
       and first.bottom - start >= @shrink {
-    return Section { ..first, top: y, bottom: y + (first.bottom - start) / @shrink }
+    whole = Section { ..first, top: y, bottom: y + (first.bottom - start) / @shrink }
+    proof whole_groups_show_their_section(self, strip, first, whole)
+    return whole
   }
 
+  @lone_section(strip, y)
+}
+
+fn Groups.lone_section(self, strip: Strip, y: Line) -> Section {
+  claim result.top == y and result.bottom == y + 1 and @has_section(strip, result)
+
   line = @shown_line(strip, y)
-  is_overlap = strip.sections(start, @end(y)).any(section => section.is_overlap)
+  is_overlap = has_any_overlap(strip, @start(y), @end(y))
   Section { top: y, bottom: y + 1, fill: strip.sections(line, line + 1)[0].fill, is_overlap }
 }
 

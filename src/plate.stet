@@ -21,6 +21,11 @@ pub type Plate {
   pub readonly height: Line,
   pub readonly columns: List<Column>,
 } where top < bottom and height > 0
+  claim @columns.size > 0, @columns[0].left == 0
+  claim @columns[@columns.size - 1].right() == @width
+  claim every j in 0..@columns.size {
+    every i in 0..j { @columns[i].right() <= @columns[j].left }
+  }
 
 pub table BadColumns | message: Str {
   too_short          | "--column is shorter than one line of pixels at full size"
@@ -79,12 +84,25 @@ pub fn Plate.draw<E>(
   margins: Margins = Margins {},
 ) -> Canvas {
   require top < bottom <= @height
+  claim if succeeds {
+    result.top == top and result.bottom == bottom and result.width == @width
+  }
+
+  claim if succeeds {
+    result.margins == margins
+      and result.bytes.size
+        == margins.start + (bottom - top) * (margins.line + 3 * @width) + margins.end
+  }
+
+  claim if succeeds { @is_drawn_on(result, strip) }
 
   // A lone column is the whole picture, so it needn't be copied.
   if @columns is [only] { return only.sheet.draw(strip, top, bottom, crop, margins) }
 
   var canvas = Canvas.white(top, bottom, @width, margins)
-  for column in @columns {
+  for at, column in @columns {
+    invariant every k in 0..at { @columns[k].is_drawn_on(canvas, strip) }
+
     end = min(bottom, column.sheet.height())
     if top < end {
       canvas.paste(column.sheet.draw(strip, top, end, crop), column.left)

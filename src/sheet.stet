@@ -2,7 +2,7 @@
 import ./canvas { Canvas, Color, Margins, Width, color_in }
 import ./depths { Line }
 import ./geometry { Cut, Pixels, Point, Rect }
-import ./groups { Groups, Shrink, kept }
+import ./groups { Groups, Shrink, kept, kept_point }
 import ./ruler { Ruler }
 import ./strip { Origin, Section, Strip }
 
@@ -139,7 +139,7 @@ fn draw_section<E>(
       if groups.shrink == 1 {
         draw_rock(edit canvas, tray, shown, left, top, crop_bytes, crop)
       } else {
-        draw_shrunk_rock(edit canvas, tray, shown, groups.shrink, left, top, crop_bytes, crop)
+        draw_shrunk_rock(edit canvas, tray, shown, groups.shrink, left, top, crop)
       }
     }
     :lost(_) => canvas.hatch(width, top, bottom, groups.top, lost_paper, lost_ink)
@@ -192,10 +192,43 @@ spec fn has_rock(canvas: Canvas, tray: Int, cut: Cut, left: Int, top: Int, count
   }
 }
 
-// Crops each of the tray's lines that has a pixel to keep, or several at once if those between them
-// cost less to read than another crop does. `left` is where the cut starts in the full-size strip,
-// so its own first pixels may not be kept.
+// `left` is where the cut starts in the full-size strip, so its own first pixels may not be kept.
 fn draw_shrunk_rock<E>(
+  edit canvas: Canvas,
+  tray: Int,
+  cut: Cut,
+  shrink: Shrink,
+  left: Pixels,
+  top: Line,
+  crop: fn(Int, Rect) -> List<u8> fails E,
+) {
+  proved require left + cut.breadth() <= geometry.max_side
+  claim canvas.differs_within(
+    old canvas,
+    kept(left, shrink),
+    kept(left + cut.breadth(), shrink),
+    top,
+    top + kept(cut.length(), shrink),
+  )
+  claim if succeeds {
+    every y in top..top + kept(cut.length(), shrink) {
+      every x in kept(left, shrink)..kept(left + cut.breadth(), shrink) {
+        was_read(tray, cut.source((y - top) * shrink, x * shrink - left), canvas.pixel(x, y))
+      }
+    }
+  }
+
+  first = kept(left, shrink)
+  if first * shrink >= left + cut.breadth() { return }
+
+  aligned = cut.strand(first * shrink - left, cut.breadth())
+  prove first + kept(aligned.breadth(), shrink) == kept(left + cut.breadth(), shrink)
+  pick_rock(edit canvas, tray, aligned, shrink, first, top, crop_bytes, crop)
+}
+
+// Crops each of the tray's lines that has a pixel to keep, or several at once if those between them
+// cost less to read than another crop does.
+fn pick_rock<E>(
   edit canvas: Canvas,
   tray: Int,
   cut: Cut,
@@ -205,21 +238,95 @@ fn draw_shrunk_rock<E>(
   bytes_per_crop: Int,
   crop: fn(Int, Rect) -> List<u8> fails E,
 ) {
-  first = kept(left, shrink)
-  if first * shrink >= left + cut.breadth() { return }
+  require left + kept(cut.breadth(), shrink) <= canvas.width
+  require canvas.top <= top, top + kept(cut.length(), shrink) <= canvas.bottom
+  claim canvas.differs_within(
+    old canvas,
+    left,
+    left + kept(cut.breadth(), shrink),
+    top,
+    top + kept(cut.length(), shrink),
+  )
+  claim if succeeds {
+    has_shrunk_rock(canvas, tray, cut, shrink, left, top, kept(cut.rect.height(), shrink))
+  }
 
-  aligned = cut.strand(first * shrink - left, cut.breadth())
-  height = aligned.rect.height()
-  step = max(bytes_per_crop / (shrink * max(3 * aligned.rect.width(), read_cost)), 1)
-  for next in 0..kept(height, shrink) by step {
-    (start, end) = (next * shrink, min((next + step - 1) * shrink + 1, height))
-    (piece, x, y) = if cut.direction.is_horizontal {
-      (aligned.strand(start, end), first + next, top)
+  count = kept(cut.rect.height(), shrink)
+  step = max(bytes_per_crop / (shrink * max(3 * cut.rect.width(), read_cost)), 1)
+  prove count
+    == if cut.direction.is_horizontal {
+      kept(cut.breadth(), shrink)
     } else {
-      (aligned.part(start, end), first, top + next)
+      kept(cut.length(), shrink)
     }
 
+  for next in 0..count by step {
+    invariant has_shrunk_rock(canvas, tray, cut, shrink, left, top, next)
+
+    piece = kept_lines(cut, shrink, next, min(next + step, count))
+    (x, y) = if cut.direction.is_horizontal { (left + next, top) } else { (left, top + next) }
+    spec before = canvas
     canvas.pick(read_crop(tray, piece.rect, crop), piece, shrink, x, y)
+    prove every line in top..top + kept(cut.length(), shrink) {
+      every column in left..left + kept(cut.breadth(), shrink) {
+        if column < x or line < y { canvas.pixel(column, line) == before.pixel(column, line) }
+      }
+    }
+
+    prove every line in y..y + kept(piece.length(), shrink) {
+      every column in x..x + kept(piece.breadth(), shrink) {
+        kept_point(cut, shrink, column - left, line - top) is some(point)
+          and was_read(tray, point, canvas.pixel(column, line))
+      }
+    } by {
+      prove kept_point(piece, shrink, column - x, line - y)
+        == kept_point(cut, shrink, column - left, line - top)
+    }
+  }
+}
+
+// Of the tray's lines that a shrunk cut keeps, returns the piece that has those from `first` up to
+// `end`.
+fn kept_lines(cut: Cut, shrink: Shrink, first: Pixels, end: Pixels) -> Cut {
+  require first < end
+  claim kept(result.breadth(), shrink)
+    == if cut.direction.is_horizontal { end - first } else { kept(cut.breadth(), shrink) }
+  claim kept(result.length(), shrink)
+    == if cut.direction.is_horizontal { kept(cut.length(), shrink) } else { end - first }
+  claim every y in 0..kept(result.length(), shrink) {
+    every x in 0..kept(result.breadth(), shrink) {
+      kept_point(result, shrink, x, y) is some(point)
+        and result.rect.has(point)
+        and point
+          == if cut.direction.is_horizontal {
+            kept_point(cut, shrink, first + x, y)
+          } else {
+            kept_point(cut, shrink, x, first + y)
+          }
+    }
+  }
+
+  (from, to) = (first * shrink, (end - 1) * shrink + 1)
+  if cut.direction.is_horizontal { cut.strand(from, to) } else { cut.part(from, to) }
+}
+
+// The pixels that come from the first `count` of the tray's kept lines have been drawn.
+spec fn has_shrunk_rock(
+  canvas: Canvas,
+  tray: Int,
+  cut: Cut,
+  shrink: Shrink,
+  left: Int,
+  top: Int,
+  count: Int,
+) -> Bool {
+  every y in top..top + kept(cut.length(), shrink) {
+    every x in left..left + kept(cut.breadth(), shrink) {
+      if (if cut.direction.is_horizontal { x - left } else { y - top }) < count {
+        kept_point(cut, shrink, x - left, y - top) is some(point)
+          and was_read(tray, point, canvas.pixel(x, y))
+      }
+    }
   }
 }
 

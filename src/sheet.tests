@@ -193,16 +193,7 @@ test "so is shrunk rock" (
 ) {
   cut = Cut { rect: Rect { left: 5, top: 9, right: 5 + width, bottom: 9 + height }, direction }
   var canvas = Canvas.white(0, 45, 45), expected = Canvas.white(0, 45, 45)
-  draw_shrunk_rock(
-    edit canvas,
-    0,
-    cut,
-    shrink,
-    2 * shrink,
-    3,
-    lines_per_crop * shrink * read_cost,
-    crop,
-  )
+  pick_rock(edit canvas, 0, cut, shrink, 2, 3, lines_per_crop * shrink * read_cost, crop)
   expected.pick(crop(0, cut.rect), cut, shrink, 2, 3)
   expect canvas.bytes == expected.bytes
 }

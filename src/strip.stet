@@ -29,6 +29,17 @@ pub data Section { top: Line, bottom: Line, fill: Fill, is_overlap: Bool } where
 // Rock starts `left` pixels from the strip's left side, so that a narrow row is centered.
 pub type Fill = rock(cut: Cut, row: Int, left: Pixels) | lost(log_line: Int) | gap
 
+// What kind of line it is. There's `:nothing` above or below all that's logged.
+pub type Matter = lost | gap | rock | nothing
+
+pub fn matter_in(fill: Fill) -> Matter {
+  match fill {
+    :rock(_, _, _) => :rock
+    :lost(_) => :lost
+    :gap => :gap
+  }
+}
+
 pub fn Strip.new(take log: CoreLog) -> Strip {
   claim if succeeds {
     result.log == log

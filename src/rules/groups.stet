@@ -40,3 +40,11 @@ pub spec fn Groups.has_section(self, strip: Strip, section: Section) -> Bool {
       }
     }
 }
+
+// Returns the tray pixel that is at some place in a cut, once that has been turned and shrunk.
+pub spec fn kept_point(cut: Cut, shrink: Shrink, x: Int, y: Int) -> Point? {
+  opaque
+  (along, across) = (y * shrink, x * shrink)
+  if not (0 <= along < cut.length() and 0 <= across < cut.breadth()) { return none }
+  cut.source(along, across)
+}

@@ -67,8 +67,6 @@ pub spec fn Strip.shown_at(self, line: Int) -> Int? {
     else @pieces.find_where(piece => has_line(piece, line))
 }
 
-pub type Matter = lost | gap | rock | nothing
-
 pub spec fn Strip.matter_at(self, line: Int) -> Matter {
   opaque
   if not @top() <= line < @bottom() { return :nothing }
@@ -126,7 +124,8 @@ pub spec fn Strip.has_fill(self, fill: Fill, top: Line, bottom: Line) -> Bool {
         and cut.length() == bottom - top
         and left + cut.breadth() <= @width))
     and every line in top..bottom {
-      every x in 0..@width { @plain_origin(x, line) == origin_in(fill, x, line - top) }
+      @matter_at(line) == matter_in(fill)
+        and every x in 0..@width { @plain_origin(x, line) == origin_in(fill, x, line - top) }
     }
 }
 

@@ -1,0 +1,32 @@
+// From the strip's sections to what its groups show.
+part of groups
+
+proof fn whole_groups_show_their_section(
+  groups: Groups,
+  strip: Strip,
+  full: Section,
+  shrunk: Section,
+) {
+  require strip.has_section(full), shrunk.fill == full.fill, shrunk.is_overlap == full.is_overlap
+  require full.top == groups.top + shrunk.top * groups.shrink
+  require groups.top + shrunk.bottom * groups.shrink <= full.bottom <= groups.bottom
+  claim groups.has_section(strip, shrunk)
+
+  prove every y in shrunk.top..shrunk.bottom {
+    groups.plain_line(strip, y) == groups.top + y * groups.shrink
+      and groups.has_overlap(strip, y) == full.is_overlap
+  } by {
+    whole_group_shows_its_first_line(groups, strip, full, y)
+  }
+}
+
+proof fn whole_group_shows_its_first_line(groups: Groups, strip: Strip, full: Section, y: Int) {
+  require strip.has_section(full), full.top <= groups.top + y * groups.shrink
+  require groups.top + (y + 1) * groups.shrink <= full.bottom <= groups.bottom
+  claim groups.plain_line(strip, y) == groups.top + y * groups.shrink
+  claim groups.has_overlap(strip, y) == full.is_overlap
+
+  start = groups.top + y * groups.shrink
+  prove strip.matter_at(start) == matter_in(full.fill)
+  prove strip.is_claimed_twice(start) == full.is_overlap
+}
