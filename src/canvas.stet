@@ -92,15 +92,23 @@ pub fn Canvas.offset(self, x: Int, line: Int) -> Int {
 pub fn Canvas.fill(edit self, left: Int, right: Int, top: Int, bottom: Int, color: Color) {
   require 0 <= left <= right <= @width
   claim @differs_within(old self, left, right, top, bottom)
+  claim every line in max(top, @top)..min(bottom, @bottom) {
+    every x in left..right { @pixel(x, line) == color }
+  }
 
   for line in max(top, @top)..min(bottom, @bottom) {
     spec before = self
     fill_pixels(edit @bytes[@offset(left, line)..@offset(right, line)], color)
     proof other_pixels_are_kept(self, before, left, right, line)
+    prove every x in left..right {
+      @pixel(x, line) == color_at(@bytes[@offset(left, line)..@offset(right, line)], x - left)
+    }
   }
 }
 
 fn fill_pixels(edit pixels: [u8], color: Color) {
+  claim every x in 0..pixels.size / 3 { color_at(pixels, x) == color }
+
   for x in 0..pixels.size / 3 { pixels.chunk(x, 3).copy_from(color) }
 }
 

@@ -63,6 +63,28 @@ fn has_any_overlap(strip: Strip, top: Line, bottom: Line) -> Bool {
   sections.any(section => section.is_overlap)
 }
 
+// However much it's shrunk, a group with any loss or gap shows that across the whole strip.
+pub proof fn missing_core_never_vanishes(
+  groups: Groups,
+  strip: Strip,
+  x: Size,
+  y: Size,
+  line: Line,
+) {
+  claim if groups.has(y, line) and strip.is_missing(line) and x < kept(strip.width, groups.shrink) {
+    groups.plain_origin(strip, x, y) is :lost(_) | :gap
+  } by {
+    prove strip.matter_at(line) is :lost | :gap
+    prove strip.matter_at(groups.plain_line(strip, y)) is :lost | :gap
+  }
+}
+
+pub proof fn shrinking_by_one_changes_nothing(groups: Groups, strip: Strip, x: Size, y: Size) {
+  claim if groups.shrink == 1 {
+    groups.plain_origin(strip, x, y) == strip.plain_origin(x, groups.top + y)
+  }
+}
+
 // Returns what to draw for the groups from `top` up to `bottom`. These sections count in groups,
 // but their rock is still at full size. Groups above or below all that's logged have none.
 pub fn Groups.sections(self, strip: Strip, top: Line, bottom: Line) -> List<Section> {

@@ -95,6 +95,9 @@ pub fn Plate.draw<E>(
   }
 
   claim if succeeds { @is_drawn_on(result, strip) }
+  claim if succeeds {
+    every column in @columns { column.has_bars(result, strip) }
+  }
 
   // A lone column is the whole picture, so it needn't be copied.
   if @columns is [only] { return only.sheet.draw(strip, top, bottom, crop, margins) }
@@ -102,6 +105,7 @@ pub fn Plate.draw<E>(
   var canvas = Canvas.white(top, bottom, @width, margins)
   for at, column in @columns {
     invariant every k in 0..at { @columns[k].is_drawn_on(canvas, strip) }
+    invariant every k in 0..at { @columns[k].has_bars(canvas, strip) }
 
     end = min(bottom, column.sheet.height())
     if top < end {

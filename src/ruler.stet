@@ -7,7 +7,7 @@ import ./geometry { Pixels }
 import ./groups { Groups }
 
 const ink: Color = [0, 0, 0]
-const overlap_color: Color = [220, 38, 38]
+pub const overlap_color: Color = [220, 38, 38]
 
 // These are in dots. A dot is one pixel beside a narrow strip, and more beside a wide one.
 const flag_width = 4
@@ -26,6 +26,7 @@ pub type Ruler {
   dot: Size,
   tick: Int,
 }
+  claim @dot > 0
 
 pub fn Ruler.new(left: Pixels, groups: Groups, resolution: Resolution) -> Ruler {
   dot = 1 + left / 160
@@ -56,10 +57,17 @@ pub spec fn Ruler.spares_the_strip(self, after: Canvas, before: Canvas) -> Bool 
   after.differs_within(before, @left, before.width, before.top, before.bottom)
 }
 
+pub spec fn Ruler.spares_the_bars(self, after: Canvas, before: Canvas) -> Bool {
+  after.differs_within(before, @left + spine_x * @dot, before.width, before.top, before.bottom)
+}
+
+// Returns the pixel that a red bar starts at, and the one after its end.
+pub spec fn Ruler.bar(self) -> (Int, Int) { (@left + @dot, @left + (1 + flag_width) * @dot) }
+
 // The top edge of a tick is at its depth, and its label is just below. The top of the range always
 // has a label, so that even a short range has one.
 pub fn Ruler.draw(self, edit canvas: Canvas) {
-  claim @spares_the_strip(canvas, old canvas)
+  claim @spares_the_strip(canvas, old canvas), @spares_the_bars(canvas, old canvas)
 
   height = @groups.count()
   @paint(edit canvas, spine_x, 1, 0, height, ink)
@@ -85,12 +93,16 @@ pub fn Ruler.draw(self, edit canvas: Canvas) {
 // Puts a red bar between the strip and the scale.
 pub fn Ruler.flag_overlap(self, edit canvas: Canvas, top: Line, bottom: Line) {
   claim @spares_the_strip(canvas, old canvas)
+  claim canvas.differs_within(old canvas, @bar().0, @bar().1, top, bottom), @bar().1 <= canvas.width
+  claim every y in max(top, canvas.top)..min(bottom, canvas.bottom) {
+    every x in @bar().0..@bar().1 { canvas.pixel(x, y) == overlap_color }
+  }
 
   @paint(edit canvas, 1, flag_width, top, bottom, overlap_color)
 }
 
 fn Ruler.draw_label(self, edit canvas: Canvas, line: Line, millimeters: Int) {
-  claim @spares_the_strip(canvas, old canvas)
+  claim @spares_the_strip(canvas, old canvas), @spares_the_bars(canvas, old canvas)
 
   text = label(millimeters)
   @paint(edit canvas, spine_x, label_x - spine_x + glyph_width, line, line + @dot, ink)
@@ -117,6 +129,7 @@ fn Ruler.paint(
   color: Color,
 ) {
   claim @spares_the_strip(canvas, old canvas)
+  claim canvas.differs_within(old canvas, @left + x * @dot, @left + (x + width) * @dot, top, bottom)
 
   canvas.fill(@left + x * @dot, @left + (x + width) * @dot, top, bottom, color)
 }

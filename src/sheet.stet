@@ -3,7 +3,7 @@ import ./canvas { Canvas, Color, Margins, Width, color_in }
 import ./depths { Line }
 import ./geometry { Cut, Pixels, Point, Rect }
 import ./groups { Groups, Shrink, kept, kept_point }
-import ./ruler { Ruler }
+import ./ruler { Ruler, overlap_color }
 import ./strip { Origin, Section, Strip }
 
 // Neither looks like rock: a recorded loss is blue, and any other gap is gray.
@@ -53,6 +53,17 @@ pub spec fn is_color_of(color: Color, origin: Origin, strip: Strip) -> Bool {
   }
 }
 
+// Each line above `bottom` has the red bar if its group has an overlap. The sheet starts at `left`.
+pub spec fn Sheet.has_bars(self, canvas: Canvas, strip: Strip, left: Int, bottom: Int) -> Bool {
+  every y in canvas.top..bottom {
+    if @groups.has_overlap(strip, y) {
+      @ruler.bar().1 <= @width and every x in left + @ruler.bar().0..left + @ruler.bar().1 {
+        canvas.pixel(x, y) == overlap_color
+      }
+    }
+  }
+}
+
 spec fn is_white(canvas: Canvas, width: Int, top: Int, bottom: Int) -> Bool {
   every line in top..bottom {
     every x in 0..width { canvas.pixel(x, line) == [255, 255, 255] }
@@ -80,6 +91,7 @@ pub fn Sheet.draw<E>(
   }
 
   claim if succeeds { shows(result, @groups, strip, top, bottom) }
+  claim if succeeds { @has_bars(result, strip, 0, bottom) }
 
   var canvas = Canvas.white(top, bottom, @width, margins)
   sections = @groups.sections(strip, top, bottom)
@@ -93,6 +105,7 @@ pub fn Sheet.draw<E>(
 
     invariant if sections.size == 0 { done == bottom }
     invariant shows(canvas, @groups, strip, top, done), is_white(canvas, @ruler.left, done, bottom)
+    invariant @has_bars(canvas, strip, 0, done)
 
     draw_section(edit canvas, @groups, strip, section, crop)
     if section.is_overlap {

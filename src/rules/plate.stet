@@ -16,3 +16,7 @@ pub spec fn Column.is_drawn_on(self, canvas: Canvas, strip: Strip) -> Bool {
     }
   }
 }
+
+pub spec fn Column.has_bars(self, canvas: Canvas, strip: Strip) -> Bool {
+  @sheet.has_bars(canvas, strip, @left, min(canvas.bottom, @sheet.height()))
+}

@@ -9,6 +9,12 @@ pub spec fn Strip.is_claimed_twice(self, line: Int) -> Bool {
   }
 }
 
+// A recorded loss has the line, or it's within the strip and nothing has it.
+pub spec fn Strip.is_missing(self, line: Int) -> Bool {
+  (any piece in @pieces { has_line(piece, line) and piece.content is :lost(_, _) })
+    or (@top() <= line < @bottom() and every piece in @pieces { not has_line(piece, line) })
+}
+
 // The strip has the line, and the core before some marker ran past that marker and over it.
 pub spec fn Strip.is_overrun(self, line: Int) -> Bool {
   @top() <= line < @bottom() and any marker in @markers { runs_over(marker, line) }
