@@ -30,3 +30,16 @@ proof fn whole_group_shows_its_first_line(groups: Groups, strip: Strip, full: Se
   prove strip.matter_at(start) == matter_in(full.fill)
   prove strip.is_claimed_twice(start) == full.is_overlap
 }
+
+pub proof fn each_line_has_one_group(groups: Groups, line: Line) {
+  require groups.top <= line < groups.bottom
+  claim groups.has(groups.y_of(line), line) and groups.y_of(line) < groups.count()
+  claim every y: Size {
+    if groups.has(y, line) { y == groups.y_of(line) }
+  }
+}
+
+pub proof fn shows_one_of_its_own_lines(groups: Groups, strip: Strip, y: Line) {
+  require y < groups.count()
+  claim groups.has(y, groups.plain_line(strip, y))
+}
