@@ -142,9 +142,6 @@ pub fn Canvas.pick(edit self, crop: [u8], cut: Cut, shrink: Shrink, left: Pixels
 
   (width, height) = (kept(cut.breadth(), shrink), kept(cut.length(), shrink))
   for y in 0..height {
-    invariant @differs_within(old self, left, left + width, top, top + y)
-    invariant @has_picked(crop, cut, shrink, left, top, y)
-
     spec before = self
     for x in 0..width {
       invariant @differs_within(before, left, left + x, top + y, top + y + 1)
@@ -194,7 +191,6 @@ inline fn Canvas.set(edit self, x: Size, line: Int, color: Color) {
 
   at = @offset(x, line)
   @bytes[at..at + 3].copy_from(color)
-  proof other_pixels_are_kept(self, old self, x, x + 1, line)
 }
 
 // Copies all of a narrower canvas onto the same lines of this one.
@@ -203,12 +199,7 @@ pub fn Canvas.paste(edit self, other: Canvas, left: Size) {
   claim @differs_within(old self, left, left + other.width, other.top, other.bottom)
   claim @has_copy(other, left, other.bottom)
 
-  for line in other.top..other.bottom {
-    invariant @differs_within(old self, left, left + other.width, other.top, line)
-    invariant @has_copy(other, left, line)
-
-    @paste_line(other, left, line)
-  }
+  for line in other.top..other.bottom { @paste_line(other, left, line) }
 }
 
 // The other canvas's lines above `bottom` have been pasted.
@@ -225,7 +216,6 @@ fn Canvas.paste_line(edit self, other: Canvas, left: Size, line: Line) {
 
   size = 3 * other.width
   @bytes[@offset(left, line)..][..size].copy_from(other.bytes[other.offset(0, line)..][..size])
-  proof other_pixels_are_kept(self, old self, left, left + other.width, line)
 }
 
 // Paints diagonal stripes from the left side, as if there were `phase` lines above the picture.

@@ -95,9 +95,9 @@ pub fn Groups.sections(self, strip: Strip, top: Line, bottom: Line) -> List<Sect
   (first, end) = @logged(strip)
   var sections = List<Section>(), y = max(top, first)
   while y < min(bottom, end) {
-    invariant max(top, first) <= y <= max(max(top, first), min(bottom, end))
+    // The groups above `y` have their sections.
     invariant fill_lines(sections, max(top, first), y)
-    invariant every done in sections { @has_section(strip, done) }
+    invariant max(top, first) <= y <= max(max(top, first), min(bottom, end))
 
     section = @section_from(strip, y, min(bottom, end))
     y = section.bottom

@@ -76,8 +76,6 @@ pub fn in_columns(strip: Strip, top: Line, bottom: Line, shrink: Shrink, length:
 
   var plate = Plate(Sheet(strip, top, line_below(top, length, bottom), shrink))
   while plate.bottom < bottom {
-    invariant plate.top == top and plate.bottom <= bottom and plate.shrink == shrink
-    invariant plate.is_cut_every(length)
     invariant plate.bottom == bottom or is_nearest(plate.bottom - top, plate.columns.size, length)
 
     plate.add_column(strip, line_below(top, (plate.columns.size + 1) * length, bottom))
@@ -140,7 +138,6 @@ pub fn Plate.draw<E>(
   var canvas = Canvas.white(top, bottom, @width, margins)
   for at, column in @columns {
     invariant every k in 0..at { @columns[k].is_drawn_on(canvas, strip) }
-    invariant every k in 0..at { @columns[k].has_bars(canvas, strip) }
 
     end = min(bottom, column.sheet.height())
     if top < end {

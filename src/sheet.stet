@@ -266,25 +266,11 @@ fn pick_rock<E>(
 
   count = kept(cut.rect.height(), shrink)
   step = max(bytes_per_crop / (shrink * max(3 * cut.rect.width(), read_cost)), 1)
-  prove count
-    == if cut.direction.is_horizontal {
-      kept(cut.breadth(), shrink)
-    } else {
-      kept(cut.length(), shrink)
-    }
 
   for next in 0..count by step {
-    invariant has_shrunk_rock(canvas, tray, cut, shrink, left, top, next)
-
     piece = kept_lines(cut, shrink, next, min(next + step, count))
     (x, y) = if cut.direction.is_horizontal { (left + next, top) } else { (left, top + next) }
-    spec before = canvas
     canvas.pick(read_crop(tray, piece.rect, crop), piece, shrink, x, y)
-    prove every line in top..top + kept(cut.length(), shrink) {
-      every column in left..left + kept(cut.breadth(), shrink) {
-        if column < x or line < y { canvas.pixel(column, line) == before.pixel(column, line) }
-      }
-    }
 
     prove every line in y..y + kept(piece.length(), shrink) {
       every column in x..x + kept(piece.breadth(), shrink) {

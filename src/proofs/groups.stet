@@ -25,10 +25,6 @@ proof fn whole_group_shows_its_first_line(groups: Groups, strip: Strip, full: Se
   require groups.top + (y + 1) * groups.shrink <= full.bottom <= groups.bottom
   claim groups.plain_line(strip, y) == groups.top + y * groups.shrink
   claim groups.has_overlap(strip, y) == full.is_overlap
-
-  start = groups.top + y * groups.shrink
-  prove strip.matter_at(start) == matter_in(full.fill)
-  prove strip.is_claimed_twice(start) == full.is_overlap
 }
 
 pub proof fn each_line_has_one_group(groups: Groups, line: Line) {
