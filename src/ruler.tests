@@ -78,3 +78,18 @@ test "any range has a label at its top, and none runs off the side" (
   expect is_inked(canvas, label_x, 0)
   expect inked_lines(canvas, canvas.width - 1).is_empty()
 }
+
+test "a large ruler is the same when it's drawn a line at a time, at any shrink" (
+  top: u32,
+  shrink: Shrink,
+  resolution: Resolution,
+) {
+  ruler = Ruler(320, Groups { top, bottom: Int(top) + 200 * shrink, shrink }, resolution)
+  var whole = Canvas.white(0, 200, 320 + ruler.width())
+  ruler.draw(edit whole)
+  for y in 0..200 {
+    var line = Canvas.white(y, y + 1, whole.width)
+    ruler.draw(edit line)
+    expect line.bytes == whole.bytes.chunk(y, 3 * whole.width)
+  }
+}
