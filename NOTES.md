@@ -55,7 +55,8 @@
   shows its first line in a recorded loss, or else in a gap, or else with rock, or else its first.
   Across, it keeps the strip's pixels 0, N, 2N and so on, so a narrow row may fall between them.
 - A shrunk strip has the hatching and the size of ruler that go with its shrunk width. A tick is on the
-  group that has its depth, and ticks are as many pixels apart as they have to be at full size.
+  group that has its depth, and the step between ticks grows so that they don't crowd.
+- A shrunk export doesn't read all of the rock, so it may not notice a bad sample that it doesn't show.
 - A PNG states its pixels per meter of core, to the nearest whole number, or nothing if that's 0.
 - With `--column METERS`, column k starts k times METERS below the range's top line, at the nearest line,
   and none is empty. METERS is written as a depth is, in whole millimeters. Each column is the picture

@@ -16,6 +16,7 @@ PARTS = {
     "100 checks": [["check", hole]] * 100,
     "whole PNG": [["export", hole, "-o", f"{out}/all.png"]],
     "whole PPM": [["export", hole, "-o", f"{out}/all.ppm"]],
+    "plate": [["export", hole, "-o", f"{out}/plate.png", "--shrink", "20", "--column", "5"]],
     "3 m ranges": [
         ["export", hole, "-o", f"{out}/{top}.png", "--from", str(top), "--to", str(min(top + 3, 150))]
         for top in range(50, 150, 3)
