@@ -1,9 +1,10 @@
 # Notes
 
 ## Open questions about the spec
-- **What scale should a shrunk PNG state?** A PNG states its pixels per meter of core, so that other
-  programs can measure it. We keep that true, by dividing it by the shrink. So a plate that's printed at
-  its "actual size" is as large as the core, and has to be fitted to the page.
+- **What should a margin do where two rows are too close for it?** Cutting both wider would put the
+  same tray pixels in the strip twice, against rules 2 and 9, which the ticket doesn't lift. We keep those
+  rules, and refuse such a margin, whatever the range. So rows that are 10 pixels apart allow a margin of 5.
+  The other ways are to let margins repeat pixels, or to leave the shared ones white.
 
 ## Rules that must always hold
 1. Every rock pixel in the strip is a copy of one tray pixel, and I can ask which one.
@@ -19,6 +20,9 @@
    rock, and one with any overlap has the red bar.
 9. Every rock pixel of a plate is a copy of the tray pixel that `trace` names, and none is used twice.
 10. Each line of the range is in exactly one group of one column.
+11. A margin changes no depth and no finding.
+12. At full size, each rock pixel of a strip without a margin is still on its line with a margin of N,
+    and N pixels further right in the strip.
 
 ## Other rules that a user would notice
 - Marks at the same place apply in the order that they're written. Blocks may overlap each other.
@@ -57,7 +61,8 @@
 - A shrunk strip has the hatching and the size of ruler that go with its shrunk width. A tick is on the
   group that has its depth, and the step between ticks grows so that they don't crowd.
 - A shrunk export doesn't read all of the rock, so it may not notice a bad sample that it doesn't show.
-- A PNG states its pixels per meter of core, to the nearest whole number, or nothing if that's 0.
+- A PNG states its true pixels per meter of core, shrunk or not, to the nearest whole number, or nothing
+  if that's 0.
 - With `--column METERS`, column k starts k times METERS below the range's top line, at the nearest line,
   and none is empty. METERS is written as a depth is, in whole millimeters. Each column is the picture
   that its lines would make alone, so one with longer labels is wider. They're level at the top, with
@@ -67,6 +72,13 @@
 - `export` and `trace` exit with 2 for a shrink outside 1 to 1,000, a column that's shorter than one
   full-size line, or a picture over 2,000,000 pixels wide. `trace` only refuses an empty range if it has
   `--to` or `--column`.
+- `--margin N`, from 0 to 1,000, cuts each row N tray pixels wider on both sides, before any shrinking.
+  A margin's pixels count as that row's rock, and its blocks are cut out across the whole width.
+- `export` and `trace` exit with 2 if the margin takes any row of the log outside its picture, even one
+  that isn't shown, and name the first. It may reach the very edge.
+- Otherwise they exit with 2, and name both rows, if the margin would put a tray pixel at two places in
+  the hole's whole full-size strip. Margins may touch. They may also share pixels with what the strip
+  doesn't show: a block, or rock that an overlap hides.
 - A depth is drawn at its nearest line of pixels. A loss that's shorter than a pixel is refused.
 - An export that's larger than the free space where it's going is refused with exit code 3, and both
   sizes in bytes. For a link, that's the disk that it leads to. An old file of that name stays, and its
