@@ -5,6 +5,9 @@ pub const max_side = 1_000_000  // far beyond any camera or line scanner
 // A position or a distance in a picture, in pixels. Positions count from the top left corner.
 pub type Pixels = Int where 0 <= it <= max_side
 
+// How many pixels wider to cut a row, on each of its sides.
+pub type Margin = Int where 0 <= it <= 1000
+
 pub data Point { x: Int, y: Int }
 
 // The pixels from `left` and `top` up to, but not including, `right` and `bottom`.
@@ -121,6 +124,31 @@ pub fn Cut.strand(self, start: Pixels, end: Pixels) -> Cut {
     :left => Rect { ..@rect, top: @rect.top + start, bottom: @rect.top + end }
     :down => Rect { ..@rect, left: @rect.left + start, right: @rect.left + end }
     :up => Rect { ..@rect, left: @rect.right - end, right: @rect.right - start }
+  }
+
+  Cut { rect, direction: @direction }
+}
+
+// Reports whether the cut and its margins are inside a picture of this size.
+pub fn Cut.fits(self, margin: Margin, width: Pixels = max_side, height: Pixels = max_side) -> Bool {
+  (x, y) = if @direction.is_horizontal { (0, margin) } else { (margin, 0) }
+  x <= @rect.left and @rect.right + x <= width and y <= @rect.top and @rect.bottom + y <= height
+}
+
+pub fn Cut.widened(self, margin: Margin) -> Cut {
+  require @fits(margin)
+  claim result.direction == @direction
+  claim result.length() == @length() and result.breadth() == @breadth() + 2 * margin
+  claim every along in 0..@length() {
+    every across in 0..@breadth() {
+      result.source(along, margin + across) == @source(along, across)
+    }
+  }
+
+  rect = if @direction.is_horizontal {
+    Rect { ..@rect, top: @rect.top - margin, bottom: @rect.bottom + margin }
+  } else {
+    Rect { ..@rect, left: @rect.left - margin, right: @rect.right + margin }
   }
 
   Cut { rect, direction: @direction }
