@@ -2,16 +2,19 @@
 part rules/strip
 
 import ./core_log { CoreLog, Mistake }
+import ./crowding
 import ./depths { Depth, Line }
-import ./geometry { Cut, Pixels, Point }
+import ./geometry { Cut, Margin, Pixels, Point }
 import ./placing { Marker, Piece }
 import ./stretches { Stretch }
 
+// The pieces are as the log has them. Their rock is shown with the margin, which `width` includes.
 pub type Strip {
   pub readonly log: CoreLog,
   pub readonly pieces: List<Piece>,
   pub readonly markers: List<Marker>,
   pub readonly stretches: List<Stretch>,
+  pub readonly margin: Margin,
   pub readonly width: Pixels,
 }
   claim every piece in @pieces { placing.is_logged(piece, @log) }
@@ -21,7 +24,9 @@ pub type Strip {
     @stretches[0].top <= marker.line <= @stretches[@stretches.size - 1].bottom
   }
   claim every stretch in @stretches { stretches.lists_its_claimants(stretch, @pieces) }
-  claim every row in @log.rows { row.cut.breadth() <= @width }
+  claim every row in @log.rows {
+    row.cut.fits(@margin) and row.cut.breadth() + 2 * @margin <= @width
+  }
 
 // What to draw on some lines. Drawing and tracing both start from these, so that they agree.
 pub data Section { top: Line, bottom: Line, fill: Fill, is_overlap: Bool } where top < bottom
@@ -40,9 +45,11 @@ pub fn matter_in(fill: Fill) -> Matter {
   }
 }
 
-pub fn Strip.new(take log: CoreLog) -> Strip {
+pub fn Strip.new(take log: CoreLog, margin: Margin = 0) -> Strip {
+  require every row in log.rows { row.cut.fits(margin) }
   claim if succeeds {
     result.log == log
+      and result.margin == margin
       and result.pieces == placing.place(log).pieces
       and result.markers == placing.place(log).markers
   }
@@ -53,8 +60,17 @@ pub fn Strip.new(take log: CoreLog) -> Strip {
   }
 
   stretches = stretches.divide(placed.pieces, placed.markers.map(marker => marker.line))
-  width = log.rows.map(row => row.cut.breadth()).max() else panic("a log has a row")
-  Strip { log, pieces: placed.pieces, markers: placed.markers, stretches, width }
+  if margin > 0 { crowding.refuse(log, placed.pieces, stretches, margin) }
+
+  widest = log.rows.map(row => row.cut.breadth()).max() else panic("a log has a row")
+  Strip {
+    log,
+    pieces: placed.pieces,
+    markers: placed.markers,
+    stretches,
+    margin,
+    width: widest + 2 * margin,
+  }
 }
 
 pub fn Strip.top(self) -> Line { @stretches[0].top }
@@ -173,7 +189,8 @@ fn Strip.fill(self, stretch: Stretch, top: Line, bottom: Line) -> Fill {
   piece = @pieces[stretches.shown(@pieces, stretch) else return :gap]
   match piece.content {
     :lost(_, log_line) => :lost(log_line)
-    :rock(cut) => {
+    :rock(logged) => {
+      cut = logged.widened(@margin)
       :rock(cut.part(top - piece.top, bottom - piece.top), piece.row, (@width - cut.breadth()) / 2)
     }
   }

@@ -97,7 +97,8 @@ pub spec fn Strip.plain_origin(self, x: Int, line: Int) -> Origin {
   piece = @pieces[index]
   match piece.content {
     :lost(_, log_line) => :lost(log_line)
-    :rock(cut) => {
+    :rock(logged) => {
+      cut = logged.widened(@margin)
       across = x - (@width - cut.breadth()) / 2
       if 0 <= across < cut.breadth() {
         :rock(piece.row, cut.source(line - piece.top, across))
