@@ -5,15 +5,15 @@ import io
 import system { Disk, FileTime, Stat }
 import ./canvas { color_in }
 import ./core_log { CoreLog, Mistake, Row, Tray }
-import ./geometry { Point, Rect }
+import ./geometry { Margin, Point, Rect }
 import ./netpbm { Header }
 import ./spans { Span }
 import ./strip { Strip }
 
 pub type Hole { pub readonly strip: Strip, log_path: Path, pictures: List<Picture> }
-  // Each tray has a picture of its own, and every row lies inside its picture.
+  // Each tray has a picture of its own, and every row lies inside its picture, with its margins.
   claim @pictures.size == @strip.log.trays.size, are_different_files(@pictures)
-  claim every row in @strip.log.rows { is_inside(row, @pictures) }
+  claim every row in @strip.log.rows { is_inside(row, @strip.margin, @pictures) }
 
 spec fn are_different_files(pictures: [Picture]) -> Bool {
   every j in 0..pictures.size {
@@ -21,10 +21,11 @@ spec fn are_different_files(pictures: [Picture]) -> Bool {
   }
 }
 
-spec fn is_inside(row: Row, pictures: [Picture]) -> Bool {
+spec fn is_inside(row: Row, margin: Margin, pictures: [Picture]) -> Bool {
   pictures.get(row.tray) is some(picture)
-    and row.cut.rect.right <= picture.header.width
-    and row.cut.rect.bottom <= picture.header.height
+    and row.cut.fits(margin)
+    and row.cut.widened(margin).rect.right <= picture.header.width
+    and row.cut.widened(margin).rect.bottom <= picture.header.height
 }
 
 // `identity` is the file's device and inode, which are the same for all of its names.
@@ -49,23 +50,35 @@ pub fn read_log(folder: Path) -> Text {
 }
 
 // Reads the log, and only the header of each picture.
-pub fn open(folder: Path) -> Hole {
+pub fn open(folder: Path, margin: Margin = 0) -> Hole {
+  claim if succeeds { result.strip.margin == margin }
+
   text = read_log(folder)
-  open_logged(folder, core_log.parse(text)) catch Mistake(mistake) { fail explain(folder, mistake) }
+  open_logged(folder, core_log.parse(text), margin) catch Mistake(mistake) {
+    fail explain(folder, mistake)
+  }
 }
 
-fn open_logged(folder: Path, take log: CoreLog) -> Hole {
+fn open_logged(folder: Path, take log: CoreLog, margin: Margin) -> Hole {
   pictures = log.trays.map(tray => open_picture(folder, tray))
   refuse_shared_pictures(log.trays, pictures)
   for row in log.rows {
     header = pictures[row.tray].header
-    if not header.holds(row.cut.rect) {
-      message = "row {row.name} is outside its picture, which is {header.width} by {header.height}"
-      fail Mistake { log_line: row.log_line, message }
-    }
+    if not row.cut.fits(margin, header.width, header.height) { fail outside(row, margin, header) }
   }
 
-  Hole { strip: Strip(log), log_path: log_path(folder), pictures }
+  Hole { strip: Strip(log, margin), log_path: log_path(folder), pictures }
+}
+
+fn outside(row: Row, margin: Margin, header: Header) -> Mistake {
+  subject = if header.holds(row.cut.rect) {
+    "with --margin {margin}, row {row.name} would be"
+  } else {
+    "row {row.name} is"
+  }
+
+  message = "{subject} outside its picture, which is {header.width} by {header.height}"
+  Mistake { log_line: row.log_line, message }
 }
 
 fn open_picture(folder: Path, tray: Tray) -> Picture {

@@ -9,7 +9,7 @@ import ./depths { Depth, Line }
 import ./drafts { NoRoom }
 import ./export
 import ./findings { Finding }
-import ./geometry { Direction }
+import ./geometry { Direction, Margin }
 import ./groups { Shrink, Traced }
 import ./hole { BadInput }
 import ./plate { BadColumns, Plate }
@@ -31,6 +31,7 @@ data Export {
   to: Depth?,          // the depth to end at, if not the bottom of the core
   shrink: Shrink = 1,  // keep one pixel in N each way
   column: Depth?,      // cut the range into columns of this length, side by side
+  margin: Margin = 0,  // cut each row N tray pixels wider on both sides
 }
 
 // The options that decide what an export's picture is.
@@ -39,16 +40,21 @@ data View {
   to: Depth?,          // the depth that it ended at, if not the bottom of the core
   shrink: Shrink = 1,  // how much it was shrunk
   column: Depth?,      // the length of its columns, if it had any
+  margin: Margin = 0,  // how many tray pixels wider its rows were cut on both sides
 }
 
 fn Export.view(self) -> View {
-  View { from: @from, to: @to, shrink: @shrink, column: @column }
+  View { from: @from, to: @to, shrink: @shrink, column: @column, margin: @margin }
 }
 
 Command is cli.Cli
 
 View is cli.Cli {
-  from as "--from METERS", to as "--to METERS", shrink as "--shrink N", column as "--column METERS"
+  from as "--from METERS",
+  to as "--to METERS",
+  shrink as "--shrink N",
+  column as "--column METERS",
+  margin as "--margin N"
 }
 
 Export is cli.Cli {
@@ -56,7 +62,8 @@ Export is cli.Cli {
   from as "--from METERS",
   to as "--to METERS",
   shrink as "--shrink N",
-  column as "--column METERS"
+  column as "--column METERS",
+  margin as "--margin N"
 }
 
 const exit_problems = 1
@@ -201,7 +208,7 @@ fn export_range(folder: Path, out: Path, view: View) -> u8 {
     }
   }
 
-  opened = hole.open(folder)
+  opened = hole.open(folder, view.margin)
   strip = opened.strip
   plate = plate_of(strip, view)
   if opened.has_file(out) {
@@ -243,7 +250,7 @@ fn plate_of(strip: Strip, view: View) -> Plate {
 fn trace_pixel(folder: Path, x: Size, y: Size, view: View) -> u8 {
   claim never uses files except [files.read]
 
-  strip = hole.open(folder).strip
+  strip = hole.open(folder, view.margin).strip
   traced = below_the_core(strip, y, view) else plate_of(strip, view).trace(strip, x, y) else {
     Console.print("not rock: past the end of the column")
     return exit_not_rock

@@ -28,3 +28,6 @@ test "$("$PROGRAM" export hole -o plate.png --shrink 4 --column 1.5)" \
   = "40.000-48.100 m  saved, 602 by 750 pixels in 6 columns"
 test "$("$PROGRAM" trace hole 120 100 --shrink 4 --column 1.5)" \
   = "41.700 m  row 1B, at x 879, y 272 in tray1.ppm"
+
+test "$("$PROGRAM" export hole -o wide.png --margin 8)" = "40.000-48.100 m  saved, 198 by 16200 pixels"
+test "$("$PROGRAM" trace hole 0 100 --margin 8)" = "40.050 m  row 1A, at x 140, y 167 in tray1.ppm"
