@@ -448,6 +448,40 @@ test "a margin widens the strip, and is traced as the rest of its row is" with s
   })
 }
 
+// It has every direction, a reversal, a block, a loss, a gap and an overlap. Each row is logged
+// `extra` pixels wider on both sides.
+fn roomy_log(extra: Int) -> Text {
+  """
+    resolution 1000
+    tray 1.ppm
+    row A 2 {3 - extra} 36 {9 + 2 * extra} right
+      depth 5
+      lost 0.010 at 20
+    row B 2 {18 - extra} 36 {6 + 2 * extra} left
+      depth 5.070 at 18..22
+    tray 2.ppm
+    row C {3 - extra} 0 {12 + 2 * extra} 30 down
+      depth 5.080
+    row D {27 - extra} 3 {10 + 2 * extra} 20 down
+    approve D up
+    """
+}
+
+test "an export with a margin is the one that widening every row in the log gives" with scenarios {
+  out = each("a.png", "a.ppm")
+  view = each("", "--from 4.99 --to 5.085", "--shrink 2", "--shrink 5 --column 0.045")
+  with_hole(roomy_log(0), () => {
+    result = run_command("export h -o {out} --margin 3 {view}")
+    file = saved(out)
+    expect saved("h/log.txt") == roomy_log(0).bytes
+    expect result.stderr == run_command("export h -o {out} {view}").stderr
+
+    write_file("h/log.txt", roomy_log(3))
+    expect result == run_command("export h -o {out} {view}")
+    expect file == saved(out)
+  })
+}
+
 test "a margin of 0 is the picture that there is with none" with scenarios {
   with_rows((12, 16), spaced_rows, () => {
     expect run_command("export h -o s.ppm --margin 0")

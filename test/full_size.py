@@ -1,6 +1,7 @@
 #!/usr/bin/env python3
 """Exports full-size rows in every direction, and compares each rock pixel with its tray's.
 Then compares some plates with that picture, and saves the widest plate that there can be.
+Last, it logs the rows narrower, and gets the same pictures back with a margin.
 
 This is the only test of the vector instructions that turn pixels, and of full-size bands.
 It reads the PNG with Python's zlib, which verifies both checksums.
@@ -97,3 +98,14 @@ for shrink in (1, 2, 3, 20, 1000):
 # With their gutters, 56 columns take 67 pixels each, and the 27,346 that end at 10 m or below take 73.
 run("export", "hole", "-o", "widest.png", *"--from 9.943 --to 37.345 --shrink 1000 --column 0.001".split())
 assert read_png("widest.png")[0] == 2_000_000
+
+MARGIN = 300
+for direction in DIRECTIONS:
+    side, narrow = 1 + MARGIN, BREADTH - 2 * MARGIN
+    rect = f"1 {side} {LENGTH} {narrow}" if direction in ("right", "left") else f"{side} 1 {narrow} {LENGTH}"
+    log[log.index(f"tray {direction}.ppm") + 1] = f"row {direction} {rect} {direction}"
+with open("hole/log.txt", "w") as file:
+    file.write("\n".join(log))
+for name, options in [("all.png", ""), ("all.ppm", ""), ("plate.png", "--shrink 1000 --column 1.234")]:
+    run("export", "hole", "-o", f"margin-{name}", "--margin", str(MARGIN), *options.split())
+    assert open(f"margin-{name}", "rb").read() == open(name, "rb").read(), name
