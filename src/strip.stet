@@ -1,5 +1,5 @@
 // A hole's whole strip: what is shown at each depth, and where it comes from.
-part rules/strip
+part proofs/strip, rules/strip
 
 import ./core_log { CoreLog, Mistake }
 import ./crowding
@@ -19,6 +19,7 @@ pub type Strip {
 }
   claim every piece in @pieces { placing.is_logged(piece, @log) }
   claim placing.share_no_pixel(@pieces, @log)
+  claim @margin == 0 or not crowding.is_crowded(@log, @pieces, @stretches, @margin)
   claim @stretches.size > 0, stretches.span(@stretches, @pieces)
   claim every marker in @markers {
     @stretches[0].top <= marker.line <= @stretches[@stretches.size - 1].bottom
@@ -168,6 +169,21 @@ pub proof fn no_pixel_is_shown_twice(strip: Strip, a: (Size, Line), b: (Size, Li
   claim if strip.plain_origin(a.0, a.1) is :rock(row, point)
       and strip.plain_origin(b.0, b.1) is :rock(other_row, other_point) {
     a == b or point != other_point or strip.log.rows[row].tray != strip.log.rows[other_row].tray
+  }
+
+  if strip.plain_origin(a.0, a.1) is :rock(row, point)
+      and strip.plain_origin(b.0, b.1) is :rock(other_row, other_point)
+      and point == other_point {
+    rock_is_in_a_stretch(strip, a.0, a.1, row, point)
+    rock_is_in_a_stretch(strip, b.0, b.1, other_row, point)
+    prove if row == other_row { a == b }
+    prove crowding.show_one_pixel(
+      strip.pieces,
+      strip.stretches,
+      min(row, other_row),
+      max(row, other_row),
+      strip.margin,
+    )
   }
 }
 
