@@ -5,7 +5,7 @@ import ./geometry
 import ./placing { Marker, Piece }
 import ./reversals { Ends }
 import ./stretches { Stretch }
-import ./strip { Origin, Strip, each_line_has_a_section, overlap_is_claimed_twice, runs_over }
+import ./strip { Origin, Strip, overlap_is_claimed_twice, runs_over }
 
 pub table Kind | is_problem: Bool {
   lost         | false
@@ -56,6 +56,12 @@ pub fn of_depths(strip: Strip) -> List<Finding> {
     + strip.markers.filter_map(marker => of_marker(strip, marker))
     + clashes.find(strip).map(clash => of_clash(strip, clash))
   findings.sorted_by(finding => finding.top)
+}
+
+pub proof fn a_margin_changes_no_finding(tight: Strip, wide: Strip, top: Line, bottom: Line) {
+  require wide.has_depths_of(tight)
+  claim of_depths(wide) == of_depths(tight)
+  claim problems_in(wide, top, bottom) == problems_in(tight, top, bottom)
 }
 
 fn of_stretches(strip: Strip) -> List<Finding> {
@@ -140,9 +146,17 @@ fn of_marker(strip: Strip, marker: Marker) -> Finding? {
 
   reached = try marker.reached
   if reached <= marker.line { return none }
-  sections = strip.sections(marker.line, reached)
-  proof each_line_has_a_section(sections)
-  if sections.all(section => section.is_overlap) { return none }
+  passed = strip.stretches_in(marker.line, reached)
+  prove every stretch in passed {
+    every line in stretch.top..stretch.bottom {
+      strip.is_claimed_twice(line) == stretch.is_overlap()
+    }
+  } by {
+    overlap_is_claimed_twice(strip, stretch)
+  }
+
+  proof stretches.each_line_has_a_stretch(passed)
+  if passed.all(stretch => stretch.is_overlap()) { return none }
 
   length = length_text(strip, reached - marker.line)
   detail = "the core before the marker on line {marker.log_line} ends {length} below it"

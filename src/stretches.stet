@@ -38,6 +38,17 @@ pub spec fn are_rising_below(indexes: [Int], end: Int) -> Bool {
   }
 }
 
+pub proof fn each_line_has_a_stretch(stretches: [Stretch]) {
+  require every k in 1..stretches.size { stretches[k - 1].bottom == stretches[k].top }
+  claim if stretches.size > 0 {
+    every line in stretches[0].top..stretches[stretches.size - 1].bottom {
+      any stretch in stretches { stretch.top <= line < stretch.bottom }
+    }
+  }
+
+  if stretches.size > 1 { each_line_has_a_stretch(stretches[1..]) }
+}
+
 // Divides the hole wherever a piece starts or ends, and at each marker.
 pub fn divide(pieces: [Piece], markers: [Line]) -> List<Stretch> {
   claim span(result, pieces)

@@ -55,6 +55,11 @@ pub fn Strip.new(take log: CoreLog, margin: Margin = 0) -> Strip {
       and result.markers == placing.place(log).markers
   }
 
+  claim if succeeds {
+    result.stretches == stretches.divide(result.pieces, result.markers.map(marker => marker.line))
+      and log.rows.map(row => row.cut.breadth()).max() == result.width - 2 * margin
+  }
+
   placed = placing.place(log)
   if placed.pieces.is_empty() {
     fail Mistake { log_line: log.rows[0].log_line, message: "every row is skipped from end to end" }
@@ -185,6 +190,24 @@ pub proof fn no_pixel_is_shown_twice(strip: Strip, a: (Size, Line), b: (Size, Li
       strip.margin,
     )
   }
+}
+
+pub proof fn a_margin_changes_no_depth(log: CoreLog, margin: Margin) {
+  require every row in log.rows { row.cut.fits(margin) }
+  claim if Strip(log) returns tight and Strip(log, margin) returns wide {
+    wide.has_depths_of(tight) and wide.width == tight.width + 2 * margin
+  }
+}
+
+// Each pixel of rock, of a loss or of a gap stays on its line.
+pub proof fn a_margin_only_moves_pixels_right(log: CoreLog, margin: Margin, x: Size, line: Line) {
+  require every row in log.rows { row.cut.fits(margin) }
+  claim if Strip(log) returns tight and Strip(log, margin) returns wide {
+    tight.plain_origin(x, line) is :blank
+      or wide.plain_origin(x + margin, line) == tight.plain_origin(x, line)
+  }
+
+  a_margin_changes_no_depth(log, margin)
 }
 
 // A loss has the strip's whole width on every one of its lines, whatever else claims them.

@@ -109,6 +109,14 @@ pub spec fn Strip.plain_origin(self, x: Int, line: Int) -> Origin {
   }
 }
 
+// All that has a depth is the same in both strips.
+pub spec fn Strip.has_depths_of(self, other: Strip) -> Bool {
+  @log == other.log
+    and @pieces == other.pieces
+    and @markers == other.markers
+    and @stretches == other.stretches
+}
+
 // The sections have each line from `top` up to `bottom`, once and in order.
 pub spec fn fill_lines(sections: [Section], top: Int, bottom: Int) -> Bool {
   if top >= bottom { return sections.is_empty() }
