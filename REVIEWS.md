@@ -71,3 +71,69 @@ Each of these was seen, and could hurt a user, but may be what's wanted.
   `nohup`, a limit on file size, and exports that are too large for the disk.
 - Strips 1,000,000 pixels wide with `--margin 1000`, a row 1,000,000 long, 20,000 columns, 3,000 trays and
   depths of 100,000 m. Nothing panicked, and the slowest, 100 m in 100 full-size columns, took 4.4 s.
+
+## 2027-01-07, at 18affb3
+A second review of the same code, which looks where the first didn't. One more bug, a small one: it's in
+what's reported, and the strip's rock is at the right depths. The first review's two bugs are still open.
+
+### Bug 3: an overrun is made up where there's no core
+`a.pgm` is any picture of 200 by 100, and line 5 of the log has `11.000` by mistake for `1.100`:
+
+    resolution 1000
+    tray a.pgm
+    row A 0 10 100 10 right
+      depth 1.000
+      depth 11.000 at 100
+    row B 0 30 100 10 right
+      depth 1.100
+
+Run `check HOLE`.
+
+**Right:** no finding that says that core ran past line 7. NOTES.md says that an overrun is core that runs
+past a later marker, and row A ends at 1.100 m, exactly at that marker. No rock or loss is below 1.200 m.
+The markers on lines 5 and 7 are out of order, which staff would want to be told, but no rule covers that.
+
+**Seen:** it says that the core ends at 11 m, and then that there's no core there. It names the marker that's
+right, and not the one that's wrong. `export --from 5 --to 6` gives the same overrun, for a range with no core.
+
+    1.100-11.000 m  overrun: the core before the marker on line 7 ends 9.900 m below it
+    1.200-11.000 m  gap: 9.800 m with no core, going by the markers
+
+A hole that starts with `depth 5.000` and then `depth 1.000` gets an overrun of 4 m too, though no core at all
+comes before either marker.
+
+### For the owner to decide
+Each of these was seen, and could hurt a user, but may be what's wanted. The first four are in the demo hole.
+- **A boundary that's 1 mm too long hides a reversal.** With `row 1C 38 360 2004 120 right`, the row has two
+  pixels of tray at each end. Its flag goes, and `check` doesn't count it as not checked. With every row drawn
+  that way, none of 1,024 reversals was flagged.
+- **Clean joints can hide a reversal too.** Approve 1C, remove the marker in 1D, and log 1D, 2C or 2D the
+  wrong way round. `check` exits with 0 for each, since those rows' two ends look alike. That's three rows of
+  the eight, while README.md's only figure for clean joints is that it found all 96.
+- **`approve` doesn't mend a mistyped direction if a mark is at the row's end.** Add `lost 0.300 at 40` under
+  1C, where that row really ends. After `approve HOLE 1C left`, the loss is above the row, so its rock is 0.3 m
+  deeper than with `left` on the row's own line. NOTES.md says that such marks stay put, but nothing warns of it.
+- **An old approval silently overrides a corrected row.** Dismiss the flag by `approve HOLE 1C right`, and later
+  change the row's own line to `left`. It still runs right, and `check` neither flags it nor says why.
+- **A picture with spare bytes is read askew.** A comment line after the header's `255` shifts all the rock, by
+  10 pixels for `# comment` in a PGM. A header whose width is too small shears it. Both export with exit code 0,
+  as the first review's CR LF header does.
+- **`tray ./a.pgm` is refused** with "a picture has to be in the hole's folder", though it's there.
+- As in the first review, only logged pictures are protected: an export saved over a tray of a second hole
+  that was kept inside this one's folder.
+
+### Tried, with nothing else wrong
+- Rulers, read back from the pixels of 1,486 PNGs, at 1 to 1,000,000 pixels per meter and shrinks up to 1,000.
+  All 9,512 labels and 83,257 ticks were at their depths, and each file's scale and checksums were right.
+- Losses, gaps, overlaps, clashes, overruns and exit codes for 3,000 random logs against a separate model, at
+  resolutions where a millimeter isn't a whole number of pixels. Only bug 3 differed, and no overrun was missed.
+- All 256 ways to reverse the demo's eight rows: as drawn, turned upright, with uneven widths, with one tray
+  brighter, and darkened. No good row was flagged, and approving the flags raised no new ones.
+- Odd names for holes, pictures, rows and outputs, options in other orders and forms, and paths to a tray
+  through `..` or a link that ends in `/`. A pipe as a picture, closed standard streams, and one core.
+- During an export: pausing it, approving a row, removing a picture or the draft, moving or removing the
+  output's folder, and making the output a link to a tray. Each export was whole or absent.
+- 1,000 trays that all start at depth 0 (1.1 s to check), and 50 m of 16-bit core with 5,000 blocks (2.3 s to
+  export).
+
+Not tried: a power cut, a disk that fills during an export, and a user who may not write the files.
