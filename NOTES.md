@@ -1,10 +1,7 @@
 # Notes
 
 ## Open questions about the spec
-- **What should a margin do where two rows are too close for it?** Cutting both wider would put the
-  same tray pixels in the strip twice, against rules 2 and 9, which the ticket doesn't lift. We keep those
-  rules, and refuse such a margin, whatever the range. So rows that are 10 pixels apart allow a margin of 5.
-  The other ways are to let margins repeat pixels, or to leave the shared ones white.
+None.
 
 ## Rules that must always hold
 1. Every rock pixel in the strip is a copy of one tray pixel, and I can ask which one.
@@ -77,8 +74,8 @@
 - `export` and `trace` exit with 2 if the margin takes any row of the log outside its picture, even one
   that isn't shown, and name the first. It may reach the very edge.
 - Otherwise they exit with 2, and name both rows, if the margin would put a tray pixel at two places in
-  the hole's whole full-size strip. Margins may touch. They may also share pixels with what the strip
-  doesn't show: a block, or rock that an overlap hides.
+  the hole's whole full-size strip, whatever the range. Margins may touch. They may also share pixels with
+  what the strip doesn't show: a block, or rock that an overlap hides.
 - A depth is drawn at its nearest line of pixels. A loss that's shorter than a pixel is refused.
 - An export that's larger than the free space where it's going is refused with exit code 3, and both
   sizes in bytes. For a link, that's the disk that it leads to. An old file of that name stays, and its
