@@ -250,6 +250,15 @@ test "an export never replaces an input" with scenarios {
   })
 }
 
+test "nor a photograph that isn't in the log yet" with scenarios {
+  with_hole(sample_log, () => {
+    write_file("h/new/3.ppm", tray_picture(3))
+    expect run_command("export h -o h/new/3.ppm")
+      == refused("h/new/3.ppm is a picture in the hole's folder, so it can't be replaced")
+    expect saved("h/new/3.ppm") == tray_picture(3)
+  })
+}
+
 test "an export that can't fit is refused with both sizes, and the old file stays" with scenarios {
   with_hole(sample_log, () => {
     write_file("a.ppm", "old".repeat(10_000))
