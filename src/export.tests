@@ -136,6 +136,24 @@ test "whenever an export is canceled, the file is the old one or the new, and no
   expect io.list_names(".") == ["h", "link", "real"]
 }
 
+test "a picture that's put in the hole during an export isn't replaced" {
+  opened = hole.open("h")
+  file_details.make_symlink("h/new", "link")
+  out: Path = if each(false, true) { "link" } else { "h/new" }
+  simulate(only: [], () => {
+    expect tasks.all(
+      () => save_in_bands(opened, :png, out),
+      () => {
+        while not io.list_names("h").any(name => name.starts_with(".")) { _ = tasks.yield_now() }
+        Fs.files["h/new"] = copy "P5 1 1 255\na".bytes
+      },
+    ) fails BadInput { .. }
+  })
+
+  expect io.read("h/new") == "P5 1 1 255\na".bytes
+  expect io.list_names("h") == ["1.ppm", "2.ppm", "log.txt", "new"]
+}
+
 test "of two bad pictures the first is named, and no draft is left" {
   opened = hole.open("h")
   io.save("h/1.ppm", Fs.files["h/1.ppm"][..2000])
