@@ -11,7 +11,8 @@ None.
 4. Whenever two things claim the same depth, I'm told. That goes for two trays too, whatever order
    they're listed in.
 5. No row is reversed unless I approved it.
-6. An export never damages my pictures or my log, and is either whole or not there.
+6. An export never damages my pictures or my log, and is either whole or not there. It never replaces a
+   PPM or PGM picture in or below the hole's folder, logged or not.
 7. An export that's known not to fit writes nothing.
 8. However much I shrink, missing core and overlaps never vanish: a group with any loss or gap shows no
    rock, and one with any overlap has the red bar.
@@ -77,6 +78,10 @@ None.
   the hole's whole full-size strip, whatever the range. Margins may touch. They may also share pixels with
   what the strip doesn't show: a block, or rock that an overlap hides.
 - A depth is drawn at its nearest line of pixels. A loss that's shorter than a pixel is refused.
+- An export looks for a picture at its output when it starts, and again when it has been written. If the
+  file there is in the hole's folder and can't be read, it stays, and the exit code is 3.
+- A name like `HOLE/far/a.ppm`, where `far` is a link that leaves the hole's folder, counts as below that
+  folder if it starts with HOLE as the command gives it, or with its real full path.
 - An export that's larger than the free space where it's going is refused with exit code 3, and both
   sizes in bytes. For a link, that's the disk that it leads to. An old file of that name stays, and its
   size doesn't count as free. Where the system can't say how much is free, the export is tried.

@@ -12,16 +12,22 @@ pub fn NoRoom.message(self) -> Text {
   "{@path} would take {@size.with_commas()} bytes, but its disk has only {@free.with_commas()} free"
 }
 
-// `fill` may write in any order, `size` bytes in all. Returns false, and does nothing, if
-// `path` is a link or can't have a draft. `io.save_with` then knows what to do, or what to say.
-pub fn save<E>(path: Path, size: Size, fill: fn(io.File) fails E | io.Error) -> Bool {
+// `fill` may write in any order, `size` bytes in all. `last_check` runs just before the draft takes
+// the file's name, and can stop that by failing. Returns false, and does nothing, if `path` is a
+// link or can't have a draft. `io.save_with` then knows what to do, or what to say.
+pub fn save<E>(
+  path: Path,
+  size: Size,
+  fill: fn(io.File) fails E | io.Error,
+  last_check: fn() fails E | io.Error,
+) -> Bool {
   if is_among_devices("{path}") or Disk.save_target(path) is not :same { return false }
   name = path.name() else return false
   :ok(folder) = Disk.open_to_change(:path(path)) else return false
   :ok(handle) = Disk.draft(folder, name.bytes, :writable, none) else return false
 
   draft = io.File.of(handle, "{path}")
-  complete(draft, size, fill) catch e {
+  complete(draft, size, fill, last_check) catch e {
     _ = Disk.unlink(draft.handle)  // If this fails too, the next save removes it.
     fail e
   }
@@ -34,7 +40,12 @@ fn is_among_devices(path: Str) -> Bool {
   path.starts_with("/dev/") and not path.starts_with("/dev/shm/")
 }
 
-fn complete<E>(draft: io.File, size: Size, fill: fn(io.File) fails E | io.Error) {
+fn complete<E>(
+  draft: io.File,
+  size: Size,
+  fill: fn(io.File) fails E | io.Error,
+  last_check: fn() fails E | io.Error,
+) {
   // A draft only takes the file's name once it has been filled, and synced after that.
   claim before Disk.publish(_, _, _) {
     fill_draft returned _ and after fill_draft returned _ { io.File.sync returned _ }
@@ -52,6 +63,7 @@ fn complete<E>(draft: io.File, size: Size, fill: fn(io.File) fails E | io.Error)
 
   fill_draft(draft, fill)
   draft.sync()
+  last_check()
   match Disk.publish(draft.handle, false, false) {
     :done => {}
     :failed(reason) => fail draft.error(reason)

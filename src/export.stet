@@ -11,6 +11,7 @@ import ./crew
 import ./depths { Line, Resolution }
 import ./drafts
 import ./hole { BadInput, Hole }
+import ./keeping
 import ./netpbm
 import ./plate { Plate }
 import ./png
@@ -43,11 +44,21 @@ pub fn save(hole: Hole, plate: Plate, format: Format, out: Path, band_bytes: Int
 
   layout = Layout(plate, format, hole.strip.log.resolution, band_bytes)
   size = layout.file_size()
-  if drafts.save(out, size, file => write_in_place(hole, layout, file)) { return }
+
+  // A picture may be put there during the export, so each way of saving looks again at its end.
+  is_saved = drafts.save(
+    out,
+    size,
+    file => write_in_place(hole, layout, file),
+    () => keeping.refuse_picture(hole.folder, out),
+  )
+
+  if is_saved { return }
 
   io.save_with(out, add => {
     drafts.check_room_at(out, size)  // By now, a draft that a kill left has been removed.
     write_in_order(hole, layout, out, add)
+    keeping.refuse_picture(hole.folder, out)
   }) catch io.Error(error) {
     // A disk may be too full even for an empty draft.
     if error.reason is :full { drafts.check_room_at(out, size) }

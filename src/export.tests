@@ -136,21 +136,19 @@ test "whenever an export is canceled, the file is the old one or the new, and no
   expect io.list_names(".") == ["h", "link", "real"]
 }
 
-test "a picture that's put in the hole during an export isn't replaced" {
-  opened = hole.open("h")
+test "a picture that's put in the hole while an export is written isn't replaced" {
+  (opened, picture) = (hole.open("h"), "P5 1 1 255\na")
   file_details.make_symlink("h/new", "link")
   out: Path = if each(false, true) { "link" } else { "h/new" }
-  simulate(only: [], () => {
-    expect tasks.all(
-      () => save_in_bands(opened, :png, out),
-      () => {
-        while not io.list_names("h").any(name => name.starts_with(".")) { _ = tasks.yield_now() }
-        Fs.files["h/new"] = copy "P5 1 1 255\na".bytes
-      },
-    ) fails BadInput { .. }
-  })
+  expect tasks.all(
+    () => save_in_bands(opened, :png, out),
+    () => {
+      while not Fs.files.any((name, _) => name.starts_with("h/.")) { _ = tasks.yield_now() }
+      Fs.files["h/new"] = copy picture.bytes
+    },
+  ) fails BadInput { .. }
 
-  expect io.read("h/new") == "P5 1 1 255\na".bytes
+  expect io.read("h/new") == picture.bytes
   expect io.list_names("h") == ["1.ppm", "2.ppm", "log.txt", "new"]
 }
 

@@ -10,7 +10,7 @@ import ./netpbm { Header }
 import ./spans { Span }
 import ./strip { Strip }
 
-pub type Hole { pub readonly strip: Strip, log_path: Path, pictures: List<Picture> }
+pub type Hole { pub readonly strip: Strip, pub readonly folder: Path, pictures: List<Picture> }
   // Each tray has a picture of its own, and every row lies inside its picture, with its margins.
   claim @pictures.size == @strip.log.trays.size, are_different_files(@pictures)
   claim every row in @strip.log.rows { is_inside(row, @strip.margin, @pictures) }
@@ -67,7 +67,7 @@ fn open_logged(folder: Path, take log: CoreLog, margin: Margin) -> Hole {
     if not row.cut.fits(margin, header.width, header.height) { fail outside(row, margin, header) }
   }
 
-  Hole { strip: Strip(log, margin), log_path: log_path(folder), pictures }
+  Hole { strip: Strip(log, margin), folder, pictures }
 }
 
 fn outside(row: Row, margin: Margin, header: Header) -> Mistake {
@@ -127,11 +127,12 @@ fn header_within(file: io.File, max_bytes: Size) -> Header {
 // Reports whether saving to `path` would replace the log or a picture.
 pub fn Hole.has_file(self, path: Path) -> Bool {
   claim if succeeds and not result {
-    io.is_same_file(path, @log_path) returned false
+    io.is_same_file(path, log_path(@folder)) returned false
       and every picture in @pictures { io.is_same_file(path, picture.path) returned false }
   }
 
-  io.is_same_file(path, @log_path) or @pictures.any(picture => io.is_same_file(path, picture.path))
+  io.is_same_file(path, log_path(@folder))
+    or @pictures.any(picture => io.is_same_file(path, picture.path))
 }
 
 // Returns the red, green and blue bytes of some parts of a tray: the first line by line, then the

@@ -12,6 +12,7 @@ import ./findings { Finding }
 import ./geometry { Direction, Margin }
 import ./groups { Shrink, Traced }
 import ./hole { BadInput }
+import ./keeping
 import ./plate { BadColumns, Plate }
 import ./reversals
 import ./sheet { Sheet }
@@ -167,6 +168,11 @@ fn export_range(folder: Path, out: Path, view: View) -> u8 {
     }
   }
 
+  // Nor does it start on one that's another picture in the hole's folder.
+  claim before export.save(_, _, _, saved, _) {
+    any keeping.refuse_picture(place, path) returned _ { place == folder and path == saved }
+  }
+
   // Every saved line that two pieces claim is in an overlap that was printed.
   claim if succeeds {
     any export.save(opened, plate, _, _, _) returned _ {
@@ -215,6 +221,7 @@ fn export_range(folder: Path, out: Path, view: View) -> u8 {
     fail BadInput { message: "{out} is one of the hole's own files" }
   }
 
+  keeping.refuse_picture(folder, out)
   format = export.format_of("{out}")
     else fail BadInput { message: "--out has to end in .png or .ppm" }
   export.save(opened, plate, format, out)

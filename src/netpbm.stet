@@ -23,10 +23,14 @@ pub table BadPicture | message: Str {
   changed            | "changed while it was being read"
 }
 
-pub fn read_header(start: [u8], file_size: Size) -> Header {
-  if not start.starts_with("P6") and not start.starts_with("P5") { fail BadPicture.unknown_format }
+pub const magic_bytes = 2
 
-  var at: Size = 2
+pub fn has_magic(start: [u8]) -> Bool { start.starts_with("P6") or start.starts_with("P5") }
+
+pub fn read_header(start: [u8], file_size: Size) -> Header {
+  if not has_magic(start) { fail BadPicture.unknown_format }
+
+  var at: Size = magic_bytes
   width = read_number(start, edit at, geometry.max_side)
   height = read_number(start, edit at, geometry.max_side)
   max_sample = read_number(start, edit at, 65_535)
