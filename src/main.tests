@@ -590,6 +590,26 @@ test "an approved reversal is drawn and traced, and no longer flagged" with scen
   })
 }
 
+test "an approved reversal doesn't count a loss twice" with scenarios {
+  rows =
+    "row A 0 0 10 2 right\ndepth 1.000\nlost 0.050 at 5\ndepth 1.100 at 5\nrow B 0 2 10 2 right"
+  stdout = """
+    1.000-1.250 m  1 tray, 2 rows, 2 pixels wide
+    1.050-1.100 m  lost: 0.050 m, recorded on line 5
+
+    """
+  with_rows((10, 4), "{rows}\napprove A left", () => {
+    expect run_command("check h") == CommandResult { stdout }
+  })
+}
+
+test "nor one that has a block between it and its marker" with scenarios {
+  row = "row A 0 0 10 2 right\ndepth 1.000\nlost 0.050 at 4\nskip 4..6\ndepth 1.090 at 6"
+  with_rows((10, 2), "{row}\napprove A left", () => {
+    expect run_command("trace h 0 9") == printed("1.090 m  row A, at x 3, y 0 in a.pgm")
+  })
+}
+
 test "approving the logged direction dismisses the flag" with scenarios {
   with_hole(reversed_log, () => {
     expect run_command("approve h B left").exit_code == 0
