@@ -73,3 +73,47 @@ test "reversing a row that has no rock changes nothing" {
   row = "row A 0 0 100 9 right\ndepth 2\nlost 0.1 at 0..60\nlost 0.2 at 60..100\n"
   expect pieces("{row}approve A left") == ["2000-2100 lost", "2100-2300 lost"]
 }
+
+type Small = Int where 1 <= it <= 5
+
+table TestMark | text: Str {
+  short_loss   | "lost 0.002"
+  long_loss    | "lost 0.030"
+  shallow      | "depth 1.005"
+  deep         | "depth 1.100"
+}
+
+// Marks with no rock between them, each of which may be on a block, and then some rock.
+data Joint { marks: List<(TestMark, Small?)>, rock: Small }
+
+// Lays a row out from one length of rock and the joints after it, and returns the depths in it.
+fn depths_in(first: Small, joints: [Joint], approval: Str) -> List<(Line, Line, Bool)> {
+  var marks = "", x: Int = first
+  for joint in joints {
+    for (mark, block) in joint.marks.first_items(4) {
+      marks.add("{mark.text} at {x}..{x + (block else 0)}\n")
+      x += block else 0
+    }
+
+    marks.add("skip {x}..{x}\n")
+    x += joint.rock
+  }
+
+  row = "row A 0 0 {x} 1 right\ndepth 1\nlost 0.001\n{marks}lost 0.003 at {x}\ndepth 2 at {x}"
+  place(core_log.parse("resolution 1000\ntray t\n{row}\n{approval}")).pieces
+    .map(piece => (piece.top, piece.bottom, piece.content is :rock(_)))
+}
+
+test "a reversal gives the depths of the same rock laid in the other order, with its joints whole" (
+  first: Small,
+  drawn: List<Joint>,
+) {
+  joints = drawn.first_items(4)
+  var top: Small = first, relaid = List<Joint>()
+  for joint in joints {
+    relaid.insert(0, Joint { marks: joint.marks, rock: top })
+    top = joint.rock
+  }
+
+  expect depths_in(first, joints, "approve A left") == depths_in(top, relaid, "")
+}

@@ -60,9 +60,19 @@ pub spec fn is_turned(step: Step, row: Row) -> Bool {
     and any along in mark.start..row.cut.length() { is_rock(row, along) }
 }
 
+// They're two marks with no rock between them.
+pub spec fn are_together(a: Step, b: Step, row: Row) -> Bool {
+  a is :mark(one)
+    and b is :mark(other)
+    and every along in min(one.start, other.start)..max(one.start, other.start) {
+      not is_rock(row, along)
+    }
+}
+
+// Marks that are together keep their order, whichever way the row runs.
 pub spec fn comes_before(a: Step, b: Step, row: Row) -> Bool {
   opaque
-  if is_turned(a, row) and is_turned(b, row) {
+  if is_turned(a, row) and is_turned(b, row) and not are_together(a, b, row) {
     is_logged_before(b, a, row)
   } else {
     is_logged_before(a, b, row)
