@@ -21,11 +21,13 @@ None.
 11. A margin changes no depth and no finding.
 12. At full size, each rock pixel of a strip without a margin is still on its line with a margin of N,
     and N pixels further right in the strip.
+13. A reversal never changes the order of marks that have no rock between them.
 
 ## Other rules that a user would notice
 - Marks at the same place apply in the order that they're written. Blocks may overlap each other.
 - A reversal turns everything from a row's first rock to its last, including the marks in between, so
-  a depth marker inside the row can make a new gap or overlap. Marks at the row's ends stay put.
+  a depth marker inside the row can make a new gap or overlap. Marks with no rock between them, as on
+  both sides of a block, move as one. Marks at the row's ends stay put.
 - The last `approve` for a row stands. It names a direction, so it can't reverse a row twice.
 - Only `check` looks for reversals. It compares rows that are neighbors by depth and no more than
   20 mm apart, and says how many rows had no such neighbor.

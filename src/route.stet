@@ -59,7 +59,8 @@ fn steps(row: Row) -> List<Step> {
 }
 
 // Turns a row's rock end for end. Marks inside the rock go with it, while those above and below all
-// of it stay, since they say where the row starts and ends.
+// of it stay, since they say where the row starts and ends. Marks with no rock between them keep
+// their order, or a marker that allows for a loss would come before it, and count it twice.
 fn reversed_steps(row: Row) -> List<Step> {
   proved require core_log.has_marks_in_order(row), row.is_reversed()
   claim are_steps_of(result, row), has_all_of(result, row), is_in_order(result, row)
@@ -68,14 +69,49 @@ fn reversed_steps(row: Row) -> List<Step> {
   first = logged.find_where(step => step is :rock(_)) else return logged
   last = logged.find_last_where(step => step is :rock(_)) else return logged
   proof turns_from_first_rock_to_last(logged, row, first, last)
-  reversed = List.filled_by(logged.size, i => opposite(logged[mirror(i, first, last)]))
-  prove every i in 0..logged.size { reversed[mirror(i, first, last)] == opposite(logged[i]) }
-  prove every i in 0..logged.size { is_turned(reversed[i], row) == (first <= i <= last) }
+  order = reversed_order(logged, first, last)
+  reversed = order.map(i => opposite(logged[i]))
+  prove every i in 0..logged.size { reversed.has(opposite(logged[i])) }
+  prove every j in 0..order.size {
+    every i in 0..j { comes_before(reversed[i], reversed[j], row) }
+  } by {
+    is_reversed_in_order(logged, row, first, last, order[i], order[j])
+  }
+
   reversed
 }
 
-fn mirror(i: Size, first: Size, last: Size) -> Size {
-  if first <= i <= last { first + last - i } else { i }
+// Returns the indexes of the steps, with those from `first` to `last` taken from the far end, a
+// length of rock or a run of marks at a time.
+fn reversed_order(steps: [Step], first: Size, last: Size) -> List<Size> {
+  proved require first <= last < steps.size, steps[first] is :rock(_)
+  claim every i in result { i < steps.size }
+  claim every i in 0..steps.size { result.has(i) }
+  claim is_reversed_order(result, steps, first, last)
+
+  var order = indexes(0, first), end: Size = last + 1
+  for at in reverse first..last + 1 {
+    invariant at <= end <= last + 1, at > first or end == first
+    invariant every i in at..end { steps[i] is :mark(_) }
+    invariant end == last + 1 or steps[end] is :rock(_)
+    invariant every i in order { i < first or end <= i <= last }
+    invariant every i in 0..last + 1 { first <= i < end or order.has(i) }
+    invariant is_reversed_order(order, steps, first, last)
+
+    if steps[at] is :rock(_) {
+      order.append(indexes(at + 1, end))
+      order.push(at)
+      end = at
+    }
+  }
+
+  order + indexes(last + 1, steps.size)
+}
+
+fn indexes(start: Size, end: Size) -> List<Size> {
+  claim every i in start..end { result.has(i) } by { prove result[i - start] == i }
+
+  List.filled_by(end - start, i => start + i)
 }
 
 fn opposite(step: Step) -> Step {
