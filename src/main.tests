@@ -311,6 +311,23 @@ fn with_row(direction: Direction, marks: Str, scene: fn()) {
   })
 }
 
+test "every command that reads pictures refuses one with spare bytes" with scenarios {
+  (header, spare) = each(
+    ("P5\r\n24 5\r\n255\r\n", "1 spare byte"),
+    ("P5 24 5 255\n# comment\n", "10 spare bytes"),
+    ("P5 23 5 255\n", "5 spare bytes"),
+  )
+  with_row(:right, "", () => {
+    write_file("h/a.pgm", "{header}{"a".repeat(120)}")
+    for command in ["check h", "export h -o s.png", "trace h 0 0"] {
+      expect run_command(command)
+        == refused("h/a.pgm is longer than its header calls for, with {spare}")
+    }
+
+    expect read_file_bytes("s.png") is none
+  })
+}
+
 fn printed(line: Str) -> CommandResult { CommandResult { stdout: "{line}\n" } }
 
 fn past_the_end() -> CommandResult {
