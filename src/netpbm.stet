@@ -28,6 +28,9 @@ pub const magic_bytes = 2
 pub fn has_magic(start: [u8]) -> Bool { start.starts_with("P6") or start.starts_with("P5") }
 
 pub fn read_header(start: [u8], file_size: Size) -> Header {
+  // The pixels end just where the file does.
+  claim if succeeds { result.start_of(0, result.height) == file_size }
+
   if not has_magic(start) { fail BadPicture.unknown_format }
 
   var at: Size = magic_bytes
