@@ -47,6 +47,8 @@ None.
 - Every row needs its own name and every tray its own picture, and two rows can't share pixels. Two
   names for one file, as by a link, count as one picture.
 - We read binary PPM and PGM. JPEG, TIFF and camera files have to be converted first.
+- `check`, `export` and `trace` exit with 2 for a picture that's longer than its header calls for, even by
+  one byte, and give its name and how many bytes are spare. So a header can't end with CR LF or a comment.
 - Pictures have to be in or below the hole's folder, and all of them have to be there for `check`,
   `export` and `trace`. Gray and 16-bit pictures are converted to 8-bit color.
 - If a picture's size or modification time changes while `check` or `export` is using it, they stop with

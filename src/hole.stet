@@ -243,7 +243,7 @@ fn reading<T: Owned>(path: Path, f: fn(io.File) -> T fails io.Error | netpbm.Bad
   f(io.open(path)) catch e {
     message = match e {
       io.Error(error) => error.unquoted()
-      netpbm.BadPicture(reason) => "{path} {reason.message}"
+      netpbm.BadPicture(reason) => "{path} {reason.message()}"
     }
 
     fail BadInput { message }

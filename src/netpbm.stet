@@ -15,12 +15,24 @@ pub data Header {
   pixels_at: Size,
 }
 
-pub table BadPicture | message: Str {
-  unknown_format     | "isn't a binary PPM or PGM picture"
-  bad_header         | "has a damaged header"
-  cut_short          | "is cut short"
-  bad_sample         | "has a sample above its own maximum"
-  changed            | "changed while it was being read"
+pub type BadPicture =
+  | unknown_format
+  | bad_header
+  | cut_short
+  | spare_bytes(Size)
+  | bad_sample
+  | changed
+
+pub fn BadPicture.message(self) -> Text {
+  match self {
+    :unknown_format => "isn't a binary PPM or PGM picture"
+    :bad_header => "has a damaged header"
+    :cut_short => "is cut short"
+    :spare_bytes(count) =>
+      "is longer than its header calls for, with {count.with_noun("spare byte")}"
+    :bad_sample => "has a sample above its own maximum"
+    :changed => "changed while it was being read"
+  }
 }
 
 pub const magic_bytes = 2
@@ -40,7 +52,9 @@ pub fn read_header(start: [u8], file_size: Size) -> Header {
   if not (start.get(at) is some(byte) and byte.is_space()) { fail BadPicture.bad_header }
 
   header = Header { width, height, is_gray: start[1] == '5', max_sample, pixels_at: at + 1 }
-  if file_size < header.offset(0, height) { fail BadPicture.cut_short }
+  spare = file_size - header.offset(0, height)
+  if spare < 0 { fail BadPicture.cut_short }
+  if spare > 0 { fail BadPicture.spare_bytes(spare) }
   header
 }
 
