@@ -588,6 +588,27 @@ test "a clash comes after an overrun at its depth, and before a reversal" with s
   })
 }
 
+test "a mislabeled tray doesn't hide a reversal in another" with scenarios {
+  log = "resolution 100\ntray a.pgm\nrow A 0 0 10 2 right\ndepth 1.000\nrow B 0 2 10 2 right\n"
+    + "row C 0 4 10 2 right\ntray b.pgm\nrow D 0 0 10 2 right\ndepth 1.050\nrow E 0 2 10 2 right"
+  stdout = """
+    1.000-1.300 m  2 trays, 5 rows, 2 pixels wide
+    1.050-1.100 m  overlap: 0.050 m claimed by row A at 5..10 (shown) and row D at 0..5
+    1.100-1.150 m  overlap: 0.050 m claimed by row B at 0..5 (shown) and row D at 5..10
+    1.100-1.200 m  reversal: row B runs right, but meets its neighbors better running left
+    1.150-1.200 m  overlap: 0.050 m claimed by row B at 5..10 (shown) and row E at 0..5
+    1.200-1.250 m  overlap: 0.050 m claimed by row C at 0..5 (shown) and row E at 5..10
+    To settle a reversal either way: corestrip approve HOLE ROW DIRECTION
+
+    """
+  with_hole(log, () => {
+    rows = ["aaaaa00000", "zzzzz00000", "zzzzzPPPPP"].map(line => line.repeat(2))
+    write_file("h/a.pgm", "P5 10 6 255\n{rows.join("")}")
+    write_file("h/b.pgm", "P5 10 4 255\n{"a".repeat(40)}")
+    expect run_command("check h") == CommandResult { exit_code: 1, stdout }
+  })
+}
+
 test "check says how many rows it couldn't compare" with scenarios {
   with_hole("{reversed_log}\ndepth 2", () => {
     result = run_command("check h")

@@ -15,6 +15,14 @@ diff - report <<'END'
 To settle a reversal either way: corestrip approve HOLE ROW DIRECTION
 END
 
+# A mislabeled second tray changes no flag, and leaves no row unchecked.
+cp hole/log.txt log
+for depth in 40.500 41.120; do
+  awk -v depth="$depth" '{ print } /^row 2A / { print "  depth " depth }' log > hole/log.txt
+  test "$("$PROGRAM" check hole | grep reversal)" = "$(grep reversal report)"
+done
+cp log hole/log.txt
+
 test "$("$PROGRAM" trace hole 0 4240)" = "42.120 m  row 1C, at x 40, y 479 in tray1.ppm"
 "$PROGRAM" approve hole 1C left
 test "$("$PROGRAM" trace hole 0 4240)" = "42.120 m  row 1C, at x 2039, y 360 in tray1.ppm"
