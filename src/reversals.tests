@@ -23,6 +23,10 @@ fn flagged(backward: [Int], after_row_2: Str = "") -> (List<Int>, Int) {
     if row == 2 { text.add("{after_row_2}\n") }
   }
 
+  verdict_on(text, backward)
+}
+
+fn verdict_on(text: Str, backward: [Int]) -> (List<Int>, Int) {
   seen = ends_of(Strip(core_log.parse(text)))
     .map(ends => ends.look(rects => rects.flat_map(rect => tray(rect, backward))))
   verdict = judge(seen, 1000)
@@ -33,6 +37,45 @@ test "just the rows that were laid backward are flagged, in every combination" {
   chosen = each(0..32)
   backward = [0, 1, 2, 3, 4].filter(row => ((chosen >> row) & 1) == 1)
   expect flagged(backward) == (backward, 0)
+}
+
+// A tray with some of those rows, from the given millimeter down.
+fn tray_text(name: Str, first: Int, end: Int, top: Int) -> Text {
+  var text = "tray {name}\n"
+  for row in first..end {
+    text.add("row {name}{row} 0 {8 * row} 50 8 right\n")
+    if row == first { text.add("depth 0.{top.zero_pad(3)}\n") }
+  }
+
+  text
+}
+
+type Five = [Bool; 5]
+
+// so that neither tray's last end meets the other's first
+type Offset = Int where -229 <= it <= 229
+
+test "trays at the same depths are each judged as they would be alone" (
+  laid: Five,
+  offset: Offset,
+) {
+  backward = [0, 1, 2, 3, 4].filter(row => laid[row])
+  trays = tray_text("a", 0, 5, 300) + tray_text("b", 0, 5, 300 + each(offset, 0, 50, -70))
+  (suspects, uncompared) = verdict_on("resolution 1000\n{trays}", backward)
+  expect (suspects.sorted(), uncompared) == (backward + backward.map(row => row + 5), 0)
+}
+
+test "rows meet by depth in any order, even with a stray row between their tops" (
+  laid: Five,
+  places: [u8; 6],
+) {
+  backward = [0, 1, 2, 3, 4].filter(row => laid[row])
+  (listed, stray_top) = ([0, 1, 2, 3, 4, 5].sorted_by(row => places[row]), each(325, 425, 700))
+  trays = listed.map(
+    row => tray_text("t{row}", row, row + 1, if row == 5 { stray_top } else { 300 + 50 * row })
+  )
+  (suspects, uncompared) = verdict_on("resolution 1000\n{trays.join("")}", backward)
+  expect (suspects.map(index => listed[index]), uncompared) == (backward, 1)
 }
 
 test "a row is judged by its outer ends, whatever is inside it" {
