@@ -29,8 +29,10 @@ None.
   a depth marker inside the row can make a new gap or overlap. Marks with no rock between them, as on
   both sides of a block, move as one. Marks at the row's ends stay put.
 - The last `approve` for a row stands. It names a direction, so it can't reverse a row twice.
-- Only `check` looks for reversals. It compares rows that are neighbors by depth and no more than
-  20 mm apart, and says how many rows had no such neighbor.
+- Only `check` looks for reversals. It compares rows that follow each other in the log, passing over any
+  with no rock, and meet within 20 mm, whatever else claims those depths. Each top that's left over is
+  compared with a bottom that's left over within 20 mm, of a row that starts no deeper. If there are
+  several, it takes the row that starts deepest. `check` says how many rows had no neighbor.
 - A row is flagged whichever way fits better, even in rubble, where neither way matches.
 - Core that runs past a later marker in its tray is reported as an `overrun`, unless all of that
   length is already an overlap. Trays that start with a marker may be listed in any order.

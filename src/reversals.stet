@@ -68,23 +68,64 @@ pub data Verdict { suspects: List<Ends>, uncompared: Int }
 
 // `rows` are in the order of `ends_of`.
 pub fn judge(rows: [Seen], resolution: Resolution) -> Verdict {
-  var joints = List<Joint>(), suspects = List<Ends>(), uncompared = 0
-  meets_above = List.filled_by(rows.size + 1, i => {
-    0 < i < rows.size and meet(rows[i - 1].ends, rows[i].ends, resolution)
-  })
-
-  for i, row in rows {
-    joints.push(if meets_above[i] { joint(rows[i - 1], row) } else { no_joint })
-    if not meets_above[i] and not meets_above[i + 1] { uncompared += 1 }
+  runs = runs_of(rows.map(row => row.ends), resolution)
+  var order = List<Int>(), joints = List<Joint>()
+  for run in runs {
+    for k, i in run {
+      order.push(i)
+      joints.push(if k > 0 { joint(rows[run[k - 1]], rows[i]) } else { no_joint })
+    }
   }
 
   // The user's decisions stand, and their neighbors are judged against them.
-  penalties = rows.map(row => if row.ends.is_approved { F64.infinity() } else { min_gain.ln() })
-  for i, is_reversed in best_reversals(joints, penalties) {
-    if is_reversed { suspects.push(rows[i].ends) }
+  penalties = order.map(i => if rows[i].ends.is_approved { F64.infinity() } else { min_gain.ln() })
+  var suspects = List<Ends>()
+  for k, is_reversed in best_reversals(joints, penalties) {
+    if is_reversed { suspects.push(rows[order[k]].ends) }
   }
 
-  Verdict { suspects, uncompared }
+  suspects.sort_by(ends => (ends.top, ends.row))
+  Verdict { suspects, uncompared: runs.count(run => run.size == 1) }
+}
+
+// Divides the rows' indexes into runs, in which each row's bottom meets the next one's top.
+fn runs_of(rows: [Ends], resolution: Resolution) -> List<List<Int>> {
+  indexes = List.filled_by(rows.size, i => Int(i))
+  var below: List<Int?> = List.filled(rows.size, none), has_above = List.filled(rows.size, false)
+
+  // Rows that follow each other in the log come first, whatever else claims their depths.
+  logged = indexes.sorted_by(i => rows[i].row)
+  for k in 1..logged.size {
+    if meet(rows[logged[k - 1]], rows[logged[k]], resolution) {
+      below[logged[k - 1]] = logged[k]
+      has_above[logged[k]] = true
+    }
+  }
+
+  // Then each top that's left over takes the last row before it whose bottom is too, and meets it.
+  var loose = List<Int>()
+  for i, row in rows {
+    loose.retain(above => rows[above].bottom >= row.top or meet(rows[above], row, resolution))
+    if not has_above[i] {
+      own_end = run_from(i, below).last()  // A run can't be joined to itself.
+      found =
+        loose.find_last_where(above => above != own_end and meet(rows[above], row, resolution))
+      if found is some(k) {
+        below[loose.remove(k)] = i
+        has_above[i] = true
+      }
+    }
+
+    if below[i] is none { loose.push(i) }
+  }
+
+  indexes.filter(i => not has_above[i]).map(i => run_from(i, below))
+}
+
+fn run_from(first: Int, below: [Int?]) -> List<Int> {
+  var run: List<Int> = [first]
+  while below[run[run.size - 1]] is some(next) { run.push(next) }
+  run
 }
 
 fn meet(above: Ends, below: Ends, resolution: Resolution) -> Bool {
