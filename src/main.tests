@@ -459,6 +459,21 @@ fn with_rows(size: (Size, Size), rows: Str, scene: fn()) {
   })
 }
 
+test "markers that are out of order are listed as that, and not as an overrun" with scenarios {
+  rows = "row A 0 0 10 2 right\ndepth 1.000\ndepth 11.000 at 10\nrow B 0 2 10 2 right\ndepth 1.100"
+  order = "1.100-11.000 m  order: the marker on line 7 is 9.900 m above the one on line 5\n"
+  stdout = "1.000-11.000 m  1 tray, 2 rows, 2 pixels wide\n{order}"
+    + "1.200-11.000 m  gap: 9.800 m with no core, going by the markers\n"
+  with_rows((10, 4), rows, () => {
+    expect run_command("check h") == CommandResult { exit_code: 1, stdout }
+
+    write_file("h2/s.ppm", "P6 2 2 255\nabcdefghijkl")
+    expect run_command("export h -o h2/s.ppm --from 5 --to 6")
+      == CommandResult { stdout: "5.000-6.000 m  saved, 58 by 100 pixels\n", stderr: order }
+    expect run_command("export h -o s.png --to 1.1").stderr == ""
+  })
+}
+
 const spaced_rows = "row A 1 2 10 4 right\ndepth 1.000\nlost 0.020 at 6\nrow B 1 11 10 2 left"
 
 test "a margin widens the strip, and is traced as the rest of its row is" with scenarios {
