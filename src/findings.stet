@@ -51,6 +51,11 @@ pub fn of_depths(strip: Strip) -> List<Finding> {
     }
   }
 
+  // An overrun is only reported where core really runs past a marker.
+  claim every found in result {
+    if found.kind is :overrun { strip.runs_past(found.top, found.bottom) }
+  }
+
   findings = strip.pieces.filter_map(piece => of_piece(piece))
     + of_stretches(strip)
     + strip.markers.filter_map(marker => of_marker(strip, marker))

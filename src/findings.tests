@@ -132,6 +132,73 @@ test "the lines with a conflict are those that are claimed twice, or that ran pa
   }
 }
 
+// Each is on a row of its own, and only `rock` leaves that row any.
+type Entry = rock(Short) | loss(Short) | marker(Near) | block | next_tray
+
+fn meters(millimeters: Int) -> Text { "0.{millimeters.zero_pad(3)}" }
+
+test "a marker that goes back is an overrun after core, and out of order after a marker" (
+  entries: List<Entry>,
+) {
+  var text = "resolution 1000\ntray t\nrow first 0 0 1 1 right\ndepth 0\n", claimed: List<Int> = [0]
+  var depth = 1
+  var is_tray_begun = true
+  var marker_line: Int? = none
+  var steps_back = List<(Int, Int, Text)>()
+  for index, entry in entries.first_items(10) {
+    row = "row R{index} 0 {index + 1}"
+    text.add(match entry {
+      :rock(length) => "{row} {length} 1 right\n"
+      :loss(length) => "{row} 1 1 right\nlost {meters(length)} at 0..1\n"
+      :marker(marked) => "{row} 1 1 right\ndepth {meters(marked)} at 0..1\n"
+      :block => "{row} 1 1 right\nskip 0..1\n"
+      :next_tray => "tray t{index}\n"
+    })
+
+    match entry {
+      :rock(length) | :loss(length) => {
+        claimed.append(lines_from(depth, depth + length))
+        (depth, is_tray_begun, marker_line) = (depth + length, true, none)
+      }
+      :marker(marked) => {
+        line = text.lines().size
+        if is_tray_begun and marked < depth {
+          by = meters(depth - marked)
+          steps_back.push(
+            (
+              marked,
+              depth,
+              if marker_line is some(earlier) {
+                "order: the marker on line {line} is {by} m above the one on line {earlier}"
+              } else {
+                "overrun: the core before the marker on line {line} ends {by} m below it"
+              },
+            )
+          )
+        }
+
+        (depth, is_tray_begun, marker_line) = (marked, true, line)
+      }
+      :block => {}
+      :next_tray => is_tray_begun = false
+    }
+  }
+
+  // Either is left out if all of it is an overlap.
+  expected = steps_back
+    .filter(
+      ((top, bottom, _)) => lines_from(top, bottom)
+        .any(line => claimed.count(other => other == line) < 2)
+    )
+    .sorted_by(step => step.0)
+    .map(((top, bottom, words)) => "{meters(top)}-{meters(bottom)} m  {words}")
+  strip = Strip(core_log.parse(text))
+  expect problems_in(strip, 0, 1000)
+      .map(found => found.text(strip))
+      .filter(line => line.contains("marker"))
+    == expected
+}
+
 // A tray of one row, which may have a loss at its start and a marker at its end.
 data DrawnTray { top: Near, loss: Short?, length: Short, end: Near? }
 

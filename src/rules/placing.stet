@@ -123,6 +123,13 @@ spec fn are_markers_on(markers: [Marker], legs: [Leg], resolution: Resolution) -
     }
 }
 
+// Rock or a loss ends at the line, in this row or in an earlier one of its tray.
+pub spec fn has_core_ending_at(pieces: [Piece], line: Int, row: Int, log: CoreLog) -> Bool {
+  any piece in pieces {
+    piece.bottom == line and piece.row <= row and log.rows.get(piece.row)?.tray == log.rows.get(row)?.tray
+  }
+}
+
 // No two pieces have the same pixel of the same tray.
 pub spec fn share_no_pixel(pieces: [Piece], log: CoreLog) -> Bool {
   every j in 0..pieces.size {

@@ -24,6 +24,14 @@ pub spec fn runs_over(marker: Marker, line: Int) -> Bool {
   marker.reached is some(reached) and marker.line <= line < reached
 }
 
+// There's a marker at `line`, and rock or a loss of its tray, in its row or an earlier one, ends
+// below it at `end`.
+pub spec fn Strip.runs_past(self, line: Int, end: Int) -> Bool {
+  line < end and any marker in @markers {
+    marker.line == line and placing.has_core_ending_at(@pieces, end, marker.row, @log)
+  }
+}
+
 // The line is between the shallowest and the deepest depth of the tray's rock, losses and markers.
 pub spec fn Strip.is_in_span(self, tray: Int, line: Int) -> Bool {
   starts_by(@log, tray, @pieces, @markers, line) and ends_below(@log, tray, @pieces, @markers, line)
