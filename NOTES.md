@@ -22,6 +22,7 @@ None.
 12. At full size, each rock pixel of a strip without a margin is still on its line with a margin of N,
     and N pixels further right in the strip.
 13. A reversal never changes the order of marks that have no rock between them.
+14. An overrun is only reported where rock or a loss really runs past the marker.
 
 ## Other rules that a user would notice
 - Marks at the same place apply in the order that they're written. Blocks may overlap each other.
@@ -36,12 +37,15 @@ None.
 - A row is flagged whichever way fits better, even in rubble, where neither way matches.
 - Core that runs past a later marker in its tray is reported as an `overrun`, unless all of that
   length is already an overlap. Trays that start with a marker may be listed in any order.
+- A marker that's shallower than the one before it in its tray, with no rock or loss between them, is
+  reported as `order`, for the depths between the two, unless all of that length is already an overlap.
 - A tray's span runs from the shallowest to the deepest depth that its own rock, losses and markers
   reach, with any approvals applied. Each pair of trays whose spans share depths is one `clash` for the
   whole shared range, unless all of that range is already an overlap, of any pieces. Spans that only
   touch share nothing, and nor does a span of no length.
 - Findings that start at one depth go in the order of losses, gaps, overlaps, overruns, clashes and
-  reversals. Clashes that tie go by the log's order of the first tray, and then of the second.
+  reversals. An `order` goes among the overruns, and those that tie go in the order that the core is
+  followed. Clashes that tie go by the log's order of the first tray, and then of the second.
 - Depths are compared in whole lines, so an overlap or a clash of under a pixel may go unreported.
 - Where claims overlap, the strip shows a recorded loss, or else the rock that comes first in the log.
   No finding stops an export.

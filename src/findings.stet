@@ -5,13 +5,14 @@ import ./geometry
 import ./placing { Marker, Piece }
 import ./reversals { Ends }
 import ./stretches { Stretch }
-import ./strip { Origin, Strip, overlap_is_claimed_twice, runs_over }
+import ./strip { Origin, Strip, goes_back_over, overlap_is_claimed_twice, runs_over }
 
 pub table Kind | is_problem: Bool {
   lost         | false
   gap          | false
   overlap      | true
   overrun      | true
+  order        | true
   clash        | true
   reversal     | true
 }
@@ -24,6 +25,10 @@ pub spec fn is_overlap_at(finding: Finding, line: Int) -> Bool {
 
 pub spec fn is_conflict_at(finding: Finding, line: Int) -> Bool {
   finding.kind is :overlap | :overrun and finding.top <= line < finding.bottom
+}
+
+pub spec fn is_overlap_or_order_at(finding: Finding, line: Int) -> Bool {
+  finding.kind is :overlap | :order and finding.top <= line < finding.bottom
 }
 
 pub spec fn is_overlap_or_clash_at(finding: Finding, line: Int) -> Bool {
@@ -44,6 +49,13 @@ pub fn of_depths(strip: Strip) -> List<Finding> {
     }
   }
 
+  // Nor does a line between two markers that are out of order.
+  claim every line: Line {
+    if strip.is_out_of_order(line) {
+      any found in result { is_overlap_or_order_at(found, line) }
+    }
+  }
+
   // Nor does a line that two trays claim.
   claim every line: Line {
     if strip.is_in_two_trays(line) {
@@ -60,6 +72,14 @@ pub fn of_depths(strip: Strip) -> List<Finding> {
     + of_stretches(strip)
     + strip.markers.filter_map(marker => of_marker(strip, marker))
     + clashes.find(strip).map(clash => of_clash(strip, clash))
+  prove every line: Line {
+    if strip.is_in_two_trays(line) {
+      any found in findings { is_overlap_or_clash_at(found, line) }
+    }
+  } by {
+    cases strip.is_claimed_twice(line)
+  }
+
   findings.sorted_by(finding => finding.top)
 }
 
@@ -73,6 +93,8 @@ fn of_stretches(strip: Strip) -> List<Finding> {
   claim every line: Line {
     strip.is_claimed_twice(line) == any found in result { is_overlap_at(found, line) }
   }
+
+  claim every found in result { found.kind is :gap | :overlap }
 
   var findings = List<Finding>()
   for at, stretch in strip.stretches {
@@ -97,6 +119,12 @@ pub fn problems_in(strip: Strip, top: Line, bottom: Line) -> List<Finding> {
   claim every line in top..bottom {
     if strip.is_overrun(line) {
       any found in result { is_conflict_at(found, line) }
+    }
+  }
+
+  claim every line in top..bottom {
+    if strip.is_out_of_order(line) {
+      any found in result { is_overlap_or_order_at(found, line) }
     }
   }
 
@@ -140,16 +168,34 @@ fn of_stretch(strip: Strip, stretch: Stretch) -> Finding? {
 }
 
 // Core that runs past the marker after it usually overlaps the next core, and is reported as that.
-// This is for when some of it doesn't, as at a marker near the end of a tray.
+// This is for when some of it doesn't, as at a marker near the end of a tray. A marker that's
+// above the one just before it is treated in the same way.
 fn of_marker(strip: Strip, marker: Marker) -> Finding? {
-  claim if result is some(found) { found.kind is :overrun }
+  claim if result is some(found) {
+    found.kind is :order
+      or (found.kind is :overrun
+        and marker.previous == :core(found.bottom)
+        and marker.line == found.top < found.bottom)
+  }
+
   claim every line in strip.top()..strip.bottom() {
     if runs_over(marker, line) {
       strip.is_claimed_twice(line) or (result is some(found) and is_conflict_at(found, line))
     }
   }
 
-  reached = try marker.reached
+  claim every line in strip.top()..strip.bottom() {
+    if goes_back_over(marker, line) {
+      strip.is_claimed_twice(line)
+        or (result is some(found) and is_overlap_or_order_at(found, line))
+    }
+  }
+
+  reached = match marker.previous {
+    :nothing => return none
+    :core(line) | :marker(line, _) => line
+  }
+
   if reached <= marker.line { return none }
   passed = strip.stretches_in(marker.line, reached)
   prove every stretch in passed {
@@ -164,6 +210,11 @@ fn of_marker(strip: Strip, marker: Marker) -> Finding? {
   if passed.all(stretch => stretch.is_overlap()) { return none }
 
   length = length_text(strip, reached - marker.line)
+  if marker.previous is :marker(_, log_line) {
+    detail = "the marker on line {marker.log_line} is {length} above the one on line {log_line}"
+    return Finding { top: marker.line, bottom: reached, kind: :order, detail }
+  }
+
   detail = "the core before the marker on line {marker.log_line} ends {length} below it"
   Finding { top: marker.line, bottom: reached, kind: :overrun, detail }
 }

@@ -109,6 +109,20 @@ fn check(folder: Path) -> u8 {
     }
   }
 
+  // And every line between markers that are out of order, in an overlap or a finding of that.
+  claim if succeeds {
+    any hole.open(from) returned opened {
+      from == folder and every line: Line {
+        if opened.strip.is_out_of_order(line) {
+          result == exit_problems and any print_findings(strip, found) returned _ {
+            strip == opened.strip
+              and any finding in found { findings.is_overlap_or_order_at(finding, line) }
+          }
+        }
+      }
+    }
+  }
+
   // And every line that two trays claim, in an overlap or a clash.
   claim if succeeds {
     any hole.open(from) returned opened {
@@ -194,6 +208,20 @@ fn export_range(folder: Path, out: Path, view: View) -> u8 {
           any warn_of(strip, found) returned _ {
             strip == opened.strip
               and any finding in found { findings.is_conflict_at(finding, line) }
+          }
+        }
+      }
+    }
+  }
+
+  // And every saved line between markers that are out of order, in an overlap or a finding of that.
+  claim if succeeds {
+    any export.save(opened, plate, _, _, _) returned _ {
+      every line in plate.top..plate.bottom {
+        if opened.strip.is_out_of_order(line) {
+          any warn_of(strip, found) returned _ {
+            strip == opened.strip
+              and any finding in found { findings.is_overlap_or_order_at(finding, line) }
           }
         }
       }

@@ -13,8 +13,11 @@ pub data Piece { top: Line, bottom: Line, content: Content, row: Int }
 
 pub type Content = rock(Cut) | lost(length: Depth, log_line: Int)
 
-// A depth mark. `reached` is where the core before it ended, unless it's the first in its tray.
-pub data Marker { line: Line, reached: Line?, row: Int, log_line: Int }
+// A depth mark.
+pub data Marker { line: Line, previous: Previous, row: Int, log_line: Int }
+
+// What comes just before a marker in its tray, apart from blocks. `:core` is rock or a loss.
+pub type Previous = nothing | core(end: Line) | marker(line: Line, log_line: Int)
 
 // Both lists are in the order that the core was followed.
 pub data Placed { pieces: List<Piece> = [], markers: List<Marker> = [] }
@@ -34,6 +37,7 @@ pub fn place(log: CoreLog) -> Placed {
   claim if succeeds { has_all_of(result.pieces, log) }
   claim if succeeds { share_no_pixel(result.pieces, log) }
   claim if succeeds { are_the_markers_of(result.markers, log) }
+  claim if succeeds { follow_real_core(result.markers, result.pieces, log) }
 
   // Rounding never makes a gap or an overlap. Only a marker can.
   claim if succeeds { are_joined(result) }
@@ -60,6 +64,10 @@ pub fn place(log: CoreLog) -> Placed {
 }
 
 fn follow(legs: [Leg], log: CoreLog) -> Placed {
+  proved require every j in 0..legs.size {
+    every i in 0..j { legs[i].row <= legs[j].row }
+  }
+
   claim succeeds == every k in 0..legs.size { can_be_placed(legs, k, log.resolution) }
   claim if succeeds {
     are_at_their_depths(result.pieces, legs, log.resolution) and are_joined(result)
@@ -70,8 +78,9 @@ fn follow(legs: [Leg], log: CoreLog) -> Placed {
   }
 
   claim if succeeds { are_markers_on(result.markers, legs, log.resolution) }
+  claim if succeeds { follow_real_core(result.markers, result.pieces, log) }
 
-  var placed = Placed {}, cursor: Exact? = none, last_tray: Int? = none
+  var placed = Placed {}, cursor: Exact? = none, last_tray: Int? = none, previous = Previous.nothing
   for at, leg in legs {
     invariant cursor == depth_after(legs[..at], log.resolution)
     invariant placed.pieces.size == with_length(legs, at).size
@@ -84,27 +93,37 @@ fn follow(legs: [Leg], log: CoreLog) -> Placed {
         or any marker in placed.markers { is_nearest(marker.line, cursor) }
     }
 
+    invariant follow_real_core(placed.markers, placed.pieces, log)
+    invariant if previous is :core(end) {
+      at > 0
+        and last_tray == log.rows.get(legs[at - 1].row)?.tray
+        and has_core_ending_at(placed.pieces, end, legs[at - 1].row, log)
+    }
+
+    // Trays may be listed in any order, so one can start above the end of the last.
     row = log.rows[leg.row]
+    if last_tray != row.tray { previous = :nothing }
+    last_tray = row.tray
+
     match leg.step {
-      :mark(Mark { meaning: :skip, .. }) => continue
+      :mark(Mark { meaning: :skip, .. }) => {}
       :mark(Mark { meaning: :depth(depth), log_line, .. }) => {
-        // Trays may be listed in any order, so one can start above the end of the last.
-        reached = if last_tray == row.tray { cursor.map(depths.nearest_line) } else { none }
         line = depths.line_of(depth, log.resolution)
-        placed.markers.push(Marker { line, reached, row: leg.row, log_line })
+        placed.markers.push(Marker { line, previous, row: leg.row, log_line })
+        previous = :marker(line, log_line)
         cursor = depths.exact(depth, log.resolution)
       }
       :mark(Mark { meaning: :lost(length), log_line, .. }) => {
         (top, bottom) = place_loss(edit cursor, length, log.resolution, log_line)
         placed.pieces.push(Piece { top, bottom, content: :lost(length, log_line), row: leg.row })
+        previous = :core(bottom)
       }
       :rock(cut) => {
         (top, bottom) = advance(edit cursor, cut.length() * depths.exact_per_line, row.log_line)
         placed.pieces.push(Piece { top, bottom, content: :rock(cut), row: leg.row })
+        previous = :core(bottom)
       }
     }
-
-    last_tray = row.tray
   }
 
   placed

@@ -18,7 +18,7 @@ pub type Strip {
   pub readonly width: Pixels,
 }
   claim every piece in @pieces { placing.is_logged(piece, @log) }
-  claim placing.share_no_pixel(@pieces, @log)
+  claim placing.share_no_pixel(@pieces, @log), placing.follow_real_core(@markers, @pieces, @log)
   claim @margin == 0 or not crowding.is_crowded(@log, @pieces, @stretches, @margin)
   claim @stretches.size > 0, stretches.span(@stretches, @pieces)
   claim every marker in @markers {

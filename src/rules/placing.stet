@@ -123,10 +123,19 @@ spec fn are_markers_on(markers: [Marker], legs: [Leg], resolution: Resolution) -
     }
 }
 
+// The core that a marker is said to follow is there.
+pub spec fn follow_real_core(markers: [Marker], pieces: [Piece], log: CoreLog) -> Bool {
+  every marker in markers {
+    if marker.previous is :core(end) { has_core_ending_at(pieces, end, marker.row, log) }
+  }
+}
+
 // Rock or a loss ends at the line, in this row or in an earlier one of its tray.
 pub spec fn has_core_ending_at(pieces: [Piece], line: Int, row: Int, log: CoreLog) -> Bool {
   any piece in pieces {
-    piece.bottom == line and piece.row <= row and log.rows.get(piece.row)?.tray == log.rows.get(row)?.tray
+    piece.bottom == line
+      and piece.row <= row
+      and log.rows.get(piece.row)?.tray == log.rows.get(row)?.tray
   }
 }
 

@@ -21,7 +21,16 @@ pub spec fn Strip.is_overrun(self, line: Int) -> Bool {
 }
 
 pub spec fn runs_over(marker: Marker, line: Int) -> Bool {
-  marker.reached is some(reached) and marker.line <= line < reached
+  marker.previous is :core(end) and marker.line <= line < end
+}
+
+// The strip has the line, and some marker goes back over it from the marker just before.
+pub spec fn Strip.is_out_of_order(self, line: Int) -> Bool {
+  @top() <= line < @bottom() and any marker in @markers { goes_back_over(marker, line) }
+}
+
+pub spec fn goes_back_over(marker: Marker, line: Int) -> Bool {
+  marker.previous is :marker(deeper, _) and marker.line <= line < deeper
 }
 
 // There's a marker at `line`, and rock or a loss of its tray, in its row or an earlier one, ends
