@@ -474,6 +474,16 @@ test "markers that are out of order are listed as that, and not as an overrun" w
   })
 }
 
+test "a picture whose name starts with ./ is read, and named as it's written" with scenarios {
+  with_hole("resolution 100\ntray ./a.pgm\nrow A 0 0 10 1 right\ndepth 1.000", () => {
+    expect run_command("check h") == refused("h/./a.pgm: no such file or folder")
+    write_file("h/a.pgm", "P5 10 1 255\naaaaaaaaa")
+    expect run_command("check h") == refused("h/./a.pgm is cut short")
+    write_file("h/a.pgm", "P5 10 1 255\naaaaaaaaaa")
+    expect run_command("trace h 0 3") == printed("1.030 m  row A, at x 3, y 0 in ./a.pgm")
+  })
+}
+
 const spaced_rows = "row A 1 2 10 4 right\ndepth 1.000\nlost 0.020 at 6\nrow B 1 11 10 2 left"
 
 test "a margin widens the strip, and is traced as the rest of its row is" with scenarios {
