@@ -83,6 +83,23 @@ test "pictures that can't be used are named" {
   expect open_with("u.ppm", "0 0 1 1") fails BadInput { message: "h/u.ppm: no such file or folder" }
 }
 
+test "a dot for a folder makes no difference to which picture is read or refused" {
+  io.copy_file("h/t.ppm", "t.ppm")
+  Fs.files["h/.s/t.ppm"] = copy "P5 1 1 255\nz".bytes
+  (start, middle) = (each("", "./", "././"), each("/", "/./"))
+  expect open_with("{start}t.ppm", "0 0 1 1").pictures[0].header.width == 3
+  expect open_with("{start}.s{middle}t.ppm", "0 0 1 1").pictures[0].header.width == 1
+  for outside in ["{start}..{middle}t.ppm", "{start}.s{middle}../../t.ppm", "{middle}here/t.ppm"] {
+    expect open_with(outside, "0 0 1 1") fails BadInput {
+      message: "h/log.txt:2: a picture has to be in the hole's folder",
+    }
+  }
+
+  expect open_with("t.ppm\ntray {start}./t.ppm", "0 0 1 1") fails BadInput {
+    message: "h/log.txt:3: {start}./t.ppm is the same file as t.ppm on line 2",
+  }
+}
+
 test "two trays can't share a picture by giving it two names" {
   if each(false, true) {
     file_details.make_symlink("t.ppm", "h/u.ppm")
