@@ -57,6 +57,8 @@ None.
   one byte, and give its name and how many bytes are spare. So a header can't end with CR LF or a comment.
 - Pictures have to be in or below the hole's folder, and all of them have to be there for `check`,
   `export` and `trace`. Gray and 16-bit pictures are converted to 8-bit color.
+- A picture's path may have `./` in it, and is named as it's written. One that has `..` or starts with `/` is
+  refused, wherever it leads.
 - If a picture's size or modification time changes while `check` or `export` is using it, they stop with
   exit code 2, and nothing is saved.
 - The strip is as wide as the widest row, and narrower rows are centered on white. Depths above or

@@ -28,8 +28,9 @@ spec fn is_inside(row: Row, margin: Margin, pictures: [Picture]) -> Bool {
     and row.cut.widened(margin).rect.bottom <= picture.header.height
 }
 
-// `identity` is the file's device and inode, which are the same for all of its names.
-type Picture { path: Path, header: Header, identity: (Int, Int), version: Version }
+// `name` is the path for a message, which ends as the log has it. `identity` is the file's device
+// and inode, which are the same for all of its names.
+type Picture { path: Path, name: Text, header: Header, identity: (Int, Int), version: Version }
 
 // This leaves out the inode, which some disks don't keep from one opening of a file to the next.
 data Version { size: Int, modified: FileTime }
@@ -82,13 +83,15 @@ fn outside(row: Row, margin: Margin, header: Header) -> Mistake {
 }
 
 fn open_picture(folder: Path, tray: Tray) -> Picture {
-  path = folder.inside(tray.picture) else fail Mistake {
+  below = tray.picture.split('/').filter(part => part != ".").join("/")
+  path = folder.inside(below) else fail Mistake {
     log_line: tray.log_line,
     message: "a picture has to be in the hole's folder",
   }
 
-  (stat, header) = reading(path, file => (file.stat(), header_of(file)))
-  Picture { path, header, identity: (stat.device, stat.inode), version: version_of(stat) }
+  name = "{"{path}".trim_suffix(below)}{tray.picture}"
+  (stat, header) = reading(path, name, file => (file.stat(), header_of(file)))
+  Picture { path, name, header, identity: (stat.device, stat.inode), version: version_of(stat) }
 }
 
 // A link, or a disk that ignores case, gives a picture a second name. Its rock could then be in the
@@ -150,7 +153,7 @@ pub fn Hole.crop(self, tray: Int, rects: [Rect]) -> List<u8> {
   }
 
   picture = @pictures[tray]
-  reading(picture.path, file => {
+  reading(picture.path, picture.name, file => {
     pixels = read_pixels(file, picture.header, rects)
 
     // Asking after the read also catches a change that came during it.
@@ -239,11 +242,15 @@ fn read_whole(file: io.File, at: Size, edit into: [u8]) {
 }
 
 // Opens a picture, and words any failure to read it.
-fn reading<T: Owned>(path: Path, f: fn(io.File) -> T fails io.Error | netpbm.BadPicture) -> T {
+fn reading<T: Owned>(
+  path: Path,
+  name: Str,
+  f: fn(io.File) -> T fails io.Error | netpbm.BadPicture,
+) -> T {
   f(io.open(path)) catch e {
     message = match e {
-      io.Error(error) => error.unquoted()
-      netpbm.BadPicture(reason) => "{path} {reason.message()}"
+      io.Error(error) => io.Error { ..error, path: error.path.replace("{path}", name) }.unquoted()
+      netpbm.BadPicture(reason) => "{name} {reason.message()}"
     }
 
     fail BadInput { message }
