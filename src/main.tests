@@ -484,6 +484,15 @@ test "a picture whose name starts with ./ is read, and named as it's written" wi
   })
 }
 
+test "check gives the strip's width in plain digits, and one pixel as that" with scenarios {
+  (breadth, words) = each((1, "1 pixel"), (2, "2 pixels"), (1001, "1001 pixels"))
+  stdout = "1.000-1.100 m  1 tray, 1 row, {words} wide\n"
+    + "Not checked for reversal: 1 row with no neighbor to meet.\n"
+  with_rows((10, breadth), "row A 0 0 10 {breadth} right\ndepth 1.000", () => {
+    expect run_command("check h") == CommandResult { stdout }
+  })
+}
+
 const spaced_rows = "row A 1 2 10 4 right\ndepth 1.000\nlost 0.020 at 6\nrow B 1 11 10 2 left"
 
 test "a margin widens the strip, and is traced as the rest of its row is" with scenarios {
