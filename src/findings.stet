@@ -273,5 +273,6 @@ pub fn origin_text(strip: Strip, origin: Origin) -> Text {
 pub fn summary(strip: Strip) -> Text {
   trays = strip.log.trays.size.with_noun("tray", "trays")
   rows = strip.log.rows.size.with_noun("row", "rows")
-  "{range_text(strip, strip.top(), strip.bottom())}  {trays}, {rows}, {strip.width} pixels wide"
+  width: Text = if strip.width == 1 { "1 pixel" } else { "{strip.width} pixels" }
+  "{range_text(strip, strip.top(), strip.bottom())}  {trays}, {rows}, {width} wide"
 }
