@@ -76,8 +76,6 @@ pub fn of_depths(strip: Strip) -> List<Finding> {
     if strip.is_in_two_trays(line) {
       any found in findings { is_overlap_or_clash_at(found, line) }
     }
-  } by {
-    cases strip.is_claimed_twice(line)
   }
 
   findings.sorted_by(finding => finding.top)

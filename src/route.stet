@@ -91,7 +91,6 @@ fn reversed_order(steps: [Step], first: Size, last: Size) -> List<Size> {
 
   var order = indexes(0, first), end: Size = last + 1
   for at in reverse first..last + 1 {
-    invariant at <= end <= last + 1, at > first or end == first
     invariant every i in at..end { steps[i] is :mark(_) }
     invariant end == last + 1 or steps[end] is :rock(_)
     invariant every i in order { i < first or end <= i <= last }
@@ -109,7 +108,7 @@ fn reversed_order(steps: [Step], first: Size, last: Size) -> List<Size> {
 }
 
 fn indexes(start: Size, end: Size) -> List<Size> {
-  claim every i in start..end { result.has(i) } by { prove result[i - start] == i }
+  claim every i in start..end { result.has(i) }
 
   List.filled_by(end - start, i => start + i)
 }
