@@ -103,23 +103,46 @@ fn runs_of(rows: [Ends], resolution: Resolution) -> List<List<Int>> {
   }
 
   // Then each top that's left over takes the last row before it whose bottom is too, and meets it.
-  var loose = List<Int>()
+  var loose = Loose {}
   for i, row in rows {
-    loose.retain(above => rows[above].bottom >= row.top or meet(rows[above], row, resolution))
-    if not has_above[i] {
-      own_end = run_from(i, below).last()  // A run can't be joined to itself.
-      found =
-        loose.find_last_where(above => above != own_end and meet(rows[above], row, resolution))
-      if found is some(k) {
-        below[loose.remove(k)] = i
-        has_above[i] = true
-      }
+    // A run can't be joined to itself.
+    if not has_above[i]
+        and loose.take_above(row, run_from(i, below).last(), rows, resolution) is some(above) {
+      below[above] = i
+      has_above[i] = true
     }
 
-    if below[i] is none { loose.push(i) }
+    if below[i] is none { loose.waiting.push((row.bottom, i), (a, b) => a < b) }
   }
 
   indexes.filter(i => not has_above[i]).map(i => run_from(i, below))
+}
+
+// The rows whose bottoms are left over. Each waits until the tops come near its bottom, so that
+// many rows at one depth aren't all tried against each other.
+type Loose { waiting: Heap<(Line, Int)> = Heap(), reached: Heap<Int> = Heap() }
+
+// Removes the last row that meets `row`, other than `except`. Rows have to come from the top down.
+fn Loose.take_above(
+  edit self,
+  row: Ends,
+  except: Int?,
+  rows: [Ends],
+  resolution: Resolution,
+) -> Int? {
+  while @waiting.peek() is some((bottom, i))
+      and (bottom <= row.top or meet(rows[i], row, resolution)) {
+    @reached.push(i, (a, b) => a > b)
+    _ = @waiting.pop((a, b) => a < b)
+  }
+
+  while @reached.pop((a, b) => a > b) is some(i) {
+    if not meet(rows[i], row, resolution) { continue }  // Later tops are even further below it.
+    if i != except { return i }
+    @waiting.push((rows[i].bottom, i), (a, b) => a < b)
+  }
+
+  none
 }
 
 fn run_from(first: Int, below: [Int?]) -> List<Int> {
