@@ -92,8 +92,6 @@ None.
 - A depth is drawn at its nearest line of pixels. A loss that's shorter than a pixel is refused.
 - An export looks for a picture at its output when it starts, and again when it has been written. If the
   file there is in the hole's folder and can't be read, it stays, and the exit code is 3.
-- A name like `HOLE/far/a.ppm`, where `far` is a link that leaves the hole's folder, counts as below that
-  folder if it starts with HOLE as the command gives it, or with its real full path.
 - An export that's larger than the free space where it's going is refused with exit code 3, and both
   sizes in bytes. For a link, that's the disk that it leads to. An old file of that name stays, and its
   size doesn't count as free. Where the system can't say how much is free, the export is tried.

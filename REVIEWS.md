@@ -1,4 +1,6 @@
 # Reviews
+Each review describes the commit that it names. Bugs 1 to 3 have since been mended, and so have the gaps
+about unlogged pictures, spare bytes and `./`. The owner has settled that close rows refuse a margin.
 
 ## 2027-01-07, at 34ca9d9
 Two bugs, neither of them in `--margin`.
