@@ -736,3 +736,86 @@ test "two commands at once act as if one ran after the other" (
 ) with scenarios {
   with_hole(reversed_log, () => check_concurrent(first.arguments, second.arguments))
 }
+
+test "an approval adds one line to the log, and trace then follows it" with scenarios {
+  with_rows((10, 4), "row A 0 0 10 2 right\n  depth 1.000\nrow B 0 2 10 2 right\n", () => {
+    before = saved("h/log.txt")
+    expect run_command("approve h B left") == printed("row B runs left")
+    expect saved("h/log.txt") == concat([before, "approve B left\n"])
+    expect run_command("trace h 0 10") == printed("1.100 m  row B, at x 9, y 2 in a.pgm")
+  })
+}
+
+test "check lists all four kinds of conflict in one hole" with scenarios {
+  marks = "depth 1.000\ndepth 1.020 at 9\ndepth 1.500 at 10\ndepth 1.400 at 10"
+  with_trays([("a", marks), ("b", "depth 1.300")], () => {
+    expect run_command("check h") == listing(1, "1.000-1.500 m", 2, [
+      "1.020-1.030 m  overlap: 0.010 m claimed by row A at 2..3 (shown) and row A at 9..10",
+      "1.020-1.090 m  overrun: the core before the marker on line 5 ends 0.070 m below it",
+      "1.090-1.300 m  gap: 0.210 m with no core, going by the markers",
+      "1.300-1.400 m  clash: 0.100 m claimed by tray a.pgm and tray b.pgm",
+      "1.400-1.500 m  gap: 0.100 m with no core, going by the markers",
+      "1.400-1.500 m  order: the marker on line 7 is 0.100 m above the one on line 6",
+    ])
+  })
+}
+
+test "a logged picture is refused as the hole's own, whatever its name ends in" with scenarios {
+  with_rows((10, 2), "row A 0 0 10 2 right\ndepth 1.000", () => {
+    before = saved("h/a.pgm")
+    expect run_command("export h -o h/a.pgm") == refused("h/a.pgm is one of the hole's own files")
+    expect saved("h/a.pgm") == before
+  })
+}
+
+test "a margin that crowds two rows is refused for a range that shows only one" with scenarios {
+  with_rows((10, 11), "row A 0 2 10 2 right\ndepth 1.000\nrow B 0 7 10 2 left", () => {
+    expect run_command("export h -o s.png --to 1.05 --margin 2")
+      == refused("h/log.txt:5: with --margin 2, row B would share pixels with row A")
+    expect read_file_bytes("s.png") is none
+  })
+}
+
+test "below a short last group, trace goes on by whole groups" with scenarios {
+  with_rows((10, 2), "row A 0 0 10 2 right\ndepth 1.000", () => {
+    expect run_command("trace h 0 4 --shrink 3") == not_rock("1.120", "outside the core")
+  })
+}
+
+test "a missing picture is named with all of its dots, however HOLE ends" with scenarios {
+  with_hole("resolution 100\ntray ./box/./b.pgm\nrow A 0 0 10 2 right\ndepth 1.000", () => {
+    write_file("h/box/a.pgm", "P5 10 2 255\n{"a".repeat(20)}")
+    for folder in ["h", "h/", "h/."] {
+      expect run_command("check {folder}") == refused("h/./box/./b.pgm: no such file or folder")
+    }
+  })
+}
+
+test "export's help says what each option does" with scenarios {
+  help = """
+    usage: corestrip export [options] HOLE
+    save a range of depths as a picture
+      -o, --out FILE   the .png or .ppm file to write (required)
+      --from METERS    the depth to start at, if not the top of the core (0 to 100000)
+      --to METERS      the depth to end at, if not the bottom of the core (0 to 100000)
+      --shrink N       keep one pixel in N each way (1 to 1000) (1 by default)
+      --column METERS  cut the range into columns of this length, side by side (0 to 100000)
+      --margin N       cut each row N tray pixels wider on both sides (0 to 1000) (0 by default)
+      -h, --help
+    """
+  with_hole(sample_log, () => { expect run_command("export --help") == printed(help) })
+}
+
+test "trace's help words the same options as those of an export that's been made" with scenarios {
+  help = """
+    usage: corestrip trace [options] HOLE X Y
+    say where an exported pixel came from
+      --from METERS    the depth that the export started at, if not the top of the core (0 to 100000)
+      --to METERS      the depth that it ended at, if not the bottom of the core (0 to 100000)
+      --shrink N       how much it was shrunk (1 to 1000) (1 by default)
+      --column METERS  the length of its columns, if it had any (0 to 100000)
+      --margin N       how many tray pixels wider its rows were cut on both sides (0 to 1000) (0 by default)
+      -h, --help
+    """
+  with_hole(sample_log, () => { expect run_command("trace --help") == printed(help) })
+}
