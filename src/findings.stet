@@ -1,4 +1,6 @@
 // What staff should know about a strip, in words.
+part rules/findings
+
 import ./clashes { Clash }
 import ./depths { Line }
 import ./geometry
@@ -19,48 +21,16 @@ pub table Kind | is_problem: Bool {
 
 pub data Finding { top: Line, bottom: Line, kind: Kind, detail: Text }
 
-pub spec fn is_overlap_at(finding: Finding, line: Int) -> Bool {
-  finding.kind is :overlap and finding.top <= line < finding.bottom
-}
-
-pub spec fn is_conflict_at(finding: Finding, line: Int) -> Bool {
-  finding.kind is :overlap | :overrun and finding.top <= line < finding.bottom
-}
-
-pub spec fn is_overlap_or_order_at(finding: Finding, line: Int) -> Bool {
-  finding.kind is :overlap | :order and finding.top <= line < finding.bottom
-}
-
-pub spec fn is_overlap_or_clash_at(finding: Finding, line: Int) -> Bool {
-  finding.kind is :overlap | :clash and finding.top <= line < finding.bottom
-}
-
 // Returns the gaps and the conflicting depth claims, from the top down.
 pub fn of_depths(strip: Strip) -> List<Finding> {
-  // Overlaps are reported on just the lines that two pieces claim.
-  claim every line: Line {
-    strip.is_claimed_twice(line) == any found in result { is_overlap_at(found, line) }
+  // No line of any conflict goes unreported.
+  claim every kind: Kind, line: Line {
+    if has_conflict(strip, kind, line) { is_reported(result, kind, line) }
   }
 
-  // No line where core ran past a marker goes unreported.
+  // An overlap is only reported on lines that two pieces claim.
   claim every line: Line {
-    if strip.is_overrun(line) {
-      any found in result { is_conflict_at(found, line) }
-    }
-  }
-
-  // Nor does a line between two markers that are out of order.
-  claim every line: Line {
-    if strip.is_out_of_order(line) {
-      any found in result { is_overlap_or_order_at(found, line) }
-    }
-  }
-
-  // Nor does a line that two trays claim.
-  claim every line: Line {
-    if strip.is_in_two_trays(line) {
-      any found in result { is_overlap_or_clash_at(found, line) }
-    }
+    if is_reported(result, :overlap, line) { strip.is_claimed_twice(line) }
   }
 
   // An overrun is only reported where core really runs past a marker.
@@ -72,10 +42,10 @@ pub fn of_depths(strip: Strip) -> List<Finding> {
     + of_stretches(strip)
     + strip.markers.filter_map(marker => of_marker(strip, marker))
     + clashes.find(strip).map(clash => of_clash(strip, clash))
-  prove every line: Line {
-    if strip.is_in_two_trays(line) {
-      any found in findings { is_overlap_or_clash_at(found, line) }
-    }
+  prove every kind: Kind, line: Line {
+    if has_conflict(strip, kind, line) { is_reported(findings, kind, line) }
+  } by {
+    cases kind
   }
 
   findings.sorted_by(finding => finding.top)
@@ -89,7 +59,7 @@ pub proof fn a_margin_changes_no_finding(tight: Strip, wide: Strip, top: Line, b
 
 fn of_stretches(strip: Strip) -> List<Finding> {
   claim every line: Line {
-    strip.is_claimed_twice(line) == any found in result { is_overlap_at(found, line) }
+    strip.is_claimed_twice(line) == is_reported(result, :overlap, line)
   }
 
   claim every found in result { found.kind is :gap | :overlap }
@@ -98,7 +68,7 @@ fn of_stretches(strip: Strip) -> List<Finding> {
   for at, stretch in strip.stretches {
     invariant every line: Line {
       (at > 0 and line < strip.stretches[at - 1].bottom and strip.is_claimed_twice(line))
-        == any found in findings { is_overlap_at(found, line) }
+        == is_reported(findings, :overlap, line)
     }
 
     proof overlap_is_claimed_twice(strip, stretch)
@@ -110,26 +80,12 @@ fn of_stretches(strip: Strip) -> List<Finding> {
 
 // Returns the conflicts that touch the lines from `top` up to `bottom`.
 pub fn problems_in(strip: Strip, top: Line, bottom: Line) -> List<Finding> {
-  claim every line in top..bottom {
-    strip.is_claimed_twice(line) == any found in result { is_overlap_at(found, line) }
+  claim every kind: Kind, line: Line {
+    if top <= line < bottom and has_conflict(strip, kind, line) { is_reported(result, kind, line) }
   }
 
   claim every line in top..bottom {
-    if strip.is_overrun(line) {
-      any found in result { is_conflict_at(found, line) }
-    }
-  }
-
-  claim every line in top..bottom {
-    if strip.is_out_of_order(line) {
-      any found in result { is_overlap_or_order_at(found, line) }
-    }
-  }
-
-  claim every line in top..bottom {
-    if strip.is_in_two_trays(line) {
-      any found in result { is_overlap_or_clash_at(found, line) }
-    }
+    if is_reported(result, :overlap, line) { strip.is_claimed_twice(line) }
   }
 
   of_depths(strip)
@@ -178,14 +134,13 @@ fn of_marker(strip: Strip, marker: Marker) -> Finding? {
 
   claim every line in strip.top()..strip.bottom() {
     if runs_over(marker, line) {
-      strip.is_claimed_twice(line) or (result is some(found) and is_conflict_at(found, line))
+      strip.is_claimed_twice(line) or (result is some(found) and found.reports(:overrun, line))
     }
   }
 
   claim every line in strip.top()..strip.bottom() {
     if goes_back_over(marker, line) {
-      strip.is_claimed_twice(line)
-        or (result is some(found) and is_overlap_or_order_at(found, line))
+      strip.is_claimed_twice(line) or (result is some(found) and found.reports(:order, line))
     }
   }
 

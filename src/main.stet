@@ -8,7 +8,7 @@ import ./approval
 import ./depths { Depth, Line }
 import ./drafts { NoRoom }
 import ./export
-import ./findings { Finding }
+import ./findings { Finding, Kind, has_conflict, is_reported }
 import ./geometry { Direction, Margin }
 import ./groups { Shrink, Traced }
 import ./hole { BadInput }
@@ -82,55 +82,13 @@ fn check(folder: Path) -> u8 {
   // Suspecting a reversal changes nothing.
   claim never uses files except [files.read]
 
-  // Every line that two pieces claim is in an overlap that was printed, and the exit code says so.
+  // Every line of every conflict is in a finding that was printed, and the exit code says so.
   claim if succeeds {
     any hole.open(from) returned opened {
-      from == folder and every line: Line {
-        if opened.strip.is_claimed_twice(line) {
+      from == folder and every kind: Kind, line: Line {
+        if has_conflict(opened.strip, kind, line) {
           result == exit_problems and any print_findings(strip, found) returned _ {
-            strip == opened.strip and any finding in found { findings.is_overlap_at(finding, line) }
-          }
-        }
-      }
-    }
-  }
-
-  // So is every line where core ran past a marker, in an overlap or an overrun.
-  claim if succeeds {
-    any hole.open(from) returned opened {
-      from == folder and every line: Line {
-        if opened.strip.is_overrun(line) {
-          result == exit_problems and any print_findings(strip, found) returned _ {
-            strip == opened.strip
-              and any finding in found { findings.is_conflict_at(finding, line) }
-          }
-        }
-      }
-    }
-  }
-
-  // And every line between markers that are out of order, in an overlap or a finding of that.
-  claim if succeeds {
-    any hole.open(from) returned opened {
-      from == folder and every line: Line {
-        if opened.strip.is_out_of_order(line) {
-          result == exit_problems and any print_findings(strip, found) returned _ {
-            strip == opened.strip
-              and any finding in found { findings.is_overlap_or_order_at(finding, line) }
-          }
-        }
-      }
-    }
-  }
-
-  // And every line that two trays claim, in an overlap or a clash.
-  claim if succeeds {
-    any hole.open(from) returned opened {
-      from == folder and every line: Line {
-        if opened.strip.is_in_two_trays(line) {
-          result == exit_problems and any print_findings(strip, found) returned _ {
-            strip == opened.strip
-              and any finding in found { findings.is_overlap_or_clash_at(finding, line) }
+            strip == opened.strip and is_reported(found, kind, line)
           }
         }
       }
@@ -187,55 +145,13 @@ fn export_range(folder: Path, out: Path, view: View) -> u8 {
     any keeping.refuse_picture(place, path) returned _ { place == folder and path == saved }
   }
 
-  // Every saved line that two pieces claim is in an overlap that was printed.
+  // Every saved line of every conflict is in a finding that was printed.
   claim if succeeds {
     any export.save(opened, plate, _, _, _) returned _ {
-      every line in plate.top..plate.bottom {
-        if opened.strip.is_claimed_twice(line) {
+      every kind: Kind, line: Line {
+        if plate.top <= line < plate.bottom and has_conflict(opened.strip, kind, line) {
           any warn_of(strip, found) returned _ {
-            strip == opened.strip and any finding in found { findings.is_overlap_at(finding, line) }
-          }
-        }
-      }
-    }
-  }
-
-  // So is every saved line where core ran past a marker, in an overlap or an overrun.
-  claim if succeeds {
-    any export.save(opened, plate, _, _, _) returned _ {
-      every line in plate.top..plate.bottom {
-        if opened.strip.is_overrun(line) {
-          any warn_of(strip, found) returned _ {
-            strip == opened.strip
-              and any finding in found { findings.is_conflict_at(finding, line) }
-          }
-        }
-      }
-    }
-  }
-
-  // And every saved line between markers that are out of order, in an overlap or a finding of that.
-  claim if succeeds {
-    any export.save(opened, plate, _, _, _) returned _ {
-      every line in plate.top..plate.bottom {
-        if opened.strip.is_out_of_order(line) {
-          any warn_of(strip, found) returned _ {
-            strip == opened.strip
-              and any finding in found { findings.is_overlap_or_order_at(finding, line) }
-          }
-        }
-      }
-    }
-  }
-
-  // And every saved line that two trays claim, in an overlap or a clash.
-  claim if succeeds {
-    any export.save(opened, plate, _, _, _) returned _ {
-      every line in plate.top..plate.bottom {
-        if opened.strip.is_in_two_trays(line) {
-          any warn_of(strip, found) returned _ {
-            strip == opened.strip
-              and any finding in found { findings.is_overlap_or_clash_at(finding, line) }
+            strip == opened.strip and is_reported(found, kind, line)
           }
         }
       }
