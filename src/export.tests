@@ -2,6 +2,7 @@ import file_details
 import sim
 import system { FakeDisk }
 import tasks
+import ./plain_log
 import ./plain_png
 import ./sheet { Sheet }
 
@@ -262,7 +263,7 @@ test "a range that's too long for a PNG is refused before anything is written" {
 
 test "so is the longest range of the widest strip, as a PPM" {
   Fs.files["h/1.ppm"] = concat(["P5 1000000 1 255\n", List.filled(1_000_000, u8(0))])
-  io.save("h/log.txt", "resolution 1000000\ntray 1.ppm\nrow A 0 0 1000000 1 down\ndepth 0")
+  io.save("h/log.txt", plain_log.of_rows("row A 0 0 1000000 1 down\ndepth 0", 1_000_000, "1.ppm"))
   opened = hole.open("h")
   expect save(opened, Plate(Sheet(opened.strip, 0, 100_000_000_000)), :ppm, "out") fails BadInput {
     message: "the range is too long for a PPM, so export it in parts",

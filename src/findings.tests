@@ -1,12 +1,19 @@
 import ./core_log
+import ./plain_log { meters, strip_of }
 
 const row_a = "row A 0 0 100 9 right\ndepth 1\n"  // on lines 3 and 4
 const row_b = "row B 0 9 100 9 right\n"
 
 fn report(rows: Str, resolution: Int = 1000) -> List<Text> {
-  strip = Strip(core_log.parse("resolution {resolution}\ntray t\n{rows}"))
+  strip = strip_of(rows, resolution: resolution)
   of_depths(strip).map(finding => finding.text(strip))
 }
+
+fn clash_lines(rows: Str, resolution: Int = 1000) -> List<Text> {
+  report(rows, resolution).filter(line => line.contains("clash"))
+}
+
+fn lines_from(top: Int, bottom: Int) -> List<Int> { List.filled_by(bottom - top, i => top + i) }
 
 test "core that meets its markers has nothing to report" {
   expect report("{row_a}depth 1.1 at 100\n{row_b}depth 1.1").is_empty()
@@ -50,10 +57,6 @@ test "a short overlap at a marker doesn't hide how far the core ran past it" {
 
 test "trays may be listed in any order" {
   expect report("{row_a}tray u\n{row_b}depth 0.9").is_empty()
-}
-
-fn clash_lines(rows: Str, resolution: Int = 1000) -> List<Text> {
-  report(rows, resolution).filter(line => line.contains("clash"))
 }
 
 test "a tray's span has its losses, and a marker above its rock" {
@@ -116,7 +119,7 @@ test "the lines with a conflict are those that are claimed twice, or that ran pa
   for index, (length, marker) in rows.first_items(6) {
     text.add("row R{index} 0 {index + 1} {length} 1 right\n")
     if marker is some(marked) {
-      text.add("depth 0.{marked.zero_pad(3)}\n")
+      text.add("depth {meters(marked)}\n")
       for line in marked..depth { overrun.add(line) }
       depth = marked
     }
@@ -125,7 +128,7 @@ test "the lines with a conflict are those that are claimed twice, or that ran pa
     depth += length
   }
 
-  strip = Strip(core_log.parse("resolution 1000\ntray t\n{text}"))
+  strip = strip_of(text)
   for line in 0..110 {
     is_conflict = overrun.has(line) or claimed.count(other => other == line) > 1
     expect problems_in(strip, line, line + 1).is_empty() == not is_conflict
@@ -135,12 +138,10 @@ test "the lines with a conflict are those that are claimed twice, or that ran pa
 // Each is on a row of its own, and only `rock` leaves that row any.
 type Entry = rock(Short) | loss(Short) | marker(Near) | block | next_tray
 
-fn meters(millimeters: Int) -> Text { "0.{millimeters.zero_pad(3)}" }
-
 test "a marker that goes back is an overrun after core, and out of order after a marker" (
   entries: List<Entry>,
 ) {
-  var text = "resolution 1000\ntray t\nrow first 0 0 1 1 right\ndepth 0\n", claimed: List<Int> = [0]
+  var text = plain_log.of_rows("row first 0 0 1 1 right\ndepth 0\n"), claimed: List<Int> = [0]
   var depth = 1
   var is_tray_begun = true
   var marker_line: Int? = none
@@ -205,12 +206,12 @@ data DrawnTray { top: Near, loss: Short?, length: Short, end: Near? }
 test "clashes are those of a plain model, for trays in any order" (drawn: List<DrawnTray>) {
   trays = drawn.first_items(5)
   if trays.is_empty() { return }
-  var text = "resolution 1000\n", claimed = List<Int>(), spans = List<List<Int>>()
+  var text = "", claimed = List<Int>(), spans = List<List<Int>>()
   for index, tray in trays {
     text.add("tray {index}\nrow R{index} 0 0 {tray.length} 1 right\n")
-    text.add("depth 0.{tray.top.zero_pad(3)}\n")
-    if tray.loss is some(loss) { text.add("lost 0.{loss.zero_pad(3)}\n") }
-    if tray.end is some(end) { text.add("depth 0.{end.zero_pad(3)} at {tray.length}\n") }
+    text.add("depth {meters(tray.top)}\n")
+    if tray.loss is some(loss) { text.add("lost {meters(loss)}\n") }
+    if tray.end is some(end) { text.add("depth {meters(end)} at {tray.length}\n") }
 
     bottom = tray.top + (tray.loss else 0) + tray.length
     claimed.append(lines_from(tray.top, bottom))
@@ -223,15 +224,13 @@ test "clashes are those of a plain model, for trays in any order" (drawn: List<D
     for second in first + 1..trays.size {
       both = spans[first].filter(line => spans[second].has(line))
       if both.all(line => claimed.count(other => other == line) > 1) { continue }
-      range = "0.{both[0].zero_pad(3)}-0.{(both[0] + both.size).zero_pad(3)} m"
-      detail = "0.{both.size.zero_pad(3)} m claimed by tray {first} and tray {second}"
+      range = "{meters(both[0])}-{meters(both[0] + both.size)} m"
+      detail = "{meters(both.size)} m claimed by tray {first} and tray {second}"
       expected.push((both[0], "{range}  clash: {detail}"))
     }
   }
 
-  strip = Strip(core_log.parse(text))
+  strip = Strip(core_log.parse(plain_log.of_trays(text)))
   expect of_depths(strip).filter(found => found.kind is :clash).map(found => found.text(strip))
     == expected.sorted_by(clash => clash.0).map(clash => clash.1)
 }
-
-fn lines_from(top: Int, bottom: Int) -> List<Int> { List.filled_by(bottom - top, i => top + i) }

@@ -1,11 +1,9 @@
-import ./core_log
+import ./plain_log { strip_of }
 
 // It has rock on lines 10 to 20, a gap to 22, rock to 25, a loss to 26 and rock to 33, whose last
 // line also starts the rock that runs to 42.
 fn sample() -> Strip {
-  Strip(core_log.parse("""
-    resolution 1000
-    tray t
+  strip_of("""
     row A 0 0 10 5 right
       depth 0.010
     row B 0 5 10 5 right
@@ -13,7 +11,7 @@ fn sample() -> Strip {
       lost 0.001 at 3
     row C 0 10 10 5 right
       depth 0.032
-    """))
+    """)
 }
 
 fn shown_lines(top: Line, bottom: Line, shrink: Shrink) -> List<Line> {

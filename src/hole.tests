@@ -1,6 +1,7 @@
 import file_details
 import system { FakeDisk }
 import tasks
+import ./plain_log
 
 fn disk() -> FakeDisk {
   var disk = FakeDisk.new()
@@ -11,7 +12,7 @@ fn disk() -> FakeDisk {
 with Fs, Disk, FileInfo, FileControl = disk()
 
 fn open_with(tray: Str, rect: Str) -> Hole {
-  io.save("h/log.txt", "resolution 1000\ntray {tray}\nrow A {rect} right\ndepth 0")
+  io.save("h/log.txt", plain_log.of_rows("row A {rect} right\ndepth 0", picture: tray))
   open("h")
 }
 

@@ -1,8 +1,9 @@
 import ./core_log
+import ./plain_log
 
 // Describes each piece by its lines, and by its picture coordinates if it's rock.
 fn pieces(rows: Str, resolution: Int = 1000) -> List<Text> {
-  place(core_log.parse("resolution {resolution}\ntray t\n{rows}")).pieces.map(piece => {
+  place(core_log.parse(plain_log.of_rows(rows, resolution))).pieces.map(piece => {
     match piece.content {
       :rock(cut) => "{piece.top}-{piece.bottom} {cut.direction.name} {cut.extent()}"
       :lost(_, _) => "{piece.top}-{piece.bottom} lost"
@@ -100,7 +101,7 @@ fn depths_in(first: Small, joints: [Joint], approval: Str) -> List<(Line, Line, 
   }
 
   row = "row A 0 0 {x} 1 right\ndepth 1\nlost 0.001\n{marks}lost 0.003 at {x}\ndepth 2 at {x}"
-  place(core_log.parse("resolution 1000\ntray t\n{row}\n{approval}")).pieces
+  place(core_log.parse(plain_log.of_rows("{row}\n{approval}"))).pieces
     .map(piece => (piece.top, piece.bottom, piece.content is :rock(_)))
 }
 

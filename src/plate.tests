@@ -1,11 +1,9 @@
-import ./core_log
+import ./plain_log { strip_of }
 import ./plain_tray { crop, pixel }
 
 // It has a loss, a gap, an overlap and a narrow row, and its labels get longer at 10 m.
 fn sample() -> Strip {
-  Strip(core_log.parse("""
-    resolution 1000
-    tray t
+  strip_of("""
     row A 0 0 60 14 right
       depth 9.900
       lost 0.001 at 31
@@ -13,7 +11,7 @@ fn sample() -> Strip {
       depth 9.962
     row C 70 0 60 14 left
       depth 10.021
-    """))
+    """)
 }
 
 fn ranges(plate: Plate) -> List<(Line, Line)> {

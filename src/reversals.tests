@@ -1,4 +1,5 @@
 import ./core_log
+import ./plain_log { meters, strip_of }
 
 // A tray of rows that are 50 long and 8 wide, with rock that gets 40 levels lighter in each row.
 // The rows in `backward` are laid from right to left.
@@ -16,7 +17,7 @@ fn tray(rect: Rect, backward: [Int]) -> List<u8> {
 
 // The log says that all five rows run to the right. Returns the suspects, and the uncompared count.
 fn flagged(backward: [Int], after_row_2: Str = "") -> (List<Int>, Int) {
-  var text = "resolution 1000\ntray t\n"
+  var text = "tray t\n"
   for row in 0..5 {
     text.add("row R{row} 0 {8 * row} 50 8 right\n")
     if row == 0 { text.add("depth 1\n") }
@@ -26,8 +27,8 @@ fn flagged(backward: [Int], after_row_2: Str = "") -> (List<Int>, Int) {
   verdict_on(text, backward)
 }
 
-fn verdict_on(text: Str, backward: [Int]) -> (List<Int>, Int) {
-  seen = ends_of(Strip(core_log.parse(text)))
+fn verdict_on(trays: Str, backward: [Int]) -> (List<Int>, Int) {
+  seen = ends_of(Strip(core_log.parse(plain_log.of_trays(trays))))
     .map(ends => ends.look(rects => rects.flat_map(rect => tray(rect, backward))))
   verdict = judge(seen, 1000)
   (verdict.suspects.map(ends => ends.row), verdict.uncompared)
@@ -44,7 +45,7 @@ fn tray_text(name: Str, first: Int, end: Int, top: Int) -> Text {
   var text = "tray {name}\n"
   for row in first..end {
     text.add("row {name}{row} 0 {8 * row} 50 8 right\n")
-    if row == first { text.add("depth 0.{top.zero_pad(3)}\n") }
+    if row == first { text.add("depth {meters(top)}\n") }
   }
 
   text
@@ -61,7 +62,7 @@ test "trays at the same depths are each judged as they would be alone" (
 ) {
   backward = [0, 1, 2, 3, 4].filter(row => laid[row])
   trays = tray_text("a", 0, 5, 300) + tray_text("b", 0, 5, 300 + each(offset, 0, 50, -70))
-  (suspects, uncompared) = verdict_on("resolution 1000\n{trays}", backward)
+  (suspects, uncompared) = verdict_on(trays, backward)
   expect (suspects.sorted(), uncompared) == (backward + backward.map(row => row + 5), 0)
 }
 
@@ -74,7 +75,7 @@ test "rows meet by depth in any order, even with a stray row between their tops"
   trays = listed.map(
     row => tray_text("t{row}", row, row + 1, if row == 5 { stray_top } else { 300 + 50 * row })
   )
-  (suspects, uncompared) = verdict_on("resolution 1000\n{trays.join("")}", backward)
+  (suspects, uncompared) = verdict_on(trays.join(""), backward)
   expect (suspects.map(index => listed[index]), uncompared) == (backward, 1)
 }
 
@@ -115,8 +116,7 @@ test "each row is in one run, and no ends that meet are left over" (drawn: List<
 }
 
 test "featureless rock is never flagged" {
-  strip =
-    Strip(core_log.parse("resolution 10\ntray t\nrow A 0 0 1 1 up\ndepth 0\nrow B 1 0 1 1 up"))
+  strip = strip_of("row A 0 0 1 1 up\ndepth 0\nrow B 1 0 1 1 up", resolution: 10)
   seen = ends_of(strip).map(ends => ends.look(_ => List.filled(6, u8(9))))
   expect judge(seen, 10) == Verdict { suspects: [], uncompared: 0 }
 }

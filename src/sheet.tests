@@ -1,5 +1,5 @@
-import ./core_log
 import ./geometry { Direction, Point }
+import ./plain_log { meters, strip_of }
 import ./plain_tray { crop, pixel }
 import ./turning
 
@@ -26,8 +26,8 @@ fn TestRow.block(self) -> (Int, Int) {
   (start, min(start + b % 4, @length))
 }
 
-fn log_text(rows: [TestRow]) -> Text {
-  var text = "resolution 1000\ntray t\n"
+fn rows_text(rows: [TestRow]) -> Text {
+  var text = ""
   for index, row in rows {
     corner = 30 * index
     size = if row.direction.is_horizontal {
@@ -38,7 +38,7 @@ fn log_text(rows: [TestRow]) -> Text {
 
     text.add("row R{index} {corner} {corner} {size} {row.direction.name}\n")
     if index == 0 { text.add("depth 0.005\n") }
-    if row.marker is some(marker) { text.add("depth 0.{(5 * marker).zero_pad(3)}\n") }
+    if row.marker is some(marker) { text.add("depth {meters(5 * marker)}\n") }
     if row.loss is some((length, _, _)) {
       (start, end) = row.block()
       (a, b) = if row.direction.is_backward {
@@ -47,7 +47,7 @@ fn log_text(rows: [TestRow]) -> Text {
         (start, end)
       }
 
-      text.add("lost 0.{length.zero_pad(3)} at {corner + a}..{corner + b}\n")
+      text.add("lost {meters(length)} at {corner + a}..{corner + b}\n")
     }
   }
 
@@ -95,7 +95,7 @@ test "any range of any log is drawn and traced as the plain version says" (
   skipped: Small,
   height: u8,
 ) {
-  strip = Strip(core_log.parse(log_text(rows)))
+  strip = strip_of(rows_text(rows))
   sheet = Sheet(strip, skipped, skipped + height + 1)
   canvas = sheet.draw(strip, 0, sheet.height(), crop)
   lines = plain_lines(rows)
@@ -140,7 +140,7 @@ test "a shrunk sheet has the full-size pixels that the plain version picks, and 
   height: u8,
   small_shrink: Side,
 ) {
-  (strip, shrink) = (Strip(core_log.parse(log_text(rows))), each(2, small_shrink, 1000))
+  (strip, shrink) = (strip_of(rows_text(rows)), each(2, small_shrink, 1000))
   (bottom, width) = (skipped + height + 1, (strip.width + shrink - 1) / shrink)
   full = Sheet(strip, skipped, bottom).draw(strip, 0, bottom - skipped, crop)
   sheet = Sheet(strip, skipped, bottom, shrink)
@@ -199,7 +199,7 @@ test "so is shrunk rock" (
 }
 
 test "the picture is the same however it's divided into bands" (rows: TestRows, band: Side) {
-  (strip, shrink) = (Strip(core_log.parse(log_text(rows))), each(1, 2, 7))
+  (strip, shrink) = (strip_of(rows_text(rows)), each(1, 2, 7))
   sheet = Sheet(strip, 3, 3 + 100 * shrink, shrink)
   var bytes = List<u8>()
   for top in 0..100 by band {

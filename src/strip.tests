@@ -1,10 +1,6 @@
-import ./core_log
 import ./findings
 import ./geometry { Direction }
-
-fn strip_of(rows: Str, margin: Margin = 0) -> Strip {
-  Strip(core_log.parse("resolution 1000\ntray t\n{rows}"), margin)
-}
+import ./plain_log { meters, strip_of }
 
 fn describe(section: Section) -> Text {
   fill: Text = match section.fill {
@@ -77,7 +73,7 @@ fn rows_text(rows: [TestRow]) -> Text {
     (x, y) = (10 + 8 * (index % 2), 10 + 8 * (index / 2))
     text.add("row R{index} {x} {y} {row.width} {row.height} {row.direction.name}\n")
     if index == 0 { text.add("depth 0.005\n") }
-    if row.marker is some(marker) { text.add("depth 0.{(3 * marker).zero_pad(3)}\n") }
+    if row.marker is some(marker) { text.add("depth {meters(3 * marker)}\n") }
     if row.block is some(block) {
       at = if row.direction.is_horizontal { x + block % row.width } else { y + block % row.height }
       text.add("lost 0.003 at {at}..{at + 1}\n")
