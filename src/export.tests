@@ -70,14 +70,14 @@ test "bands of any size make the plain version's file, also through a link" {
   expect io.read("out") == plain_file(opened, format, band_lines)
 }
 
-test "so do bands that are drawn in two parts" {
+test "bands that are drawn in two parts make the plain version's file" {
   opened = hole.open("h")
   (format, band_lines) = (each(Format.all), each(512, 555, 601, 700))
   save_in_bands(opened, format, "out", band_lines, blank: 250)
   expect io.read("out") == plain_file(opened, format, band_lines, blank: 250)
 }
 
-test "so does a plate in columns, shrunk or not" {
+test "a plate in columns makes the plain version's file, shrunk or not" {
   opened = hole.open("h")
   (format, columns) =
     (each(Format.all), plate.in_columns(opened.strip, 5000, 5101, each(1, 2, 4), 45_500))
@@ -261,7 +261,7 @@ test "a range that's too long for a PNG is refused before anything is written" {
   expect io.list_names(".") == ["h"]
 }
 
-test "so is the longest range of the widest strip, as a PPM" {
+test "the longest range of the widest strip is refused as a PPM before anything is written" {
   Fs.files["h/1.ppm"] = concat(["P5 1000000 1 255\n", List.filled(1_000_000, u8(0))])
   io.save("h/log.txt", plain_log.of_rows("row A 0 0 1000000 1 down\ndepth 0", 1_000_000, "1.ppm"))
   opened = hole.open("h")

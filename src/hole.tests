@@ -43,7 +43,7 @@ test "a picture that shrinks after it's opened is noticed" {
   }
 }
 
-test "so is one that's replaced by a wider one" {
+test "a picture that's replaced by a wider one after it's opened is noticed" {
   hole = open_with("t.ppm", "0 0 3 2")
   io.save("h/t.ppm", "P6 4 2 255\naaabbbccc...dddeeefff...")
   expect hole.crop(0, [hole.strip.log.rows[0].cut.rect]) fails BadInput {

@@ -250,7 +250,7 @@ test "an export never replaces an input" with scenarios {
   })
 }
 
-test "nor a photograph that isn't in the log yet" with scenarios {
+test "an export never replaces a photograph that isn't in the log yet" with scenarios {
   with_hole(sample_log, () => {
     write_file("h/new/3.ppm", tray_picture(3))
     expect run_command("export h -o h/new/3.ppm")
@@ -675,7 +675,8 @@ test "an approved reversal doesn't count a loss twice" with scenarios {
   })
 }
 
-test "nor one that has a block between it and its marker" with scenarios {
+test "an approved reversal keeps a loss before its marker, with a block between them"
+    with scenarios {
   row = "row A 0 0 10 2 right\ndepth 1.000\nlost 0.050 at 4\nskip 4..6\ndepth 1.090 at 6"
   with_rows((10, 2), "{row}\napprove A left", () => {
     expect run_command("trace h 0 9") == printed("1.090 m  row A, at x 3, y 0 in a.pgm")

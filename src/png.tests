@@ -51,6 +51,6 @@ test "any band is encoded as the plain version does" (width: Side, height: Side,
   expect_plain_result(width, height, step)
 }
 
-test "so are lines of one, two, three and four blocks" {
+test "lines of one, two, three and four blocks are encoded as the plain version does" {
   expect_plain_result(each(21_844, 21_845, 43_690, 65_534, 65_535), 3, 2)
 }

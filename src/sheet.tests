@@ -184,7 +184,7 @@ test "rock is the same however many crops it takes" (
   expect canvas.bytes == expected.bytes
 }
 
-test "so is shrunk rock" (
+test "shrunk rock is the same however many crops it takes" (
   width: LongSide,
   height: LongSide,
   direction: Direction,
