@@ -3,18 +3,21 @@ import server/scenarios {
   CommandResult, check_all_or_nothing, check_concurrent, read_file_bytes, run_command, write_file,
 }
 import ./netpbm
-
-const width = 40
-const height = 30
+import ./plain_log
 
 // Each pixel's color says where it is: its x, its y and its tray's number.
 fn tray_picture(number: u8) -> List<u8> {
+  (width, height) = (40, 30)
   var file = copy "P6\n{width} {height}\n255\n".bytes
   for y in 0..height {
     for x in 0..width { file.extend([u8(x), u8(y), number]) }
   }
 
   file
+}
+
+fn gray_picture(width: Size, height: Size) -> Text {
+  "P5 {width} {height} 255\n{"a".repeat(width * height)}"
 }
 
 // It has every direction, a block, a loss, a gap and an overlap.
@@ -32,6 +35,7 @@ const sample_log = """
   row D 20 3 10 20 up
   """
 
+// The hole is in the folder h, with the pictures 1.ppm and 2.ppm.
 fn with_hole(log: Str, scene: fn()) {
   scenarios.run(main, autostart: false, files: [("h/log.txt", "{log}")], () => {
     write_file("h/1.ppm", tray_picture(1))
@@ -40,8 +44,40 @@ fn with_hole(log: Str, scene: fn()) {
   })
 }
 
+// The rows are in a gray picture of this width and height, at 100 pixels to the meter.
+fn with_rows(size: (Size, Size), rows: Str, scene: fn()) {
+  with_hole(plain_log.of_rows(rows, 100, "a.pgm"), () => {
+    write_file("h/a.pgm", gray_picture(size.0, size.1))
+    scene()
+  })
+}
+
+// Each tray has one row, named for it, of 100 mm. `trays` has their names and their marks.
+fn with_trays(trays: [(Str, Str)], scene: fn()) {
+  entries = trays.map(((name, marks)) => {
+    "tray {name}.pgm\nrow {name.upper_ascii()} 0 0 10 2 right\n{marks}\n"
+  })
+
+  with_hole(plain_log.of_trays(entries.join(""), 100), () => {
+    for (name, _) in trays { write_file("h/{name}.pgm", gray_picture(10, 2)) }
+    scene()
+  })
+}
+
+fn printed(line: Str) -> CommandResult { CommandResult { stdout: "{line}\n" } }
+
+fn not_rock(depth: Str, reason: Str) -> CommandResult {
+  CommandResult { exit_code: 1, stdout: "{depth} m  not rock: {reason}\n" }
+}
+
 fn refused(message: Str) -> CommandResult {
   CommandResult { exit_code: 2, stderr: "corestrip: {message}\n" }
+}
+
+fn saved(path: Str) -> List<u8> { read_file_bytes(path) else panic("{path} wasn't saved") }
+
+fn pixel(file: [u8], x: Int, y: Int) -> List<u8> {
+  copy file[netpbm.read_header(file, file.size).offset(x, y)..][..3]
 }
 
 test "check lists what it finds, and exits with 1 for an overlap" with scenarios {
@@ -60,18 +96,6 @@ test "check lists what it finds, and exits with 1 for an overlap" with scenarios
 test "gaps alone aren't a problem" with scenarios {
   with_hole(sample_log.replace("5.080", "5.090"), () => {
     expect run_command("check h").exit_code == 0
-  })
-}
-
-// Each tray has one row, named for it, of 100 mm. `trays` has their names and their marks.
-fn with_trays(trays: [(Str, Str)], scene: fn()) {
-  entries = trays.map(((name, marks)) => {
-    "tray {name}.pgm\nrow {name.upper_ascii()} 0 0 10 2 right\n{marks}\n"
-  })
-
-  with_hole("resolution 100\n{entries.join("")}", () => {
-    for (name, _) in trays { write_file("h/{name}.pgm", "P5 10 2 255\n{"a".repeat(20)}") }
-    scene()
   })
 }
 
@@ -198,12 +222,6 @@ test "a log with Windows line ends keeps the loss after a comment" with scenario
   with_hole(log, () => { expect run_command("check h") == CommandResult { stdout } })
 }
 
-fn saved(path: Str) -> List<u8> { read_file_bytes(path) else panic("{path} wasn't saved") }
-
-fn pixel(file: [u8], x: Int, y: Int) -> List<u8> {
-  copy file[netpbm.read_header(file, file.size).offset(x, y)..][..3]
-}
-
 test "export saves the whole strip, and reports its overlaps" with scenarios {
   with_hole(sample_log, () => {
     expect run_command("export h -o all.ppm") == CommandResult {
@@ -287,10 +305,6 @@ test "trace names the tray pixel that an exported pixel was copied from" with sc
   })
 }
 
-fn not_rock(depth: Str, reason: Str) -> CommandResult {
-  CommandResult { exit_code: 1, stdout: "{depth} m  not rock: {reason}\n" }
-}
-
 test "trace says when a pixel isn't rock" with scenarios {
   with_hole(sample_log, () => {
     expect run_command("trace h 0 18") == not_rock("5.018", "the loss recorded on line 5")
@@ -302,22 +316,13 @@ test "trace says when a pixel isn't rock" with scenarios {
   })
 }
 
-// One row of 24 by 5 pixels, at 100 to the meter.
-fn with_row(direction: Direction, marks: Str, scene: fn()) {
-  log = "resolution 100\ntray a.pgm\nrow A 0 0 24 5 {direction.name}\ndepth 1.000\n{marks}"
-  with_hole(log, () => {
-    write_file("h/a.pgm", "P5 24 5 255\n{"a".repeat(120)}")
-    scene()
-  })
-}
-
 test "every command that reads pictures refuses one with spare bytes" with scenarios {
   (header, spare) = each(
     ("P5\r\n24 5\r\n255\r\n", "1 spare byte"),
     ("P5 24 5 255\n# comment\n", "10 spare bytes"),
     ("P5 23 5 255\n", "5 spare bytes"),
   )
-  with_row(:right, "", () => {
+  with_rows((24, 5), "row A 0 0 24 5 right\ndepth 1.000\n", () => {
     write_file("h/a.pgm", "{header}{"a".repeat(120)}")
     for command in ["check h", "export h -o s.png", "trace h 0 0"] {
       expect run_command(command)
@@ -328,14 +333,14 @@ test "every command that reads pictures refuses one with spare bytes" with scena
   })
 }
 
-fn printed(line: Str) -> CommandResult { CommandResult { stdout: "{line}\n" } }
+const row_a = "row A 0 0 24 5 right\ndepth 1.000\n"
 
 fn past_the_end() -> CommandResult {
   CommandResult { exit_code: 1, stdout: "not rock: past the end of the column\n" }
 }
 
 test "a shrunk picture is saved and traced" with scenarios {
-  with_row(:right, "lost 0.010 at 10", () => {
+  with_rows((24, 5), "{row_a}lost 0.010 at 10", () => {
     expect run_command("export h -o p.png --shrink 4")
       == printed("1.000-1.250 m  saved, 58 by 7 pixels")
     expect run_command("trace h 1 3 --shrink 4") == printed("1.120 m  row A, at x 11, y 0 in a.pgm")
@@ -346,13 +351,13 @@ test "a shrunk picture is saved and traced" with scenarios {
 }
 
 test "a group shows its loss before its gap" with scenarios {
-  with_row(:right, "depth 1.090 at 8\nlost 0.010 at 9", () => {
+  with_rows((24, 5), "{row_a}depth 1.090 at 8\nlost 0.010 at 9", () => {
     expect run_command("trace h 0 2 --shrink 4") == not_rock("1.100", "the loss recorded on line 6")
   })
 }
 
 test "trace goes on below the core, unless it's told where the picture ends" with scenarios {
-  with_row(:right, "lost 0.010 at 10", () => {
+  with_rows((24, 5), "{row_a}lost 0.010 at 10", () => {
     expect run_command("trace h 0 7 --shrink 4") == not_rock("1.280", "outside the core")
     expect run_command("trace h 0 7 --shrink 4 --to 1.25") == past_the_end()
     expect run_command("trace h 0 1 --shrink 4 --from 2") == not_rock("2.040", "outside the core")
@@ -364,7 +369,7 @@ test "trace goes on below the core, unless it's told where the picture ends" wit
 
 test "a shrink that's out of range is refused" with scenarios {
   (command, shrink) = (each("export h -o p.png", "trace h 0 0"), each("0", "-1", "1001", "2.5"))
-  with_row(:right, "", () => {
+  with_rows((24, 5), row_a, () => {
     result = run_command("{command} --shrink {shrink}")
     expect result.exit_code == 2 and result.stdout == "" and result.stderr.contains("--shrink")
     expect read_file_bytes("p.png") is none
@@ -383,7 +388,7 @@ test "the limit on height and the check of free space go by the shrunk picture" 
 }
 
 test "a PNG states its true scale to the nearest pixel per meter, unless that's 0" with scenarios {
-  with_row(:right, "", () => {
+  with_rows((24, 5), row_a, () => {
     scales = [1, 4, 6, 200, 201].map(shrink => {
       _ = run_command("export h -o p.png --shrink {shrink}")
       file = saved("p.png")
@@ -396,7 +401,7 @@ test "a PNG states its true scale to the nearest pixel per meter, unless that's 
 
 test "a plate's summary counts its columns, and an overlap in two of them is listed once"
     with scenarios {
-  with_row(:right, "depth 1.090 at 11\nlost 0.030 at 20", () => {
+  with_rows((24, 5), "{row_a}depth 1.090 at 11\nlost 0.030 at 20", () => {
     expect run_command("export h -o p.ppm --shrink 2 --column 0.1") == CommandResult {
       stdout: "1.000-1.250 m  saved, 197 by 5 pixels in 3 columns\n",
       stderr: "1.090-1.110 m  overlap: 0.020 m claimed by row A at 9..11 (shown) and row A at 11..13\n",
@@ -407,7 +412,7 @@ test "a plate's summary counts its columns, and an overlap in two of them is lis
 }
 
 test "one column is the picture that there is with none" with scenarios {
-  with_row(:right, "lost 0.010 at 10", () => {
+  with_rows((24, 5), "{row_a}lost 0.010 at 10", () => {
     expect run_command("export h -o p.png --column 100000")
       == printed("1.000-1.250 m  saved, 61 by 25 pixels in 1 column")
     _ = run_command("export h -o q.png")
@@ -416,19 +421,19 @@ test "one column is the picture that there is with none" with scenarios {
 }
 
 test "a count of over 999 columns is written as plainly as the picture's size" with scenarios {
-  with_row(:right, "", () => {
+  with_rows((24, 5), row_a, () => {
     expect run_command("export h -o p.png --from 10 --to 20 --column 0.01")
       == printed("10.000-20.000 m  saved, 76990 by 1 pixels in 1000 columns")
   })
 }
 
 test "trace finds a pixel's column, and says when it's past that column's end" with scenarios {
-  with_row(:left, "lost 0.010 at 14", () => {
+  with_rows((24, 5), "row A 0 0 24 5 left\ndepth 1.000\nlost 0.010 at 14", () => {
     expect run_command("trace h 139 1 --shrink 2 --column 0.075")
       == printed("1.170 m  row A, at x 7, y 2 in a.pgm")
   })
 
-  with_row(:right, "lost 0.010 at 10", () => {
+  with_rows((24, 5), "{row_a}lost 0.010 at 10", () => {
     expect run_command("trace h 70 7 --column 0.075") == not_rock("1.070", "outside the core")
     expect run_command("trace h 71 7 --column 0.075") == past_the_end()
   })
@@ -436,7 +441,7 @@ test "trace finds a pixel's column, and says when it's past that column's end" w
 
 test "both commands refuse columns that are too short, too many or of no range" with scenarios {
   command = each("export h -o p.png", "trace h 0 0")
-  with_row(:right, "lost 0.010 at 10", () => {
+  with_rows((24, 5), "{row_a}lost 0.010 at 10", () => {
     for length in ["0.009", "0"] {
       expect run_command("{command} --column {length}")
         == refused("--column is shorter than one line of pixels at full size")
@@ -448,14 +453,6 @@ test "both commands refuse columns that are too short, too many or of no range" 
     expect run_command("{command} --column 1 --from 2")
       == refused("the range 2.000-1.250 m is empty")
     expect read_file_bytes("p.png") is none
-  })
-}
-
-// The rows are in one gray picture, at 100 pixels to the meter.
-fn with_rows(size: (Size, Size), rows: Str, scene: fn()) {
-  with_hole("resolution 100\ntray a.pgm\n{rows}", () => {
-    write_file("h/a.pgm", "P5 {size.0} {size.1} 255\n{"a".repeat(size.0 * size.1)}")
-    scene()
   })
 }
 
@@ -475,7 +472,7 @@ test "markers that are out of order are listed as that, and not as an overrun" w
 }
 
 test "a picture whose name starts with ./ is read, and named as it's written" with scenarios {
-  with_hole("resolution 100\ntray ./a.pgm\nrow A 0 0 10 1 right\ndepth 1.000", () => {
+  with_hole(plain_log.of_rows("row A 0 0 10 1 right\ndepth 1.000", 100, "./a.pgm"), () => {
     expect run_command("check h") == refused("h/./a.pgm: no such file or folder")
     write_file("h/a.pgm", "P5 10 1 255\naaaaaaaaa")
     expect run_command("check h") == refused("h/./a.pgm is cut short")
@@ -638,7 +635,7 @@ test "a mislabeled tray doesn't hide a reversal in another" with scenarios {
   with_hole(log, () => {
     rows = ["aaaaa00000", "zzzzz00000", "zzzzzPPPPP"].map(line => line.repeat(2))
     write_file("h/a.pgm", "P5 10 6 255\n{rows.join("")}")
-    write_file("h/b.pgm", "P5 10 4 255\n{"a".repeat(40)}")
+    write_file("h/b.pgm", gray_picture(10, 4))
     expect run_command("check h") == CommandResult { exit_code: 1, stdout }
   })
 }
@@ -784,8 +781,8 @@ test "below a short last group, trace goes on by whole groups" with scenarios {
 }
 
 test "a missing picture is named with all of its dots, however HOLE ends" with scenarios {
-  with_hole("resolution 100\ntray ./box/./b.pgm\nrow A 0 0 10 2 right\ndepth 1.000", () => {
-    write_file("h/box/a.pgm", "P5 10 2 255\n{"a".repeat(20)}")
+  with_hole(plain_log.of_rows("row A 0 0 10 2 right\ndepth 1.000", 100, "./box/./b.pgm"), () => {
+    write_file("h/box/a.pgm", gray_picture(10, 2))
     for folder in ["h", "h/", "h/."] {
       expect run_command("check {folder}") == refused("h/./box/./b.pgm: no such file or folder")
     }
