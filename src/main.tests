@@ -21,7 +21,7 @@ fn gray_picture(width: Size, height: Size) -> Text {
 }
 
 // It has every direction, a block, a loss, a gap and an overlap.
-const sample_log = """
+pub const sample_log = """
   resolution 1000
   tray 1.ppm
   row A 2 1 36 12 right
@@ -36,7 +36,7 @@ const sample_log = """
   """
 
 // The hole is in the folder h, with the pictures 1.ppm and 2.ppm.
-fn with_hole(log: Str, scene: fn()) {
+pub fn with_hole(log: Str, scene: fn()) {
   scenarios.run(main, autostart: false, files: [("h/log.txt", "{log}")], () => {
     write_file("h/1.ppm", tray_picture(1))
     write_file("h/2.ppm", tray_picture(2))
@@ -45,7 +45,7 @@ fn with_hole(log: Str, scene: fn()) {
 }
 
 // The rows are in a gray picture of this width and height, at 100 pixels to the meter.
-fn with_rows(size: (Size, Size), rows: Str, scene: fn()) {
+pub fn with_rows(size: (Size, Size), rows: Str, scene: fn()) {
   with_hole(plain_log.of_rows(rows, 100, "a.pgm"), () => {
     write_file("h/a.pgm", gray_picture(size.0, size.1))
     scene()
@@ -64,19 +64,19 @@ fn with_trays(trays: [(Str, Str)], scene: fn()) {
   })
 }
 
-fn printed(line: Str) -> CommandResult { CommandResult { stdout: "{line}\n" } }
+pub fn printed(line: Str) -> CommandResult { CommandResult { stdout: "{line}\n" } }
 
-fn not_rock(depth: Str, reason: Str) -> CommandResult {
+pub fn not_rock(depth: Str, reason: Str) -> CommandResult {
   CommandResult { exit_code: 1, stdout: "{depth} m  not rock: {reason}\n" }
 }
 
-fn refused(message: Str) -> CommandResult {
+pub fn refused(message: Str) -> CommandResult {
   CommandResult { exit_code: 2, stderr: "corestrip: {message}\n" }
 }
 
-fn saved(path: Str) -> List<u8> { read_file_bytes(path) else panic("{path} wasn't saved") }
+pub fn saved(path: Str) -> List<u8> { read_file_bytes(path) else panic("{path} wasn't saved") }
 
-fn pixel(file: [u8], x: Int, y: Int) -> List<u8> {
+pub fn pixel(file: [u8], x: Int, y: Int) -> List<u8> {
   copy file[netpbm.read_header(file, file.size).offset(x, y)..][..3]
 }
 
@@ -333,129 +333,6 @@ test "every command that reads pictures refuses one with spare bytes" with scena
   })
 }
 
-const row_a = "row A 0 0 24 5 right\ndepth 1.000\n"
-
-fn past_the_end() -> CommandResult {
-  CommandResult { exit_code: 1, stdout: "not rock: past the end of the column\n" }
-}
-
-test "a shrunk picture is saved and traced" with scenarios {
-  with_rows((24, 5), "{row_a}lost 0.010 at 10", () => {
-    expect run_command("export h -o p.png --shrink 4")
-      == printed("1.000-1.250 m  saved, 58 by 7 pixels")
-    expect run_command("trace h 1 3 --shrink 4") == printed("1.120 m  row A, at x 11, y 0 in a.pgm")
-    expect run_command("trace h 2 2 --shrink 4") == not_rock("1.100", "outside the core")
-    expect run_command("trace h 0 2 --shrink 4 --to 1.1")
-      == printed("1.080 m  row A, at x 8, y 4 in a.pgm")
-  })
-}
-
-test "a group shows its loss before its gap" with scenarios {
-  with_rows((24, 5), "{row_a}depth 1.090 at 8\nlost 0.010 at 9", () => {
-    expect run_command("trace h 0 2 --shrink 4") == not_rock("1.100", "the loss recorded on line 6")
-  })
-}
-
-test "trace goes on below the core, unless it's told where the picture ends" with scenarios {
-  with_rows((24, 5), "{row_a}lost 0.010 at 10", () => {
-    expect run_command("trace h 0 7 --shrink 4") == not_rock("1.280", "outside the core")
-    expect run_command("trace h 0 7 --shrink 4 --to 1.25") == past_the_end()
-    expect run_command("trace h 0 1 --shrink 4 --from 2") == not_rock("2.040", "outside the core")
-    expect run_command("trace h 0 1 --from 2 --to 2") == refused("the range 2.000-2.000 m is empty")
-    expect run_command("trace h 0 {1 << 56} --shrink 1000") == refused("no picture is that tall")
-    expect run_command("trace h {1 << 56} {1 << 56} --shrink 1000 --to 2") == past_the_end()
-  })
-}
-
-test "a shrink that's out of range is refused" with scenarios {
-  (command, shrink) = (each("export h -o p.png", "trace h 0 0"), each("0", "-1", "1001", "2.5"))
-  with_rows((24, 5), row_a, () => {
-    result = run_command("{command} --shrink {shrink}")
-    expect result.exit_code == 2 and result.stdout == "" and result.stderr.contains("--shrink")
-    expect read_file_bytes("p.png") is none
-  })
-}
-
-test "the limit on height and the check of free space go by the shrunk picture" with scenarios {
-  with_hole(sample_log.replace("resolution 1000", "resolution 1000000"), () => {
-    scenarios.main_host().edit_disk((edit disk) => { disk.free_bytes = 20_000 })
-    expect run_command("export h -o a.ppm --to 4005")
-      == refused("the range is too long for a PPM, so export it in parts")
-    expect run_command("export h -o a.ppm --to 4005 --shrink 2").stderr
-      == "corestrip: a.ppm would take 480,000,000,021 bytes, but its disk has only 20,000 free\n"
-    expect run_command("export h -o a.ppm --shrink 1000").exit_code == 0
-  })
-}
-
-test "a PNG states its true scale to the nearest pixel per meter, unless that's 0" with scenarios {
-  with_rows((24, 5), row_a, () => {
-    scales = [1, 4, 6, 200, 201].map(shrink => {
-      _ = run_command("export h -o p.png --shrink {shrink}")
-      file = saved("p.png")
-      file.be32((try file.find_bytes("pHYs")) + 4)
-    })
-
-    expect scales == [100, 25, 17, 1, none]
-  })
-}
-
-test "a plate's summary counts its columns, and an overlap in two of them is listed once"
-    with scenarios {
-  with_rows((24, 5), "{row_a}depth 1.090 at 11\nlost 0.030 at 20", () => {
-    expect run_command("export h -o p.ppm --shrink 2 --column 0.1") == CommandResult {
-      stdout: "1.000-1.250 m  saved, 197 by 5 pixels in 3 columns\n",
-      stderr: "1.090-1.110 m  overlap: 0.020 m claimed by row A at 9..11 (shown) and row A at 11..13\n",
-    }
-
-    for (x, y) in [(4, 4), (73, 0)] { expect pixel(saved("p.ppm"), x, y) == [220, 38, 38] }
-  })
-}
-
-test "one column is the picture that there is with none" with scenarios {
-  with_rows((24, 5), "{row_a}lost 0.010 at 10", () => {
-    expect run_command("export h -o p.png --column 100000")
-      == printed("1.000-1.250 m  saved, 61 by 25 pixels in 1 column")
-    _ = run_command("export h -o q.png")
-    expect saved("p.png") == saved("q.png")
-  })
-}
-
-test "a count of over 999 columns is written as plainly as the picture's size" with scenarios {
-  with_rows((24, 5), row_a, () => {
-    expect run_command("export h -o p.png --from 10 --to 20 --column 0.01")
-      == printed("10.000-20.000 m  saved, 76990 by 1 pixels in 1000 columns")
-  })
-}
-
-test "trace finds a pixel's column, and says when it's past that column's end" with scenarios {
-  with_rows((24, 5), "row A 0 0 24 5 left\ndepth 1.000\nlost 0.010 at 14", () => {
-    expect run_command("trace h 139 1 --shrink 2 --column 0.075")
-      == printed("1.170 m  row A, at x 7, y 2 in a.pgm")
-  })
-
-  with_rows((24, 5), "{row_a}lost 0.010 at 10", () => {
-    expect run_command("trace h 70 7 --column 0.075") == not_rock("1.070", "outside the core")
-    expect run_command("trace h 71 7 --column 0.075") == past_the_end()
-  })
-}
-
-test "both commands refuse columns that are too short, too many or of no range" with scenarios {
-  command = each("export h -o p.png", "trace h 0 0")
-  with_rows((24, 5), "{row_a}lost 0.010 at 10", () => {
-    for length in ["0.009", "0"] {
-      expect run_command("{command} --column {length}")
-        == refused("--column is shorter than one line of pixels at full size")
-    }
-
-    expect run_command("{command} --column -1").exit_code == 2
-    expect run_command("{command} --column 0.01 --to 100000")
-      == refused("the picture would be over 2,000,000 pixels wide, so give a longer --column")
-    expect run_command("{command} --column 1 --from 2")
-      == refused("the range 2.000-1.250 m is empty")
-    expect read_file_bytes("p.png") is none
-  })
-}
-
 test "markers that are out of order are listed as that, and not as an overrun" with scenarios {
   rows = "row A 0 0 10 2 right\ndepth 1.000\ndepth 11.000 at 10\nrow B 0 2 10 2 right\ndepth 1.100"
   order = "1.100-11.000 m  order: the marker on line 7 is 9.900 m above the one on line 5\n"
@@ -487,103 +364,6 @@ test "check gives the strip's width in plain digits, and one pixel as that" with
     + "Not checked for reversal: 1 row with no neighbor to meet.\n"
   with_rows((10, breadth), "row A 0 0 10 {breadth} right\ndepth 1.000", () => {
     expect run_command("check h") == CommandResult { stdout }
-  })
-}
-
-const spaced_rows = "row A 1 2 10 4 right\ndepth 1.000\nlost 0.020 at 6\nrow B 1 11 10 2 left"
-
-test "a margin widens the strip, and is traced as the rest of its row is" with scenarios {
-  with_rows((12, 16), spaced_rows, () => {
-    expect run_command("export h -o s.png --margin 2")
-      == printed("1.000-1.220 m  saved, 64 by 22 pixels")
-    expect run_command("trace h 7 3 --margin 2") == printed("1.030 m  row A, at x 4, y 0 in a.pgm")
-    expect run_command("trace h 1 12 --margin 2")
-      == printed("1.120 m  row B, at x 10, y 9 in a.pgm")
-    expect run_command("trace h 7 5 --margin 2") == not_rock("1.050", "the loss recorded on line 5")
-    expect run_command("trace h 71 1 --shrink 2 --column 0.1 --margin 1")
-      == printed("1.120 m  row B, at x 10, y 13 in a.pgm")
-  })
-}
-
-// It has every direction, a reversal, a block, a loss, a gap and an overlap. Each row is logged
-// `extra` pixels wider on both sides.
-fn roomy_log(extra: Int) -> Text {
-  """
-    resolution 1000
-    tray 1.ppm
-    row A 2 {3 - extra} 36 {9 + 2 * extra} right
-      depth 5
-      lost 0.010 at 20
-    row B 2 {18 - extra} 36 {6 + 2 * extra} left
-      depth 5.070 at 18..22
-    tray 2.ppm
-    row C {3 - extra} 0 {12 + 2 * extra} 30 down
-      depth 5.080
-    row D {27 - extra} 3 {10 + 2 * extra} 20 down
-    approve D up
-    """
-}
-
-test "an export with a margin is the one that widening every row in the log gives" with scenarios {
-  out = each("a.png", "a.ppm")
-  view = each("", "--from 4.99 --to 5.085", "--shrink 2", "--shrink 5 --column 0.045")
-  with_hole(roomy_log(0), () => {
-    result = run_command("export h -o {out} --margin 3 {view}")
-    file = saved(out)
-    expect saved("h/log.txt") == roomy_log(0).bytes
-    expect result.stderr == run_command("export h -o {out} {view}").stderr
-
-    write_file("h/log.txt", roomy_log(3))
-    expect result == run_command("export h -o {out} {view}")
-    expect file == saved(out)
-  })
-}
-
-test "a margin of 0 is the picture that there is with none" with scenarios {
-  with_rows((12, 16), spaced_rows, () => {
-    expect run_command("export h -o s.ppm --margin 0")
-      == printed("1.000-1.220 m  saved, 60 by 22 pixels")
-    _ = run_command("export h -o t.ppm")
-    expect saved("s.ppm") == saved("t.ppm")
-  })
-}
-
-test "a reversed upright row's margin may reach both edges of its picture" with scenarios {
-  with_rows((9, 10), "row A 3 0 3 10 down\ndepth 1.000\napprove A up", () => {
-    expect run_command("trace h 0 2 --margin 3") == printed("1.020 m  row A, at x 8, y 7 in a.pgm")
-  })
-}
-
-test "the first row that a margin takes outside its picture is named, whatever the range"
-    with scenarios {
-  command = each("export h -o s.png", "trace h 0 0")
-  with_rows((12, 12), "row A 1 2 10 2 right\ndepth 1.000\nrow B 1 9 10 2 right", () => {
-    outside = "would be outside its picture, which is 12 by 12"
-    expect run_command("{command} --to 1.05 --margin 2")
-      == refused("h/log.txt:5: with --margin 2, row B {outside}")
-    expect run_command("{command} --margin 1000")
-      == refused("h/log.txt:3: with --margin 1000, row A {outside}")
-    expect read_file_bytes("s.png") is none
-  })
-}
-
-test "both commands refuse a margin that would use a tray pixel twice" with scenarios {
-  command = each("export h -o s.png", "trace h 0 0")
-  with_rows((12, 12), "row A 1 2 10 2 right\ndepth 1.000\nrow B 1 7 10 2 right", () => {
-    expect run_command("{command} --margin 2")
-      == refused("h/log.txt:5: with --margin 2, row B would share pixels with row A")
-    expect read_file_bytes("s.png") is none
-    expect run_command("{command} --margin 1").exit_code == 0
-  })
-}
-
-test "a margin that's out of range is refused" with scenarios {
-  (command, margin) = (each("export h -o s.png", "trace h 0 0"), each("-1", "1001", "2.5"))
-  with_rows((1, 2003), "row A 0 1001 1 1 right\ndepth 1", () => {
-    result = run_command("{command} --margin {margin}")
-    expect result.exit_code == 2 and result.stdout == "" and result.stderr.contains("--margin")
-    expect read_file_bytes("s.png") is none
-    expect run_command("{command} --margin 1000").exit_code == 0
   })
 }
 
@@ -763,20 +543,6 @@ test "a logged picture is refused as the hole's own, whatever its name ends in" 
     before = saved("h/a.pgm")
     expect run_command("export h -o h/a.pgm") == refused("h/a.pgm is one of the hole's own files")
     expect saved("h/a.pgm") == before
-  })
-}
-
-test "a margin that crowds two rows is refused for a range that shows only one" with scenarios {
-  with_rows((10, 11), "row A 0 2 10 2 right\ndepth 1.000\nrow B 0 7 10 2 left", () => {
-    expect run_command("export h -o s.png --to 1.05 --margin 2")
-      == refused("h/log.txt:5: with --margin 2, row B would share pixels with row A")
-    expect read_file_bytes("s.png") is none
-  })
-}
-
-test "below a short last group, trace goes on by whole groups" with scenarios {
-  with_rows((10, 2), "row A 0 0 10 2 right\ndepth 1.000", () => {
-    expect run_command("trace h 0 4 --shrink 3") == not_rock("1.120", "outside the core")
   })
 }
 
