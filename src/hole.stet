@@ -10,7 +10,11 @@ import ./netpbm { Header }
 import ./spans { Span }
 import ./strip { Strip }
 
-pub type Hole { pub readonly strip: Strip, pub readonly folder: Path, pictures: List<Picture> }
+pub type Hole {
+  pub readonly strip: Strip,
+  pub readonly folder: Path,
+  pub readonly pictures: List<Picture>,
+}
   // Each tray has a picture of its own, and every row lies inside its picture, with its margins.
   claim @pictures.size == @strip.log.trays.size, are_different_files(@pictures)
   claim every row in @strip.log.rows { is_inside(row, @strip.margin, @pictures) }
@@ -30,7 +34,13 @@ spec fn is_inside(row: Row, margin: Margin, pictures: [Picture]) -> Bool {
 
 // `name` is the path for a message, which ends as the log has it. `identity` is the file's device
 // and inode, which are the same for all of its names.
-type Picture { path: Path, name: Text, header: Header, identity: (Int, Int), version: Version }
+pub type Picture {
+  pub readonly path: Path,
+  name: Text,
+  header: Header,
+  identity: (Int, Int),
+  version: Version,
+}
 
 // This leaves out the inode, which some disks don't keep from one opening of a file to the next.
 data Version { size: Int, modified: FileTime }
@@ -125,17 +135,6 @@ fn header_within(file: io.File, max_bytes: Size) -> Header {
   var start = List.filled(max_bytes, u8(0))
   size = file.read_at(0, edit start)
   netpbm.read_header(start[..size], file.size())
-}
-
-// Reports whether saving to `path` would replace the log or a picture.
-pub fn Hole.has_file(self, path: Path) -> Bool {
-  claim if succeeds and not result {
-    io.is_same_file(path, log_path(@folder)) returned false
-      and every picture in @pictures { io.is_same_file(path, picture.path) returned false }
-  }
-
-  io.is_same_file(path, log_path(@folder))
-    or @pictures.any(picture => io.is_same_file(path, picture.path))
 }
 
 // Returns the red, green and blue bytes of some parts of a tray: the first line by line, then the

@@ -1,6 +1,7 @@
 import file_details
 import system { FakeDisk }
 import tasks
+import ./keeping
 import ./plain_log
 
 fn disk() -> FakeDisk {
@@ -119,6 +120,11 @@ test "the hole's own files are known by any of their names" {
   file_details.make_symlink("h/log.txt", "log")
   file_details.make_hard_link("h/t.ppm", "hard")
   io.copy_file("h/t.ppm", "copy")
-  expect hole.has_file("picture") and hole.has_file("log") and hole.has_file("hard")
-  expect not hole.has_file("copy") and not hole.has_file("missing")
+  for name in ["picture", "log", "hard"] {
+    expect keeping.refuse_own_file(hole, "./{name}") fails BadInput {
+      message: "./{name} is one of the hole's own files",
+    }
+  }
+
+  for name in ["copy", "missing"] { expect keeping.refuse_own_file(hole, "./{name}") succeeds }
 }

@@ -1,9 +1,23 @@
-// Keeps an export from replacing a picture in or below the hole's folder, logged or not.
+// Keeps an export from replacing the log, or a picture in or below the hole's folder.
 import io
-import ./hole { BadInput }
+import ./hole { BadInput, Hole }
 import ./netpbm
 
-// Fails if `out` is such a picture, by its own name or by the file that it leads to.
+// Fails if `out` is the log or a picture that the log names, by any name.
+pub fn refuse_own_file(opened: Hole, out: Path) {
+  claim if succeeds {
+    io.is_same_file(out, hole.log_path(opened.folder)) returned false
+      and every picture in opened.pictures { io.is_same_file(out, picture.path) returned false }
+  }
+
+  if io.is_same_file(out, hole.log_path(opened.folder))
+      or opened.pictures.any(picture => io.is_same_file(out, picture.path)) {
+    fail BadInput { message: "{out} is one of the hole's own files" }
+  }
+}
+
+// Fails if `out` is any picture in the folder, logged or not, by its own name or by the file that
+// it leads to.
 pub fn refuse_picture(folder: Path, out: Path) {
   if io.stat(out)?.kind != :file { return }  // A read from a pipe could wait forever.
   if not (io.is_within(out, folder) or is_named_in(folder, out)) { return }

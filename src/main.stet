@@ -132,17 +132,13 @@ fn approve(folder: Path, row: Str, direction: Direction) -> u8 {
 }
 
 fn export_range(folder: Path, out: Path, view: View) -> u8 {
-  // It only saves a file that is none of this hole's own.
+  // It only starts on a file that's neither one of the hole's own nor a picture in its folder.
   claim never uses files except [files.read, export.save]
   claim before export.save(opened, _, _, saved, _) {
-    any hole.Hole.has_file(asked, path) returned false {
-      identical(asked, opened) and path == saved
-    }
-  }
-
-  // Nor does it start on one that's another picture in the hole's folder.
-  claim before export.save(_, _, _, saved, _) {
-    any keeping.refuse_picture(place, path) returned _ { place == folder and path == saved }
+    keeping.refuse_picture(folder, saved) returned _
+      and any keeping.refuse_own_file(asked, path) returned _ {
+        identical(asked, opened) and path == saved
+      }
   }
 
   // Every saved line of every conflict is in a finding that was printed.
@@ -161,10 +157,7 @@ fn export_range(folder: Path, out: Path, view: View) -> u8 {
   opened = hole.open(folder, view.margin)
   strip = opened.strip
   plate = plate_of(strip, view)
-  if opened.has_file(out) {
-    fail BadInput { message: "{out} is one of the hole's own files" }
-  }
-
+  keeping.refuse_own_file(opened, out)
   keeping.refuse_picture(folder, out)
   format = export.format_of("{out}")
     else fail BadInput { message: "--out has to end in .png or .ppm" }
