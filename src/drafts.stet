@@ -1,6 +1,9 @@
-// Saves a file that several cores write at once, with the same steps and promises as `io.save`: a
-// hidden draft is written and synced, takes the file's name, and the folder is synced.
-// `io.save_with` won't do, since it takes its bytes in order and on one core.
+// Saves a file whole or not at all, with the same steps and promises as `io.save`: a hidden draft
+// is written and synced, takes the file's name, and the folder is synced.
+//
+// There are two ways. In place, several cores write to a draft of our own at once. In order,
+// `io.save_with` takes the bytes on one core, which is slower. But only it can follow a link, and
+// it knows what to do, or what to say, wherever else we can't have a draft.
 import file_details
 import io
 import system { Disk, OpenFile }
@@ -12,39 +15,52 @@ pub fn NoRoom.message(self) -> Text {
   "{@path} would take {@size.with_commas()} bytes, but its disk has only {@free.with_commas()} free"
 }
 
-// `fill` may write in any order, `size` bytes in all. `last_check` runs just before the draft takes
-// the file's name, and can stop that by failing. Returns false, and does nothing, if `path` is a
-// link or can't have a draft. `io.save_with` then knows what to do, or what to say.
+// Saves `size` bytes, which either `in_place` writes to a file or `in_order` passes on. Either way
+// starts by checking for room, and ends with `last_look`, which can fail to keep the old file.
 pub fn save<E>(
   path: Path,
   size: Size,
-  fill: fn(io.File) fails E | io.Error,
-  last_check: fn() fails E | io.Error,
-) -> Bool {
-  if is_among_devices("{path}") or Disk.save_target(path) is not :same { return false }
-  name = path.name() else return false
-  :ok(folder) = Disk.open_to_change(:path(path)) else return false
-  :ok(handle) = Disk.draft(folder, name.bytes, :writable, none) else return false
+  in_place: fn(io.File) fails E | io.Error,
+  in_order: fn(fn([u8]) fails io.Error) fails E | io.Error,
+  last_look: fn() fails E | io.Error,
+) {
+  if not is_among_devices("{path}")
+      and Disk.save_target(path) is :same
+      and path.name() is some(name)
+      and Disk.open_to_change(:path(path)) is :ok(folder)
+      and Disk.draft(folder, name.bytes, :writable, none) is :ok(handle) {
+    save_in_place(path, io.File.of(handle, "{path}"), size, in_place, last_look)
+  } else {
+    save_in_order(path, size, in_order, last_look)
+  }
+}
 
-  draft = io.File.of(handle, "{path}")
-  complete(draft, size, fill, last_check) catch e {
+// A draft that took a device's name would replace the device, so `io.save` never makes one in /dev.
+// It makes an exception for /dev/shm, which is a disk of ordinary files.
+fn is_among_devices(path: Str) -> Bool {
+  path.starts_with("/dev/") and not path.starts_with("/dev/shm/")
+}
+
+fn save_in_place<E>(
+  path: Path,
+  draft: io.File,
+  size: Size,
+  fill: fn(io.File) fails E | io.Error,
+  last_look: fn() fails E | io.Error,
+) {
+  complete(draft, size, fill, last_look) catch e {
     _ = Disk.unlink(draft.handle)  // If this fails too, the next save removes it.
     fail e
   }
 
   io.sync_parent(path)
-  true
-}
-
-fn is_among_devices(path: Str) -> Bool {
-  path.starts_with("/dev/") and not path.starts_with("/dev/shm/")
 }
 
 fn complete<E>(
   draft: io.File,
   size: Size,
   fill: fn(io.File) fails E | io.Error,
-  last_check: fn() fails E | io.Error,
+  last_look: fn() fails E | io.Error,
 ) {
   // A draft only takes the file's name once it has been filled, and synced after that.
   claim before Disk.publish(_, _, _) {
@@ -63,7 +79,7 @@ fn complete<E>(
 
   fill_draft(draft, fill)
   draft.sync()
-  last_check()
+  last_look()
   match Disk.publish(draft.handle, false, false) {
     :done => {}
     :failed(reason) => fail draft.error(reason)
@@ -71,9 +87,26 @@ fn complete<E>(
   }
 }
 
+fn save_in_order<E>(
+  path: Path,
+  size: Size,
+  fill: fn(fn([u8]) fails io.Error) fails E | io.Error,
+  last_look: fn() fails E | io.Error,
+) {
+  io.save_with(path, add => {
+    check_room_at(path, size)  // By now, a draft that a kill left has been removed.
+    fill(add)
+    last_look()  // This has to come before the sync, since `io.save_with` gives no later chance.
+  }) catch io.Error(error) {
+    // A disk may be too full even for an empty draft.
+    if error.reason is :full { check_room_at(path, size) }
+    fail error
+  }
+}
+
 // Fails if `size` bytes won't fit where a save to `path` goes, which for a link may be another
 // disk.
-pub fn check_room_at(path: Path, size: Size) {
+fn check_room_at(path: Path, size: Size) {
   claim succeeds == may_fit(size)
 
   target = file_details.resolve_link(path) catch _ { return }

@@ -36,33 +36,23 @@ pub fn save(hole: Hole, plate: Plate, format: Format, out: Path, band_bytes: Int
     any drafts.check_room_at(path, size) returned _ { path == out and size == written.file_size() }
   }
 
-  // A PPM has no limit of its own, but its usual readers take no more lines than a PNG can have.
+  refuse_too_tall(plate, format)
+  layout = Layout(plate, format, hole.strip.log.resolution, band_bytes)
+  drafts.save(
+    out,
+    layout.file_size(),
+    in_place: file => write_in_place(hole, layout, file),
+    in_order: add => write_in_order(hole, layout, out, add),
+    // A picture may have been put there during the export.
+    last_look: () => keeping.refuse_picture(hole.folder, out),
+  )
+}
+
+// A PPM has no limit of its own, but its usual readers take no more lines than a PNG can have.
+fn refuse_too_tall(plate: Plate, format: Format) {
   if plate.height > png.max_height {
     name = format.name.upper_ascii()
     fail BadInput { message: "the range is too long for a {name}, so export it in parts" }
-  }
-
-  layout = Layout(plate, format, hole.strip.log.resolution, band_bytes)
-  size = layout.file_size()
-
-  // A picture may be put there during the export, so each way of saving looks again at its end.
-  is_saved = drafts.save(
-    out,
-    size,
-    file => write_in_place(hole, layout, file),
-    () => keeping.refuse_picture(hole.folder, out),
-  )
-
-  if is_saved { return }
-
-  io.save_with(out, add => {
-    drafts.check_room_at(out, size)  // By now, a draft that a kill left has been removed.
-    write_in_order(hole, layout, out, add)
-    keeping.refuse_picture(hole.folder, out)
-  }) catch io.Error(error) {
-    // A disk may be too full even for an empty draft.
-    if error.reason is :full { drafts.check_room_at(out, size) }
-    fail error
   }
 }
 
@@ -166,7 +156,7 @@ fn write_in_place(hole: Hole, layout: Layout, file: io.File) {
   file.write_at(layout.end_offset(), layout.end(sums))
 }
 
-// For an output that is a link, which only `io.save_with` can follow.
+// For an output that can't be written in place, such as a link.
 fn write_in_order(hole: Hole, layout: Layout, out: Path, add: fn([u8]) fails io.Error) {
   add(layout.start)
   var all_sums = Sums {}
