@@ -6,10 +6,10 @@
 import ./depths { Line, Resolution }
 import ./faces { Face }
 import ./geometry { Cut, Rect }
+import ./neighbors { RowDepths }
 import ./strip { Strip }
 
-const face_millimeters = 1        // how much of each end is compared: any more blurs thin beds
-const max_joint_millimeters = 20  // Ends that are further apart aren't expected to match.
+const face_millimeters = 1  // how much of each end is compared: any more blurs thin beds
 
 // These are in levels of color. A mismatch below the first is noise, and all above the second are
 // equally bad, so that the less bad of two unrelated ends isn't taken for a match.
@@ -20,6 +20,8 @@ const min_gain = 2.0  // A reversal has to make its joints this many times bette
 
 // The rock at the top and at the bottom of a row. `row` is an index into the log's rows.
 pub data Ends { row: Int, top: Line, bottom: Line, first: Cut, last: Cut, is_approved: Bool }
+
+fn Ends.depths(self) -> RowDepths { RowDepths { row: @row, top: @top, bottom: @bottom } }
 
 // Returns the ends of every row that has rock, from the top down.
 pub fn ends_of(strip: Strip) -> List<Ends> {
@@ -68,7 +70,7 @@ pub data Verdict { suspects: List<Ends>, uncompared: Int }
 
 // `rows` are in the order of `ends_of`.
 pub fn judge(rows: [Seen], resolution: Resolution) -> Verdict {
-  runs = runs_of(rows.map(row => row.ends), resolution)
+  runs = neighbors.runs_of(rows.map(row => row.ends.depths()), resolution)
   var order = List<Int>(), joints = List<Joint>()
   for run in runs {
     for k, i in run {
@@ -86,73 +88,6 @@ pub fn judge(rows: [Seen], resolution: Resolution) -> Verdict {
 
   suspects.sort_by(ends => (ends.top, ends.row))
   Verdict { suspects, uncompared: runs.count(run => run.size == 1) }
-}
-
-// Divides the rows' indexes into runs, in which each row's bottom meets the next one's top.
-fn runs_of(rows: [Ends], resolution: Resolution) -> List<List<Int>> {
-  indexes = List.filled_by(rows.size, i => Int(i))
-  var below: List<Int?> = List.filled(rows.size, none), has_above = List.filled(rows.size, false)
-
-  // Rows that follow each other in the log come first, whatever else claims their depths.
-  logged = indexes.sorted_by(i => rows[i].row)
-  for k in 1..logged.size {
-    if meet(rows[logged[k - 1]], rows[logged[k]], resolution) {
-      below[logged[k - 1]] = logged[k]
-      has_above[logged[k]] = true
-    }
-  }
-
-  // Then each top that's left over takes the last row before it whose bottom is too, and meets it.
-  var loose = Loose {}
-  for i, row in rows {
-    // A run can't be joined to itself.
-    if not has_above[i]
-        and loose.take_above(row, run_from(i, below).last(), rows, resolution) is some(above) {
-      below[above] = i
-      has_above[i] = true
-    }
-
-    if below[i] is none { loose.waiting.push((row.bottom, i), (a, b) => a < b) }
-  }
-
-  indexes.filter(i => not has_above[i]).map(i => run_from(i, below))
-}
-
-// The rows whose bottoms are left over. Each waits until the tops come near its bottom, so that
-// many rows at one depth aren't all tried against each other.
-type Loose { waiting: Heap<(Line, Int)> = Heap(), reached: Heap<Int> = Heap() }
-
-// Removes the last row that meets `row`, other than `except`. Rows have to come from the top down.
-fn Loose.take_above(
-  edit self,
-  row: Ends,
-  except: Int?,
-  rows: [Ends],
-  resolution: Resolution,
-) -> Int? {
-  while @waiting.peek() is some((bottom, i))
-      and (bottom <= row.top or meet(rows[i], row, resolution)) {
-    @reached.push(i, (a, b) => a > b)
-    _ = @waiting.pop((a, b) => a < b)
-  }
-
-  while @reached.pop((a, b) => a > b) is some(i) {
-    if not meet(rows[i], row, resolution) { continue }  // Later tops are even further below it.
-    if i != except { return i }
-    @waiting.push((rows[i].bottom, i), (a, b) => a < b)
-  }
-
-  none
-}
-
-fn run_from(first: Int, below: [Int?]) -> List<Int> {
-  var run: List<Int> = [first]
-  while below[run[run.size - 1]] is some(next) { run.push(next) }
-  run
-}
-
-fn meet(above: Ends, below: Ends, resolution: Resolution) -> Bool {
-  (below.top - above.bottom).abs() * 1000 <= max_joint_millimeters * resolution
 }
 
 // The cost of a joint, by whether the row above is reversed, and then whether the row below is.

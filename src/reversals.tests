@@ -53,7 +53,7 @@ fn tray_text(name: Str, first: Int, end: Int, top: Int) -> Text {
 
 type Five = [Bool; 5]
 
-// so that neither tray's last end meets the other's first
+// This is small enough that neither tray's last end meets the other's first.
 type Offset = Int where -229 <= it <= 229
 
 test "trays at the same depths are each judged as they would be alone" (
@@ -86,33 +86,6 @@ test "a row is judged by its outer ends, whatever is inside it" {
 test "ends aren't compared across missing core" {
   expect flagged([2], "lost 0.021\nlost 0.021 at 50") == ([], 1)
   expect flagged([2], "lost 0.020\nlost 0.021 at 50") == ([2], 0)
-}
-
-// Close enough that ends often meet, and a marker inside a row may put its bottom above its top.
-type Near = Int where 0 <= it <= 90
-
-test "each row is in one run, and no ends that meet are left over" (drawn: List<(Near, Near)>) {
-  cut = Cut { rect: Rect { left: 0, top: 0, right: 1, bottom: 1 }, direction: :right }
-  rows = List
-    .filled_by(drawn.size, row => {
-      (top, bottom) = drawn[row]
-      Ends { row, top, bottom, first: cut, last: cut, is_approved: false }
-    })
-    .sorted_by(ends => ends.top)
-
-  runs = runs_of(rows, 1000)
-  expect runs.flat_map(run => run).sorted() == List.filled_by(rows.size, i => i)
-  joined = runs.flat_map(run => List.filled_by(run.size - 1, k => (run[k], run[k + 1])))
-  for a, above in rows {
-    for b, below in rows {
-      is_close = (below.top - above.bottom).abs() <= 20
-      if below.row == above.row + 1 and is_close { expect joined.has((a, b)) }
-      if joined.has((a, b)) { expect is_close and (a < b or below.row == above.row + 1) }
-      if a < b and is_close and runs.any(run => run.last() == a and run[0] != b) {
-        expect runs.all(run => run[0] != b)
-      }
-    }
-  }
 }
 
 test "featureless rock is never flagged" {
