@@ -132,8 +132,10 @@ fn warn_of(strip: Strip, problems: [Finding]) {
   for problem in problems { io.print_error(problem.text(strip)) }
 }
 
+fn top_of(strip: Strip, view: View) -> Line { strip.line_at(view.from) else strip.top() }
+
 fn plate_of(strip: Strip, view: View) -> Plate {
-  top = strip.line_at(view.from) else strip.top()
+  top = top_of(strip, view)
   bottom = strip.line_at(view.to) else strip.bottom()
   if top >= bottom {
     fail BadInput { message: "the range {findings.range_text(strip, top, bottom)} is empty" }
@@ -147,7 +149,7 @@ fn trace_pixel(folder: Path, x: Size, y: Size, view: View) -> u8 {
   claim never uses files except [files.read]
 
   strip = hole.open(folder, view.margin).strip
-  traced = below_the_core(strip, y, view) else plate_of(strip, view).trace(strip, x, y) else {
+  traced = trace_in_view(strip, view, x, y) else {
     Console.print("not rock: past the end of the column")
     return exit_not_rock
   }
@@ -157,13 +159,16 @@ fn trace_pixel(folder: Path, x: Size, y: Size, view: View) -> u8 {
   if traced.origin is :rock(_, _) { 0 } else { exit_not_rock }
 }
 
-// If nothing says where the picture ends, its depths go on below the core.
-fn below_the_core(strip: Strip, y: Size, view: View) -> Traced? {
-  if view.to is not none or view.column is not none { return none }
-  top = strip.line_at(view.from) else strip.top()
-  line = Line.of(top + i128(y) * view.shrink)
-    else fail BadInput { message: "no picture is that tall" }
-  if line >= strip.bottom() { Traced { line, origin: :blank } } else { none }
+// Returns none if the pixel is past the end of its column.
+fn trace_in_view(strip: Strip, view: View, x: Size, y: Size) -> Traced? {
+  // If nothing says where the picture ends, its depths go on below the core.
+  if view.to is none and view.column is none {
+    line = Line.of(top_of(strip, view) + i128(y) * view.shrink)
+      else fail BadInput { message: "no picture is that tall" }
+    if line >= strip.bottom() { return Traced { line, origin: :blank } }
+  }
+
+  plate_of(strip, view).trace(strip, x, y)
 }
 
 fn run(command: Command) -> u8 {
