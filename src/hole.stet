@@ -32,15 +32,16 @@ spec fn is_inside(row: Row, margin: Margin, pictures: [Picture]) -> Bool {
     and row.cut.widened(margin).rect.bottom <= picture.header.height
 }
 
-// `name` is the path for a message, which ends as the log has it. `identity` is the file's device
-// and inode, which are the same for all of its names.
+// `identity` is the file's device and inode, which are the same for all of its names.
 pub type Picture {
-  pub readonly path: Path,
-  name: Text,
+  pub readonly location: Location,
   header: Header,
   identity: (Int, Int),
   version: Version,
 }
+
+// A picture is opened by `path`, but messages use `name`, which ends as the log has it.
+pub type Location { pub readonly path: Path, name: Text }
 
 // This leaves out the inode, which some disks don't keep from one opening of a file to the next.
 data Version { size: Int, modified: FileTime }
@@ -93,15 +94,9 @@ fn outside(row: Row, margin: Margin, header: Header) -> Mistake {
 }
 
 fn open_picture(folder: Path, tray: Tray) -> Picture {
-  below = tray.picture.split('/').filter(part => part != ".").join("/")
-  path = folder.inside(below) else fail Mistake {
-    log_line: tray.log_line,
-    message: "a picture has to be in the hole's folder",
-  }
-
-  name = "{"{path}".trim_suffix(below)}{tray.picture}"
-  (stat, header) = reading(path, name, file => (file.stat(), header_of(file)))
-  Picture { path, name, header, identity: (stat.device, stat.inode), version: version_of(stat) }
+  location = Location(folder, tray)
+  (stat, header) = location.reading(file => (file.stat(), header_of(file)))
+  Picture { location, header, identity: (stat.device, stat.inode), version: version_of(stat) }
 }
 
 // A link, or a disk that ignores case, gives a picture a second name. Its rock could then be in the
@@ -142,7 +137,7 @@ fn header_within(file: io.File, max_bytes: Size) -> Header {
 // to the next line's start.
 pub fn Hole.crop(self, tray: Int, rects: [Rect]) -> List<u8> {
   claim never uses files except [files.read]
-  claim before io.open(path) { path == @pictures[tray].path }
+  claim before io.open(path) { path == @pictures[tray].location.path }
 
   // An export asks for one rectangle at a time.
   claim every contents: List<u8> {
@@ -152,7 +147,7 @@ pub fn Hole.crop(self, tray: Int, rects: [Rect]) -> List<u8> {
   }
 
   picture = @pictures[tray]
-  reading(picture.path, picture.name, file => {
+  picture.location.reading(file => {
     pixels = read_pixels(file, picture.header, rects)
 
     // Asking after the read also catches a change that came during it.
@@ -240,18 +235,32 @@ fn read_whole(file: io.File, at: Size, edit into: [u8]) {
   }
 }
 
-// Opens a picture, and words any failure to read it.
-fn reading<T: Owned>(
-  path: Path,
-  name: Str,
-  f: fn(io.File) -> T fails io.Error | netpbm.BadPicture,
-) -> T {
-  f(io.open(path)) catch e {
+fn Location.new(folder: Path, tray: Tray) -> Location {
+  // A log may have `./` in a picture's path, which `inside` would refuse.
+  without_dots = tray.picture.split('/').filter(part => part != ".").join("/")
+  path = folder.inside(without_dots) else fail Mistake {
+    log_line: tray.log_line,
+    message: "a picture has to be in the hole's folder",
+  }
+
+  // This is taken from the path, and not from `folder`, so that `h`, `h/` and `h/.` all give `h/`.
+  folder_prefix: Text = "{path}".trim_suffix(without_dots)
+  Location { path, name: folder_prefix + tray.picture }
+}
+
+// Opens the picture, and words any failure to read it.
+fn Location.reading<T: Owned>(self, f: fn(io.File) -> T fails io.Error | netpbm.BadPicture) -> T {
+  f(io.open(@path)) catch e {
     message = match e {
-      io.Error(error) => io.Error { ..error, path: error.path.replace("{path}", name) }.unquoted()
-      netpbm.BadPicture(reason) => "{name} {reason.message()}"
+      io.Error(error) => @named_in(error).unquoted()
+      netpbm.BadPicture(reason) => "{@name} {reason.message()}"
     }
 
     fail BadInput { message }
   }
+}
+
+// An error has the path that was opened. A note may follow it there, so only the path is replaced.
+fn Location.named_in(self, error: io.Error) -> io.Error {
+  io.Error { ..error, path: error.path.replace("{@path}", @name) }
 }

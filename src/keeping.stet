@@ -7,11 +7,13 @@ import ./netpbm
 pub fn refuse_own_file(opened: Hole, out: Path) {
   claim if succeeds {
     io.is_same_file(out, hole.log_path(opened.folder)) returned false
-      and every picture in opened.pictures { io.is_same_file(out, picture.path) returned false }
+      and every picture in opened.pictures {
+        io.is_same_file(out, picture.location.path) returned false
+      }
   }
 
   if io.is_same_file(out, hole.log_path(opened.folder))
-      or opened.pictures.any(picture => io.is_same_file(out, picture.path)) {
+      or opened.pictures.any(picture => io.is_same_file(out, picture.location.path)) {
     fail BadInput { message: "{out} is one of the hole's own files" }
   }
 }
