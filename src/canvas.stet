@@ -13,19 +13,19 @@ pub type Width = Int where 1 <= it <= 2_000_000  // room for the widest row and 
 
 // Spare bytes for a file format's own use, so that it needn't copy the pixels: at the start of the
 // canvas, before each line, and at the end.
-pub data Margins { start: Size = 0, line: Size = 0, end: Size = 0 }
+pub data Padding { start: Size = 0, line: Size = 0, end: Size = 0 }
 
 pub type Canvas {
   pub readonly top: Line,
   pub readonly bottom: Line,
   pub readonly width: Width,
-  pub readonly margins: Margins,
+  pub readonly padding: Padding,
   pub bytes: List<u8>,
 } where top < bottom
 
 pub spec fn Canvas.pixel(self, x: Int, line: Int) -> Color {
   opaque
-  at = @margins.start + (line - @top) * (@margins.line + 3 * @width) + @margins.line + 3 * x
+  at = @padding.start + (line - @top) * (@padding.line + 3 * @width) + @padding.line + 3 * x
   [@bytes.get(at) else 0, @bytes.get(at + 1) else 0, @bytes.get(at + 2) else 0]
 }
 
@@ -41,7 +41,7 @@ pub spec fn Canvas.differs_within(
   @top == before.top
     and @bottom == before.bottom
     and @width == before.width
-    and @margins == before.margins
+    and @padding == before.padding
     and @bytes.size == before.bytes.size
     and every line in @top..@bottom {
       every x in 0..@width {
@@ -65,28 +65,28 @@ pub fn Canvas.white(
   top: Line,
   bottom: Line,
   width: Width,
-  margins: Margins = Margins {},
+  padding: Padding = Padding {},
 ) -> Canvas {
   require top < bottom
   claim result.top == top
     and result.bottom == bottom
     and result.width == width
-    and result.margins == margins
+    and result.padding == padding
   claim result.bytes.size
-    == margins.start + (bottom - top) * (margins.line + 3 * width) + margins.end
+    == padding.start + (bottom - top) * (padding.line + 3 * width) + padding.end
   claim every line in top..bottom {
     every x in 0..width { result.pixel(x, line) == [255, 255, 255] }
   }
 
-  size = margins.start + (bottom - top) * (margins.line + 3 * width) + margins.end
-  Canvas { top, bottom, width, margins, bytes: List.filled(size, u8(255)) }
+  size = padding.start + (bottom - top) * (padding.line + 3 * width) + padding.end
+  Canvas { top, bottom, width, padding, bytes: List.filled(size, u8(255)) }
 }
 
-pub fn Canvas.stride(self) -> Int { @margins.line + 3 * @width }
+pub fn Canvas.stride(self) -> Int { @padding.line + 3 * @width }
 
 // Returns where a pixel is in `bytes`.
 pub fn Canvas.offset(self, x: Int, line: Int) -> Int {
-  @margins.start + (line - @top) * @stride() + @margins.line + 3 * x
+  @padding.start + (line - @top) * @stride() + @padding.line + 3 * x
 }
 
 pub fn Canvas.fill(edit self, left: Int, right: Int, top: Int, bottom: Int, color: Color) {

@@ -6,7 +6,7 @@ import cores
 import io
 import tasks
 import ./adler { Sums }
-import ./canvas { Canvas, Margins }
+import ./canvas { Canvas, Padding }
 import ./crew
 import ./depths { Line, Resolution }
 import ./drafts
@@ -66,7 +66,7 @@ spec fn Layout.offset_of(self, line: Int) -> Int {
   if @format is :ppm { return @start.size + line * 3 * @plate.width }
   begun = (line + @band_lines - 1) / @band_lines
   ended = if line == @plate.height { begun } else { line / @band_lines }
-  @start.size + line * (png.line_margin(@plate.width) + 3 * @plate.width) + 8 * begun + 4 * ended
+  @start.size + line * (png.line_padding(@plate.width) + 3 * @plate.width) + 8 * begun + 4 * ended
 }
 
 // So parts that have different lines are never written over each other.
@@ -195,7 +195,7 @@ fn encode<E>(hole: Hole, layout: Layout, index: Size, put: fn(Size, [u8]) fails 
   // A PPM's part is nothing but the strip's pixels and the ruler's.
   claim before put_part(_, part, _) {
     if layout.format is :ppm {
-      part.margins == Margins {}
+      part.padding == Padding {}
         and part.width == layout.plate.width
         and layout.plate.is_drawn_on(part, hole.strip)
     }
@@ -218,13 +218,13 @@ fn encode<E>(hole: Hole, layout: Layout, index: Size, put: fn(Size, [u8]) fails 
     }
 
     lines = min(part_lines, band.bottom - top)
-    margins = if layout.format is :png { encoder.margins(lines) } else { Margins {} }
+    padding = if layout.format is :png { encoder.padding(lines) } else { Padding {} }
     var canvas = layout.plate.draw(
       hole.strip,
       top,
       top + lines,
       (tray, rect) => hole.crop(tray, [rect]),
-      margins,
+      padding,
     )
     if layout.format is :png { encoder.encode(lines, edit canvas.bytes[..]) }
     proof offset_in_band(layout, index, top - band.top)

@@ -1,7 +1,7 @@
 // A whole exported picture: a range of depths in one or more columns, each of which is a sheet.
 part rules/plate
 
-import ./canvas { Canvas, Margins, Width }
+import ./canvas { Canvas, Padding, Width }
 import ./depths { Exact, Line }
 import ./geometry { Pixels, Rect }
 import ./groups { Shrink, Traced, each_line_has_one_group, kept, shows_one_of_its_own_lines }
@@ -114,7 +114,7 @@ pub fn Plate.draw<E>(
   top: Line,
   bottom: Line,
   crop: fn(Int, Rect) -> List<u8> fails E,
-  margins: Margins = Margins {},
+  padding: Padding = Padding {},
 ) -> Canvas {
   require top < bottom <= @height
   claim if succeeds {
@@ -122,9 +122,9 @@ pub fn Plate.draw<E>(
   }
 
   claim if succeeds {
-    result.margins == margins
+    result.padding == padding
       and result.bytes.size
-        == margins.start + (bottom - top) * (margins.line + 3 * @width) + margins.end
+        == padding.start + (bottom - top) * (padding.line + 3 * @width) + padding.end
   }
 
   claim if succeeds { @is_drawn_on(result, strip) }
@@ -133,9 +133,9 @@ pub fn Plate.draw<E>(
   }
 
   // A lone column is the whole picture, so it needn't be copied.
-  if @columns is [only] { return only.sheet.draw(strip, top, bottom, crop, margins) }
+  if @columns is [only] { return only.sheet.draw(strip, top, bottom, crop, padding) }
 
-  var canvas = Canvas.white(top, bottom, @width, margins)
+  var canvas = Canvas.white(top, bottom, @width, padding)
   for at, column in @columns {
     invariant every k in 0..at { @columns[k].is_drawn_on(canvas, strip) }
 

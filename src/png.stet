@@ -2,7 +2,7 @@
 // fast as the disk.
 import crc
 import ./adler { Sums }
-import ./canvas { Margins, Width }
+import ./canvas { Padding, Width }
 
 pub const max_height = (1 << 31) - 1
 
@@ -45,48 +45,49 @@ pub fn Band.new(width: Width, height: Size) -> Band { Band { width, height } }
 // Returns the bytes that the band takes in the file.
 pub fn Band.size(self) -> Size { 8 + @body_size() + 4 }
 
-fn Band.body_size(self) -> Size { @height * (line_margin(@width) + 3 * @width) }
+fn Band.body_size(self) -> Size { @height * (line_padding(@width) + 3 * @width) }
 
 // A line has a filter type, and a header for each of its blocks.
-pub fn line_margin(width: Width) -> Size { 1 + 5 * (3 * width).ceil_div(max_part) }
+pub fn line_padding(width: Width) -> Size { 1 + 5 * (3 * width).ceil_div(max_part) }
 
 // Returns the room that the next `lines` lines have to be drawn with.
-pub fn Band.margins(self, lines: Size) -> Margins {
-  Margins {
+pub fn Band.padding(self, lines: Size) -> Padding {
+  Padding {
     start: if @lines_done == 0 { 8 } else { 0 },
-    line: line_margin(@width),
+    line: line_padding(@width),
     end: if @lines_done + lines == @height { 4 } else { 0 },
   }
 }
 
-// Fills in those margins, which makes `bytes` the next part of the file.
+// Fills in that padding, which makes `bytes` the next part of the file.
 pub fn Band.encode(edit self, lines: Size, edit bytes: [u8]) {
   require 0 < lines <= @height - @lines_done
   claim @lines_done == old @lines_done + lines
 
-  margins = @margins(lines)
-  if margins.start > 0 {
+  padding = @padding(lines)
+  if padding.start > 0 {
     bytes.store_be32(0, u32(@body_size()))
     bytes[4..8].copy_from("IDAT")
     @crc = crc.crc32(0, "IDAT")
   }
 
   for index in 0..lines {
-    edit line = bytes[margins.start..].chunk(index, margins.line + 3 * @width)
-    @sums = @sums.join(encode_line(edit line, margins.line))
+    edit line = bytes[padding.start..].chunk(index, padding.line + 3 * @width)
+    @sums = @sums.join(encode_line(edit line, padding.line))
     @crc = crc.crc32(@crc, line)
   }
 
   @lines_done += lines
-  if margins.end > 0 { bytes.store_be32(bytes.size - 4, @crc) }
+  if padding.end > 0 { bytes.store_be32(bytes.size - 4, @crc) }
 }
 
-// The pixels of every block but the last move up into the margin, to make room for the next header.
-fn encode_line(edit line: [u8], margin: Size) -> Sums {
+// The pixels of every block but the last move up into the padding, to make room for the next
+// header.
+fn encode_line(edit line: [u8], padding: Size) -> Sums {
   var sums = Sums {}, to = 0
-  for from in margin..line.size by max_part {
+  for from in padding..line.size by max_part {
     part = min(max_part, line.size - from)
-    filter_size = Int(from == margin)
+    filter_size = Int(from == padding)
     size = filter_size + part
     line[to..][..5].copy_from(block_header(u16(size), false))
     if filter_size > 0 { line[5] = 0 }  // The line isn't filtered.

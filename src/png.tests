@@ -9,7 +9,7 @@ fn band(pixels: [u8], stride: Int, step: Int = 1) -> (List<u8>, Sums) {
   var encoder = Band(stride / 3, pixels.size / stride), out = List<u8>()
   for some_lines in pixels.chunks(step * stride) {
     lines = some_lines.size / stride
-    var canvas = Canvas.white(0, lines, stride / 3, encoder.margins(lines))
+    var canvas = Canvas.white(0, lines, stride / 3, encoder.padding(lines))
     for line in 0..lines {
       at = canvas.offset(0, line)
       canvas.bytes[at..][..stride].copy_from(some_lines.chunk(line, stride))

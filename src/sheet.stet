@@ -1,5 +1,5 @@
 // The picture of a range of depths: the strip, which may be shrunk, with its ruler on the right.
-import ./canvas { Canvas, Color, Margins, Width, color_in }
+import ./canvas { Canvas, Color, Padding, Width, color_in }
 import ./depths { Line }
 import ./geometry { Cut, Pixels, Point, Rect }
 import ./groups { Groups, Shrink, kept, kept_point }
@@ -77,7 +77,7 @@ pub fn Sheet.draw<E>(
   top: Line,
   bottom: Line,
   crop: fn(Int, Rect) -> List<u8> fails E,
-  margins: Margins = Margins {},
+  padding: Padding = Padding {},
 ) -> Canvas {
   require top < bottom <= @height(), kept(strip.width, @groups.shrink) == @ruler.left <= @width
   claim if succeeds {
@@ -85,15 +85,15 @@ pub fn Sheet.draw<E>(
   }
 
   claim if succeeds {
-    result.margins == margins
+    result.padding == padding
       and result.bytes.size
-        == margins.start + (bottom - top) * (margins.line + 3 * @width) + margins.end
+        == padding.start + (bottom - top) * (padding.line + 3 * @width) + padding.end
   }
 
   claim if succeeds { shows(result, @groups, strip, top, bottom) }
   claim if succeeds { @has_bars(result, strip, 0, bottom) }
 
-  var canvas = Canvas.white(top, bottom, @width, margins)
+  var canvas = Canvas.white(top, bottom, @width, padding)
   sections = @groups.sections(strip, top, bottom)
 
   // The lines above `done` are finished, and the rest are still white.

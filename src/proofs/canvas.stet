@@ -6,14 +6,14 @@ spec fn color_at(bytes: [u8], index: Int) -> Color {
 }
 
 spec fn Canvas.start_of(self, x: Int, line: Int) -> Int {
-  @margins.start + (line - @top) * (@margins.line + 3 * @width) + @margins.line + 3 * x
+  @padding.start + (line - @top) * (@padding.line + 3 * @width) + @padding.line + 3 * x
 }
 
 spec fn Canvas.has_shape_of(self, other: Canvas) -> Bool {
   @top == other.top
     and @bottom == other.bottom
     and @width == other.width
-    and @margins == other.margins
+    and @padding == other.padding
 }
 
 proof fn other_pixels_are_kept(after: Canvas, before: Canvas, left: Int, right: Int, written: Int) {
@@ -47,7 +47,7 @@ proof fn turned_pixels(
   require turning.is_turned(
     after.bytes[after.start_of(left, top)..],
     before.bytes[after.start_of(left, top)..],
-    after.margins.line + 3 * after.width,
+    after.padding.line + 3 * after.width,
     crop,
     cut,
   )
@@ -61,7 +61,7 @@ proof fn turned_pixels(
         }
     }
   } by {
-    stride = after.margins.line + 3 * after.width
+    stride = after.padding.line + 3 * after.width
     at = after.start_of(left, top)
 
     // The turned lines start at `left`, so a pixel before that is at the end of the line above.

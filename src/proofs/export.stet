@@ -12,7 +12,7 @@ proof fn offset_in_band(layout: Layout, index: Int, lines: Int) {
       == layout.start.size
         + above * 3 * layout.plate.width
         + if layout.format is :png {
-          above * png.line_margin(layout.plate.width)
+          above * png.line_padding(layout.plate.width)
             + 12 * index
             + (if lines > 0 { 8 } else { 0 })
             + (if is_ended { 4 } else { 0 })
