@@ -46,7 +46,7 @@ pub fn find(strip: Strip) -> List<Clash> {
 }
 
 // Returns what each pair of spans shares, if that has any line of the stretches.
-fn shared_ranges(spans: [Span], stretches: [Stretch]) -> List<Clash> {
+fn shared_ranges(spans: [TraySpan], stretches: [Stretch]) -> List<Clash> {
   proved require are_in_order(stretches),
     every j in 0..spans.size {
       every i in 0..j { spans[i].top <= spans[j].top }
@@ -76,23 +76,23 @@ fn shared_ranges(spans: [Span], stretches: [Stretch]) -> List<Clash> {
 }
 
 // A tray claims the lines from `top` up to `bottom`, which are none unless `top < bottom`.
-data Span { tray: Int, top: Line, bottom: Line }
+data TraySpan { tray: Int, top: Line, bottom: Line }
 
-spec fn Span.has(self, line: Int) -> Bool { @top <= line < @bottom }
+spec fn TraySpan.has(self, line: Int) -> Bool { @top <= line < @bottom }
 
-fn Span.reach(edit self, top: Line, bottom: Line) {
+fn TraySpan.reach(edit self, top: Line, bottom: Line) {
   @top = min(@top, top)
   @bottom = max(@bottom, bottom)
 }
 
-fn tray_spans(strip: Strip) -> List<Span> {
+fn tray_spans(strip: Strip) -> List<TraySpan> {
   claim result.size == strip.log.trays.size
   claim every tray, span in result {
     span.tray == tray and every line: Line { span.has(line) == strip.is_in_span(tray, line) }
   }
 
   var spans =
-    List.filled_by(strip.log.trays.size, tray => Span { tray, top: depths.max_line, bottom: 0 })
+    List.filled_by(strip.log.trays.size, tray => TraySpan { tray, top: depths.max_line, bottom: 0 })
   for at, piece in strip.pieces {
     invariant are_spans_of(spans, strip.log, strip.pieces[..at], [])
 

@@ -117,7 +117,7 @@ fn Layout.band(self, index: Int) -> Band {
 fn Layout.band_size(self, index: Int) -> Size {
   lines = @band(index).height()
   match @format {
-    :png => png.Band(@plate.width, lines).size()
+    :png => png.BandEncoder(@plate.width, lines).size()
     :ppm => 3 * @plate.width * lines
   }
 }
@@ -208,7 +208,7 @@ fn encode<E>(hole: Hole, layout: Layout, index: Size, put: fn(Size, [u8]) fails 
   }
 
   band = layout.band(index)
-  var encoder = png.Band(layout.plate.width, band.height()), at = layout.band_offset(index)
+  var encoder = png.BandEncoder(layout.plate.width, band.height()), at = layout.band_offset(index)
   part_lines = layout.part_lines()
   for top in band.top..band.bottom by part_lines {
     invariant at == layout.offset_of(min(top, band.bottom))

@@ -7,7 +7,7 @@ import ./canvas { color_in }
 import ./core_log { CoreLog, Mistake, Row, Tray }
 import ./geometry { Margin, Point, Rect }
 import ./netpbm { Header }
-import ./spans { Span }
+import ./spans { ByteSpan }
 import ./strip { Strip }
 
 pub type Hole {
@@ -194,14 +194,14 @@ pub spec fn is_crop_of(crop: [u8], rect: Rect, header: Header, contents: [u8]) -
 }
 
 // Returns where each of the rectangles' lines is in the file, and their total size.
-fn lines_of(header: Header, rects: [Rect]) -> (List<Span>, Size) {
+fn lines_of(header: Header, rects: [Rect]) -> (List<ByteSpan>, Size) {
   claim every j in 0..result.0.size {
     every i in 0..j { spans.are_apart(result.0[i], result.0[j]) }
   }
 
   claim if rects.size == 1 { are_lines_of(result.0, rects[0], header, rects[0].height()) }
 
-  var lines = List<Span>(), to: Size = 0
+  var lines = List<ByteSpan>(), to: Size = 0
   for index, rect in rects {
     invariant every line in lines { line.to + line.size <= to }
     invariant if index == 0 { lines.is_empty() and to == 0 }
@@ -213,7 +213,7 @@ fn lines_of(header: Header, rects: [Rect]) -> (List<Span>, Size) {
         are_lines_of(lines, rect, header, y - rect.top) and to == (y - rect.top) * size
       }
 
-      lines.push(Span { at: header.offset(rect.left, y), size, to })
+      lines.push(ByteSpan { at: header.offset(rect.left, y), size, to })
       to += size
     }
   }

@@ -30,9 +30,9 @@ pub fn start(width: u32, height: u32, pixels_per_meter: u32) -> List<u8> {
   out
 }
 
-// A chunk of whole lines of pixels. They're encoded where they were drawn, some lines at a time.
+// Encodes a band of whole lines as one chunk, where they were drawn and some lines at a time.
 // `sums` is the share of the final checksum of those so far.
-pub type Band {
+pub type BandEncoder {
   pub readonly width: Width,
   pub readonly height: Size,
   pub readonly lines_done: Size = 0,
@@ -40,18 +40,18 @@ pub type Band {
   pub readonly sums: Sums = Sums {},
 }
 
-pub fn Band.new(width: Width, height: Size) -> Band { Band { width, height } }
+pub fn BandEncoder.new(width: Width, height: Size) -> BandEncoder { BandEncoder { width, height } }
 
 // Returns the bytes that the band takes in the file.
-pub fn Band.size(self) -> Size { 8 + @body_size() + 4 }
+pub fn BandEncoder.size(self) -> Size { 8 + @body_size() + 4 }
 
-fn Band.body_size(self) -> Size { @height * (line_padding(@width) + 3 * @width) }
+fn BandEncoder.body_size(self) -> Size { @height * (line_padding(@width) + 3 * @width) }
 
 // A line has a filter type, and a header for each of its blocks.
 pub fn line_padding(width: Width) -> Size { 1 + 5 * (3 * width).ceil_div(max_part) }
 
 // Returns the room that the next `lines` lines have to be drawn with.
-pub fn Band.padding(self, lines: Size) -> Padding {
+pub fn BandEncoder.padding(self, lines: Size) -> Padding {
   Padding {
     start: if @lines_done == 0 { 8 } else { 0 },
     line: line_padding(@width),
@@ -60,7 +60,7 @@ pub fn Band.padding(self, lines: Size) -> Padding {
 }
 
 // Fills in that padding, which makes `bytes` the next part of the file.
-pub fn Band.encode(edit self, lines: Size, edit bytes: [u8]) {
+pub fn BandEncoder.encode(edit self, lines: Size, edit bytes: [u8]) {
   require 0 < lines <= @height - @lines_done
   claim @lines_done == old @lines_done + lines
 

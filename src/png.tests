@@ -6,7 +6,7 @@ import ./plain_png
 
 // Encodes a band as an export does, `step` lines at a time.
 fn band(pixels: [u8], stride: Int, step: Int = 1) -> (List<u8>, Sums) {
-  var encoder = Band(stride / 3, pixels.size / stride), out = List<u8>()
+  var encoder = BandEncoder(stride / 3, pixels.size / stride), out = List<u8>()
   for some_lines in pixels.chunks(step * stride) {
     lines = some_lines.size / stride
     var canvas = Canvas.white(0, lines, stride / 3, encoder.padding(lines))

@@ -5,9 +5,9 @@ const max_gap = 3072
 const max_shared_read = 64 * 1024
 
 // `size` bytes at offset `at` in the file, which go to offset `to` in the output.
-pub data Span { at: Size, size: Size, to: Size }
+pub data ByteSpan { at: Size, size: Size, to: Size }
 
-fn Span.end(self) -> Int { @at + @size }
+fn ByteSpan.end(self) -> Int { @at + @size }
 
 // Every read so far gave what `contents` has there.
 pub spec fn reads_agree(contents: [u8]) -> Bool {
@@ -16,15 +16,17 @@ pub spec fn reads_agree(contents: [u8]) -> Bool {
   }
 }
 
-pub spec fn are_apart(a: Span, b: Span) -> Bool { a.to + a.size <= b.to or b.to + b.size <= a.to }
+pub spec fn are_apart(a: ByteSpan, b: ByteSpan) -> Bool {
+  a.to + a.size <= b.to or b.to + b.size <= a.to
+}
 
-pub spec fn has_span(out: [u8], span: Span, contents: [u8]) -> Bool {
+pub spec fn has_span(out: [u8], span: ByteSpan, contents: [u8]) -> Bool {
   span.to + span.size <= out.size
     and every i in span.to..span.to + span.size { contents.get(span.at + i - span.to) == out[i] }
 }
 
 // `spans` are in the file's order, and may overlap. `read` has to fill its slice, or fail.
-pub fn gather<E>(spans: [Span], edit out: [u8], read: fn(Size, edit [u8]) fails E) {
+pub fn gather<E>(spans: [ByteSpan], edit out: [u8], read: fn(Size, edit [u8]) fails E) {
   proved require every j in 0..spans.size {
     every i in 0..j { are_apart(spans[i], spans[j]) }
   }
@@ -65,7 +67,7 @@ fn read_into<E>(at: Size, edit into: [u8], read: fn(Size, edit [u8]) fails E) {
 }
 
 // Returns how many spans to read together, and the offset where they end.
-fn run_at_start(spans: [Span]) -> (Int, Int) {
+fn run_at_start(spans: [ByteSpan]) -> (Int, Int) {
   require spans.size > 0
   claim 1 <= result.0 <= spans.size
   claim every span in spans[..result.0] { span.at + span.size <= result.1 }

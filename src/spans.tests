@@ -2,9 +2,9 @@ fn byte_at(offset: Int) -> u8 { u8(offset % 251) }
 
 // Gathers spans, given by their offsets and sizes. Returns the bytes, and the reads that it took.
 fn gathered(places: [(Int, Int)]) -> (List<u8>, List<(Int, Int)>) {
-  var spans = List<Span>(), out = List<u8>(), reads = List<(Int, Int)>()
+  var spans = List<ByteSpan>(), out = List<u8>(), reads = List<(Int, Int)>()
   for (at, size) in places {
-    spans.push(Span { at, size, to: out.size })
+    spans.push(ByteSpan { at, size, to: out.size })
     out.grow_by(size, 0)
   }
 

@@ -2,7 +2,7 @@
 part of hole
 
 // These are the first `count` lines of the rectangle, and go one after another.
-spec fn are_lines_of(lines: [Span], rect: Rect, header: Header, count: Int) -> Bool {
+spec fn are_lines_of(lines: [ByteSpan], rect: Rect, header: Header, count: Int) -> Bool {
   size = rect.width() * header.pixel_bytes()
   lines.size == count and every k, line in lines {
     line.at == header.start_of(rect.left, rect.top + k)
@@ -14,7 +14,7 @@ spec fn are_lines_of(lines: [Span], rect: Rect, header: Header, count: Int) -> B
 proof fn lines_make_a_crop(
   crop: [u8],
   stored: [u8],
-  lines: [Span],
+  lines: [ByteSpan],
   rect: Rect,
   header: Header,
   contents: [u8],
