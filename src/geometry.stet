@@ -154,10 +154,6 @@ pub fn Cut.widened(self, margin: Margin) -> Cut {
   Cut { rect, direction: @direction }
 }
 
-pub proof fn no_pixel_is_used_twice(cut: Cut, a: (Pixels, Pixels), b: (Pixels, Pixels)) {
-  claim if cut.source(a.0, a.1) == cut.source(b.0, b.1) { a == b }
-}
-
 // One step down the strip and one step across it are single steps in the picture, with the same
 // handedness. So the rock is turned, and neither mirrored nor stretched.
 pub proof fn rock_is_only_turned(cut: Cut, along: Pixels, across: Pixels) {

@@ -83,7 +83,7 @@ fn open_logged(folder: Path, take log: CoreLog, margin: Margin) -> Hole {
 }
 
 fn outside(row: Row, margin: Margin, header: Header) -> Mistake {
-  subject = if header.holds(row.cut.rect) {
+  subject = if row.cut.fits(0, header.width, header.height) {
     "with --margin {margin}, row {row.name} would be"
   } else {
     "row {row.name} is"

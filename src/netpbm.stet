@@ -1,5 +1,5 @@
 // Binary PPM and PGM pictures. They aren't compressed, so any part can be read without the rest.
-import ./geometry { Pixels, Point, Rect }
+import ./geometry { Pixels, Point }
 
 // How much of a file's start to pass to `read_header`. Only its comments can make a header long.
 pub const usual_header_bytes = 512
@@ -74,8 +74,6 @@ fn read_number(bytes: [u8], edit at: Size, limit: Int) -> Int {
 }
 
 const digits = ascii_set("0123456789")
-
-pub fn Header.holds(self, rect: Rect) -> Bool { rect.right <= @width and rect.bottom <= @height }
 
 fn Header.sample_bytes(self) -> Int {
   if @max_sample > 255 { 2 } else { 1 }
