@@ -51,7 +51,6 @@ None.
 - Findings that start at one depth go in the order of losses, gaps, overlaps, overruns, clashes and
   reversals. An `order` goes among the overruns, and those that tie go in the order that the core is
   followed. Clashes that tie go by the log's order of the first tray, and then of the second.
-- No finding stops an export.
 
 ### Reversals
 - `check` compares rows that follow each other in the log, passing over any with no rock, and meet within

@@ -28,9 +28,14 @@ test "$("$PROGRAM" trace hole 0 4240)" = "42.120 m  row 1C, at x 40, y 479 in tr
 test "$("$PROGRAM" trace hole 0 4240)" = "42.120 m  row 1C, at x 2039, y 360 in tray1.ppm"
 test "$("$PROGRAM" check hole | grep -c reversal)" = 0
 
+test "$("$PROGRAM" export hole -o whole.png 2> warnings)" = "40.000-48.100 m  saved, 182 by 16200 pixels"
+grep overlap report | diff - warnings
+
 test "$("$PROGRAM" export hole -o strip.png --from 40.5 --to 41.5)" \
   = "40.500-41.500 m  saved, 182 by 2000 pixels"
-test "$("$PROGRAM" trace hole 60 100 --from 40.5)" = "40.550 m  row 1A, at x 1140, y 99 in tray1.ppm"
+for range in "--from 40.5 --to 41.5" "--from 40.5"; do
+  test "$("$PROGRAM" trace hole 60 100 $range)" = "40.550 m  row 1A, at x 1140, y 99 in tray1.ppm"
+done
 
 test "$("$PROGRAM" export hole -o plate.png --shrink 4 --column 1.5)" \
   = "40.000-48.100 m  saved, 602 by 750 pixels in 6 columns"
