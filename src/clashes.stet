@@ -59,7 +59,6 @@ fn shared_ranges(spans: [TraySpan], stretches: [Stretch]) -> List<Clash> {
   for at, upper in spans {
     // Spans are in order of their tops, so once one starts below `upper`, all the rest do too.
     invariant are_listed(spans, at, stretches, clashes)
-    invariant every clash in clashes { is_of_a_pair(clash, spans) }
 
     for next in at + 1..spans.size {
       lower = spans[next]

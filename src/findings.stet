@@ -44,8 +44,6 @@ pub fn of_depths(strip: Strip) -> List<Finding> {
     + clashes.find(strip).map(clash => of_clash(strip, clash))
   prove every kind: Kind, line: Line {
     if has_conflict(strip, kind, line) { is_reported(findings, kind, line) }
-  } by {
-    cases kind
   }
 
   findings.sorted_by(finding => finding.top)

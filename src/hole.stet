@@ -205,7 +205,6 @@ fn lines_of(header: Header, rects: [Rect]) -> (List<ByteSpan>, Size) {
   for index, rect in rects {
     invariant every line in lines { line.to + line.size <= to }
     invariant if index == 0 { lines.is_empty() and to == 0 }
-    invariant if index == 1 { are_lines_of(lines, rects[0], header, rects[0].height()) }
 
     size = rect.width() * header.pixel_bytes()
     for y in rect.top..rect.bottom {

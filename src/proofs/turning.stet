@@ -134,8 +134,6 @@ proof fn tile_is_turned(
     i = column - 3 * across
     if 0 <= k < 8 and 0 <= i < 24 {
       prove byte_at(after, stride, line, column) == tile_byte(after, to, out_step, k, i)
-      prove turned_byte(crop, cut, line, column)
-        == tile_byte(crop, from, crop_step, i / 3, 3 * k + i % 3)
     } else {
       prove every j in 0..8 { not 0 <= line * stride + column - (to + j * out_step) < 24 } by {
         // The byte may be above the tile's line, or below it.
